@@ -1,0 +1,58 @@
+// Times in a week that repeats, so that Sunday night runs on into Monday morning.
+//
+// People mark half hours, but some clocks, such as Kathmandu's, are 45 minutes off the hour. So
+// times, offsets and lengths are all counted in quarter hours, and nothing is ever rounded.
+
+pub const minutes_per_quarter = 15
+pub const quarters_per_hour = 4
+pub const quarters_per_day = 96
+pub const days_per_week = 7
+pub const quarters_per_week = 672
+
+pub const day_names = ["Mon", "Tue", "Wed", "Thu", "Fri", "Sat", "Sun"]
+
+// A quarter hour of the week, where 0 begins at midnight on Monday morning.
+pub type Quarter = Int where 0 <= it < quarters_per_week
+
+// How far a clock is ahead of UTC. The world's clocks run from 12 hours behind to 14 ahead.
+pub type Offset = Int where -48 <= it <= 56
+
+// How long a meeting lasts, up to a day.
+pub type Length = Int where 1 <= it <= quarters_per_day
+
+pub fn wrap(quarters: Int) -> Quarter { quarters.floor_mod(quarters_per_week) }
+
+pub fn to_local(utc: Quarter, offset: Offset) -> Quarter { wrap(utc + offset) }
+
+pub fn to_utc(local: Quarter, offset: Offset) -> Quarter { wrap(local - offset) }
+
+// Whether two meetings of the same length share any time.
+pub fn overlap(first: Quarter, second: Quarter, length: Length) -> Bool {
+  gap = (first - second).abs()
+  gap < length or quarters_per_week - gap < length
+}
+
+pub fn time_text(time: Quarter) -> Text {
+  minutes = time % quarters_per_day * minutes_per_quarter
+  "{(minutes / 60).zero_pad(2)}:{(minutes % 60).zero_pad(2)}"
+}
+
+pub fn day_and_time_text(time: Quarter) -> Text {
+  "{day_names[time / quarters_per_day]} {time_text(time)}"
+}
+
+pub fn span_text(start: Quarter, length: Length) -> Text {
+  "{day_and_time_text(start)}–{time_text(wrap(start + length))}"
+}
+
+pub fn offset_text(offset: Offset) -> Text {
+  if offset == 0 { return "UTC" }
+  minutes = offset.abs() * minutes_per_quarter
+  hours = "UTC{if offset < 0 { "−" } else { "+" }}{minutes / 60}"
+  if minutes % 60 == 0 { hours } else { "{hours}:{minutes % 60}" }
+}
+
+pub fn length_text(length: Length) -> Text {
+  minutes = length * minutes_per_quarter
+  if minutes % 60 == 0 { (minutes / 60).with_noun("hour", "hours") } else { "{minutes} minutes" }
+}

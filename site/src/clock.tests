@@ -1,0 +1,21 @@
+expect span_text(36, 4) == "Mon 09:00–10:00"
+expect span_text(670, 3) == "Sun 23:30–00:15"
+expect day_and_time_text(to_local(0, -32)) == "Sun 16:00"
+expect day_and_time_text(to_local(668, 23)) == "Mon 04:45"
+
+expect offset_text(0) == "UTC"
+expect offset_text(-14) == "UTC−3:30"
+expect offset_text(23) == "UTC+5:45"
+expect offset_text(56) == "UTC+14"
+
+expect length_text(4) == "1 hour"
+expect length_text(6) == "90 minutes"
+
+test "a time comes back from any clock" (time: Quarter, offset: Offset) {
+  expect to_utc(to_local(time, offset), offset) == time
+}
+
+test "meetings overlap across the end of the week, but not when they only touch" {
+  expect overlap(670, 1, 4) and overlap(1, 670, 4) and overlap(36, 39, 4)
+  expect not overlap(670, 2, 4) and not overlap(36, 40, 4)
+}

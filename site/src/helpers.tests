@@ -1,0 +1,30 @@
+import ./clock { Offset, Quarter }
+import ./person { Mark, Person }
+
+// Reads a time such as "Tue 09:30".
+pub fn at(time: Str) -> Quarter {
+  day = ["Mon", "Tue", "Wed", "Thu", "Fri", "Sat", "Sun"].find(time[..3]) else panic("no such day")
+  hour = time[4..6].to_int() else panic("no hour")
+  minute = time[7..].to_int() else panic("no minute")
+  day * 96 + hour * 4 + minute / 15
+}
+
+// Someone who's busy but for some spans, each given as a local time and a number of half hours.
+pub fn someone(
+  name: Str,
+  offset: Offset = 0,
+  is_required: Bool = false,
+  free: [(Str, Int)] = [],
+  if_needed: [(Str, Int)] = [],
+) -> Person {
+  var week = person.busy_week()
+  for (from, half_hours) in free {
+    for step in 0..half_hours { week[(at(from) / 2 + step) % 336] = Mark.free }
+  }
+
+  for (from, half_hours) in if_needed {
+    for step in 0..half_hours { week[(at(from) / 2 + step) % 336] = Mark.if_needed }
+  }
+
+  Person { name, offset, is_required, week }
+}
