@@ -1,0 +1,102 @@
+// Ranks the times at which a single session could start.
+import ./clock { Length, Quarter, quarters_per_day, quarters_per_hour, quarters_per_week }
+import ./person { Mark, Person, is_available }
+
+const office_opens = 9 * quarters_per_hour
+const office_closes = 17 * quarters_per_hour
+
+pub fn head_count(people: [Person], start: Quarter, length: Length) -> Int {
+  claim result == people.count(it => is_available(it, start, length))
+
+  people.count(it => it.answer(start, length) != :busy)
+}
+
+fn reluctant_count(people: [Person], start: Quarter, length: Length) -> Int {
+  people.count(it => it.answer(start, length) == :if_needed)
+}
+
+pub fn who_answers(people: [Person], start: Quarter, length: Length, answer: Mark) -> List<Person> {
+  claim if answer == :busy {
+    result == people.filter(it => not is_available(it, start, length))
+  }
+
+  people.filter(it => it.answer(start, length) == answer)
+}
+
+// This only breaks ties. It counts the quarter hours by which the meeting strays from the person's
+// office hours, and one more if it starts at a quarter past or a quarter to on their clock.
+pub fn awkwardness(guest: Person, start: Quarter, length: Length) -> Int {
+  time = clock.to_local(start, guest.offset) % quarters_per_day
+  max(office_opens - time, 0) + max(time + length - office_closes, 0) + time % 2
+}
+
+spec fn has_all_required(people: [Person], start: Int, length: Int) -> Bool {
+  every guest in people { not guest.is_required or is_available(guest, start, length) }
+}
+
+fn is_candidate(people: [Person], start: Quarter, length: Length) -> Bool {
+  claim result
+    == (has_all_required(people, start, length) and head_count(people, start, length) > 0)
+
+  people.all(it => not it.is_required or it.answer(start, length) != :busy)
+    and head_count(people, start, length) > 0
+}
+
+// A lower cost is better, and an earlier part of it outweighs a later one.
+fn cost(people: [Person], start: Quarter, length: Length) -> (Int, Int, Int) {
+  awkward = people.sum(it => {
+    if it.answer(start, length) == :busy { 0 } else { awkwardness(it, start, length) }
+  })
+
+  (-head_count(people, start, length), reluctant_count(people, start, length), awkward)
+}
+
+// More people come, or as many come and no more of them would rather not.
+spec fn is_as_good(people: [Person], start: Quarter, other: Quarter, length: Length) -> Bool {
+  lead = head_count(people, start, length) - head_count(people, other, length)
+  lead > 0
+    or (lead == 0
+      and reluctant_count(people, start, length) <= reluctant_count(people, other, length))
+}
+
+// Every start, in UTC, that suits somebody and all the required people, with the best first.
+fn ranked(people: [Person], length: Length) -> List<Quarter> {
+  claim every start: Quarter { result.has(start) == is_candidate(people, start, length) }
+  claim every later in 0..result.size {
+    every earlier in 0..later { is_as_good(people, result[earlier], result[later], length) }
+  }
+
+  var starts = List<Quarter>()
+  for start in 0..quarters_per_week {
+    if is_candidate(people, start, length) { starts.push(start) }
+  }
+
+  costs = List.filled_by(quarters_per_week, start => cost(people, start, length))
+  starts.sorted_by(start => costs[start])
+}
+
+// The ranking without the times that overlap a better one, since 9:00, 9:15 and 9:30 on the same
+// morning aren't three choices.
+pub fn suggestions(people: [Person], length: Length) -> List<Quarter> {
+  // No suggestion leaves out a required person.
+  claim every start in result { has_all_required(people, start, length) }
+  claim every later in 0..result.size {
+    every earlier in 0..later { is_as_good(people, result[earlier], result[later], length) }
+  }
+
+  // A time is only passed over for one that overlaps it, and is at least as good.
+  claim every start: Quarter {
+    if is_candidate(people, start, length) {
+      any kept in result {
+        clock.overlap(kept, start, length) and is_as_good(people, kept, start, length)
+      }
+    }
+  }
+
+  var kept = List<Quarter>()
+  for start in ranked(people, length) {
+    if not kept.any(better => clock.overlap(better, start, length)) { kept.push(start) }
+  }
+
+  kept
+}
