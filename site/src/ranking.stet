@@ -23,11 +23,14 @@ pub fn who_answers(people: [Person], start: Quarter, length: Length, answer: Mar
   people.filter(it => it.answer(start, length) == answer)
 }
 
-// This only breaks ties. It counts the quarter hours by which the meeting strays from the person's
-// office hours, and one more if it starts at a quarter past or a quarter to on their clock.
-pub fn awkwardness(guest: Person, start: Quarter, length: Length) -> Int {
-  time = clock.to_local(start, guest.offset) % quarters_per_day
-  max(office_opens - time, 0) + max(time + length - office_closes, 0) + time % 2
+// This only breaks ties. For each person who comes, it counts the quarter hours by which the
+// meeting strays from office hours, and one more if it starts at a quarter past or a quarter to.
+pub fn awkwardness(people: [Person], start: Quarter, length: Length) -> Int {
+  people.sum(guest => {
+    if guest.answer(start, length) == :busy { return 0 }
+    time = clock.to_local(start, guest.offset) % quarters_per_day
+    max(office_opens - time, 0) + max(time + length - office_closes, 0) + time % 2
+  })
 }
 
 spec fn has_all_required(people: [Person], start: Int, length: Int) -> Bool {
@@ -44,10 +47,7 @@ fn is_candidate(people: [Person], start: Quarter, length: Length) -> Bool {
 
 // A lower cost is better, and an earlier part of it outweighs a later one.
 fn cost(people: [Person], start: Quarter, length: Length) -> (Int, Int, Int) {
-  awkward = people.sum(it => {
-    if it.answer(start, length) == :busy { 0 } else { awkwardness(it, start, length) }
-  })
-
+  awkward = awkwardness(people, start, length)
   (-head_count(people, start, length), reluctant_count(people, start, length), awkward)
 }
 

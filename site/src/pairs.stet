@@ -1,0 +1,163 @@
+// Finds two sessions that together reach more people than one can.
+import ./clock { Length, Quarter, quarters_per_week }
+import ./person { Mark, Person, is_available }
+import ./ranking { head_count }
+
+// The two starts, in UTC.
+pub data Pair { first: Quarter, second: Quarter } where first <= second
+
+pub fn Pair.reaches(self, guest: Person, length: Length) -> Bool {
+  claim result == (is_available(guest, @first, length) or is_available(guest, @second, length))
+
+  guest.answer(@first, length) != :busy or guest.answer(@second, length) != :busy
+}
+
+pub fn Pair.reach(self, people: [Person], length: Length) -> Int {
+  people.count(guest => @reaches(guest, length))
+}
+
+// One organizer can run both sessions, and each required person can come to one of them.
+pub fn Pair.is_workable(self, people: [Person], length: Length) -> Bool {
+  not clock.overlap(@first, @second, length)
+    and people.all(guest => not guest.is_required or @reaches(guest, length))
+}
+
+// The pair that reaches the most people, or none if a single session reaches as many.
+pub fn widest(people: [Person], length: Length) -> Pair? {
+  claim if result is some(best) {
+    every pair: Pair { pair.reach(people, length) <= best.reach(people, length) }
+  }
+
+  claim if result is some(best) {
+    every start: Quarter {
+      head_count(people, start, length) < best.reach(people, length)
+    }
+  }
+
+  claim if result is none {
+    any start: Quarter {
+      every pair: Pair {
+        pair.reach(people, length) <= head_count(people, start, length)
+      }
+    }
+  }
+
+  to_beat = head_count(people, fullest_start(people, length), length)
+  Search { people, length, to_beat, must_be_workable: false }.best_pair()
+}
+
+// The workable pair that reaches the most people, or none if that's no more than `to_beat`.
+pub fn widest_workable(people: [Person], length: Length, to_beat: Int) -> Pair? {
+  claim if result is some(best) {
+    best.is_workable(people, length) and best.reach(people, length) > to_beat
+  }
+
+  claim every pair: Pair {
+    if pair.is_workable(people, length) {
+      pair.reach(people, length) <= (result?.reach(people, length) else to_beat)
+    }
+  }
+
+  Search { people, length, to_beat, must_be_workable: true }.best_pair()
+}
+
+fn fullest_start(people: [Person], length: Length) -> Quarter {
+  claim every start: Quarter {
+    head_count(people, start, length) <= head_count(people, result, length)
+  }
+
+  var fullest: Quarter = 0
+  for start in 0..quarters_per_week {
+    if head_count(people, start, length) > head_count(people, fullest, length) { fullest = start }
+  }
+
+  fullest
+}
+
+type Search { people: [Person], length: Length, to_beat: Int, must_be_workable: Bool }
+
+spec fn Search.allows(self, pair: Pair) -> Bool {
+  pair.reach(@people, @length) > @to_beat
+    and (not @must_be_workable or pair.is_workable(@people, @length))
+}
+
+fn Search.best_pair(self) -> Pair? {
+  claim if result is some(best) { @allows(best) }
+  claim every pair: Pair {
+    if @allows(pair) {
+      pair.reach(@people, @length) <= (result?.reach(@people, @length) else @to_beat)
+    }
+  }
+
+  if @to_beat >= @people.size { return none }
+  sessions = List.filled_by(quarters_per_week, start => @session_at(start))
+  var best: Pair? = none
+  var best_score = (@to_beat, false, (0, 0, 0))
+  for first in 0..quarters_per_week {
+    invariant best_score.0 == (best?.reach(@people, @length) else @to_beat)
+    invariant if best is some(pair) { @allows(pair) }
+    invariant every tried: Pair {
+      if tried.first < first and @allows(tried) { tried.reach(@people, @length) <= best_score.0 }
+    }
+
+    for second in first..quarters_per_week {
+      invariant best_score.0 == (best?.reach(@people, @length) else @to_beat)
+      invariant if best is some(pair) { @allows(pair) }
+      invariant every tried: Pair {
+        if (tried.first, tried.second) < (first, second) and @allows(tried) {
+          tried.reach(@people, @length) <= best_score.0
+        }
+      }
+
+      pair = Pair { first, second }
+      reach = @quick_reach(pair, sessions[first].answers, sessions[second].answers)
+      if reach <= @to_beat or reach < best_score.0 { continue }
+      is_workable = pair.is_workable(@people, @length)
+      if @must_be_workable and not is_workable { continue }
+      score = (reach, is_workable, comfort(sessions[first], sessions[second]))
+      if score > best_score {
+        best = pair
+        best_score = score
+      }
+    }
+  }
+
+  best
+}
+
+// There are over 200,000 pairs, so what's known about each start is worked out just once.
+type Session { answers: List<Mark>, head_count: Int, awkwardness: Int }
+
+fn Search.session_at(self, start: Quarter) -> Session {
+  Session {
+    answers: @people.map(guest => guest.answer(start, @length)),
+    head_count: head_count(@people, start, @length),
+    awkwardness: ranking.awkwardness(@people, start, @length),
+  }
+}
+
+fn Search.quick_reach(self, pair: Pair, first: [Mark], second: [Mark]) -> Int {
+  proved require first == @people.map(guest => guest.answer(pair.first, @length))
+  proved require second == @people.map(guest => guest.answer(pair.second, @length))
+  claim result == pair.reach(@people, @length)
+
+  var count = 0
+  for i, answer in first {
+    invariant count == @people[..i].count(guest => pair.reaches(guest, @length))
+
+    if answer != :busy or second[i] != :busy { count += 1 }
+  }
+
+  count
+}
+
+// Among pairs that reach as many, the better one has more people who are wholly free, then more who
+// can choose their session, and then kinder hours.
+fn comfort(first: Session, second: Session) -> (Int, Int, Int) {
+  var free = 0
+  for i, answer in first.answers {
+    if answer == :free or second.answers[i] == :free { free += 1 }
+  }
+
+  (free, first.head_count + second.head_count, -first.awkwardness - second.awkwardness)
+}

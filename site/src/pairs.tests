@@ -1,0 +1,56 @@
+import ./helpers { at, someone }
+
+fn times(found: Pair?) -> Text {
+  pair = found else return "none"
+  "{clock.day_and_time_text(pair.first)} + {clock.day_and_time_text(pair.second)}"
+}
+
+// Someone who's free from 9:00 to 10:00 on the given days.
+fn on(days: [Str], is_required: Bool = false) -> Person {
+  var guest = someone("Ada", is_required: is_required)
+  for day in days {
+    for step in 0..2 { guest.week[at("{day} 09:00") / 2 + step] = :free }
+  }
+
+  guest
+}
+
+test "the best pair needn't include the best single session" {
+  people = [
+    on(["Mon"]), on(["Mon", "Wed"]), on(["Mon", "Wed"]),
+    on(["Fri"]), on(["Fri", "Wed"]), on(["Fri", "Wed"]),
+  ]
+  expect times(widest(people, 4)) == "Mon 09:00 + Fri 09:00"
+}
+
+test "there's no pair when one session does as well" {
+  expect widest([], 4) is none
+  expect widest([on(["Mon", "Tue"]), on(["Tue", "Wed"])], 4) is none
+  expect widest([on(["Mon", "Tue"]), on(["Tue", "Wed"]), on([])], 4) is none
+}
+
+test "a tie goes to the pair that reaches the required people" {
+  people = [on(["Mon"]), on(["Tue"]), on(["Wed"], is_required: true)]
+  expect times(widest(people, 4)) == "Mon 09:00 + Wed 09:00"
+}
+
+test "the widest pair may miss a required person, but the workable one doesn't" {
+  people = [on(["Mon"]), on(["Mon"]), on(["Tue"]), on(["Tue"]), on(["Wed"], is_required: true)]
+  expect times(widest(people, 4)) == "Mon 09:00 + Tue 09:00"
+  expect times(widest_workable(people, 4, 1)) == "Mon 09:00 + Wed 09:00"
+  expect widest_workable(people, 4, 3) is none
+}
+
+test "sessions overlap only when that reaches more people" {
+  ada = someone("Ada", free: [("Mon 09:00", 2)])
+  brief = someone("Bo", free: [("Mon 09:30", 2)])
+  longer = someone("Bo", free: [("Mon 09:30", 3)])
+  expect times(widest([ada, longer], 4)) == "Mon 09:00 + Mon 10:00"
+  expect times(widest([ada, brief], 4)) == "Mon 09:00 + Mon 09:30"
+  expect widest_workable([ada, brief], 4, 1) is none
+}
+
+test "a tie goes to free time, and then to kind hours" {
+  bo = someone("Bo", free: [("Wed 03:00", 2), ("Thu 08:00", 2)], if_needed: [("Tue 09:00", 2)])
+  expect times(widest([on(["Mon"]), bo], 4)) == "Mon 09:00 + Thu 08:00"
+}
