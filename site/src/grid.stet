@@ -1,0 +1,28 @@
+// The frame of a week, with a column for each day.
+import ./clock { Quarter, quarters_per_day, quarters_per_hour }
+
+pub view WeekGrid(children: view()) {
+  <div class="week">
+    <div class="days" aria-hidden="true">
+      for day in clock.day_names { <span>{day}</span> }
+    </div>
+    <div class="hours" aria-hidden="true">
+      for time in 0..quarters_per_day by 2 * quarters_per_hour {
+        <span>{clock.time_text(time)}</span>
+      }
+    </div>
+    <div class="cells">children()</div>
+  </div>
+}
+
+// Something that's laid on the grid, within one day.
+pub view Placed(start: Quarter, length: Int, children: view(), ...div) {
+  <div
+    class="placed"
+    style.grid-column={start / quarters_per_day + 1}
+    style.grid-row="{start % quarters_per_day + 1} / span {length}"
+    ...
+  >
+    children()
+  </div>
+}

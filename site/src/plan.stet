@@ -1,0 +1,5 @@
+// All that the organizer has entered.
+import ./clock { Length }
+import ./person { Person }
+
+pub data Plan { title: Text = "", length: Length = 4, people: List<Person> = [] }

@@ -1,0 +1,27 @@
+header {
+  display: flex;
+  flex-wrap: wrap;
+  align-items: center;
+  gap: 0.5rem 1rem;
+  padding: 0.6rem 1rem;
+  border-bottom: 1px solid var(--border);
+}
+
+h1 {
+  display: flex;
+  align-items: center;
+  gap: 0.5rem;
+  min-width: 15.25rem;
+  font-size: 1.05rem;
+}
+
+h1 :global(svg) { color: var(--primary-text) }
+
+label {
+  display: flex;
+  align-items: center;
+  gap: 0.5rem;
+  color: var(--muted-foreground);
+  font-weight: 400;
+  white-space: nowrap;
+}
