@@ -31,6 +31,8 @@ main > section {
   overflow-y: auto;
 }
 
+h2, h3, p { margin: 0 }
+
 h2 { font-size: 1.05rem }
 
 hgroup p { font-size: 0.82rem }

@@ -1,11 +1,43 @@
-import test_tabs { css, open_blank_tab }
+import test_tabs { css, open_blank_tab, open_tab }
+import ./helpers { someone }
+import ./page_helpers { drawn, open_with }
 
 with test_tabs
 
-test "the week opens on the device's clock" {
+test "a first visit shows the example, on the device's clock" {
   tab = open_blank_tab()
   tab.set_time_zone("Asia/Kathmandu")
   tab.visit("/")
-  expect tab.is_visible("How many people are free, or could be, in UTC+5:45.")
-  expect tab.count(css(".heat")) > 0
+  expect tab.has_text(css(".stage hgroup"), "UTC+5:45")
+  expect tab.count(css(".roster li")) == 12
+}
+
+test "another clock moves the picture, and leaves the totals alone" {
+  tab = open_with([
+    someone("Ada", free: [("Mon 00:00", 3)], if_needed: [("Mon 01:30", 1)]),
+    someone("Bo", offset: 4, free: [("Mon 02:30", 1)]),
+  ])
+  totals: List<Text> = ["UTC · 3 free half hours", "UTC+1 · 1 free half hour"]
+  expect drawn(tab, ".heat") == ["Mon 00:00–01:30", "Mon 01:30–02:00"]
+  expect tab.texts(css(".heat")) == ["1", "2"]
+  expect tab.texts(css("li .detail")) == totals
+
+  tab.type("Show times in", "UTC−1")
+  expect drawn(tab, ".heat") == ["Mon 00:00–00:30", "Mon 00:30–01:00", "Sun 23:00–00:00"]
+  expect tab.texts(css(".heat")) == ["1", "2", "1"]
+  expect tab.texts(css("li .detail")) == totals
+
+  tab.type("Show times in", "UTC+5:45")
+  expect drawn(tab, ".heat") == ["Mon 05:45–07:15", "Mon 07:15–07:45"]
+  expect tab.texts(css("li .detail")) == totals
+}
+
+test "the title, the length and the clock are kept" {
+  tab = open_tab("/")
+  tab.type("Meeting name", "Retro")
+  tab.type("Length", "90 minutes")
+  tab.type("Show times in", "UTC+2")
+  tab.reload()
+  expect [tab.value("Meeting name"), tab.value("Length"), tab.value("Show times in")]
+    == ["Retro", "6", "8"]
 }

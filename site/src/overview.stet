@@ -18,11 +18,11 @@ pub view Overview() {
 }
 
 view Heat() {
-  live counts = blocks.of_week(blocks.overlay(state.plan.people, state.offset))
+  live counts = blocks.of_week(blocks.overlay(state.people, state.offset))
 
   for block in @counts key block.start {
     if block.value == 0 { continue }
-    percent = 100 * block.value / state.plan.people.size
+    percent = 100 * block.value / state.people.size
     <Placed
       start={block.start}
       length={block.length}

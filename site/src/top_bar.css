@@ -12,6 +12,7 @@ h1 {
   align-items: center;
   gap: 0.5rem;
   min-width: 15.25rem;
+  margin: 0;
   font-size: 1.05rem;
 }
 
@@ -24,4 +25,11 @@ label {
   color: var(--muted-foreground);
   font-weight: 400;
   white-space: nowrap;
+}
+
+.title {
+  flex: 1 1 9rem;
+  width: auto;
+  min-width: 0;
+  font-weight: 600;
 }

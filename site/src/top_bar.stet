@@ -1,12 +1,33 @@
 import icons { Icon }
+import ./clock { Length }
 import ./offset_select { OffsetSelect }
 import ./state
+
+const usual_lengths: List<Length> = [2, 3, 4, 6, 8, 12, 16]
 
 pub view TopBar() {
   <header>
     <h1><Icon name={icons.calendar_clock}/>"Find a Meeting Time"</h1>
+    <input
+      class="title"
+      aria-label="Meeting name"
+      placeholder="Name this meeting"
+      value={state.meeting.title}
+      on.change={state.set_title(value)}
+    />
+    <label>"Length" <LengthSelect/></label>
     <label>
       "Show times in" <OffsetSelect offset={state.offset} on.pick={state.show_times_in(value)}/>
     </label>
   </header>
+}
+
+view LengthSelect() {
+  <select value={state.length} on.change={state.set_length(value)}>
+    for length in 1..=clock.quarters_per_day {
+      if usual_lengths.has(length) or length == state.length {
+        <option value={length}>{clock.length_text(length)}</option>
+      }
+    }
+  </select>
 }

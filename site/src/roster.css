@@ -1,0 +1,55 @@
+.roster {
+  gap: 0.4rem;
+  padding: 0.6rem 0.5rem;
+  border-right: 1px solid var(--border);
+  background: var(--sidebar);
+}
+
+ul {
+  margin: 0;
+  padding: 0;
+  list-style: none;
+  overflow-y: auto;
+}
+
+.entry {
+  display: flex;
+  align-items: center;
+  justify-content: start;
+  gap: 0.6rem;
+  width: 100%;
+  padding: 0.4rem 0.5rem;
+  border-radius: var(--radius);
+  outline-offset: -2px;
+  line-height: 1.3;
+  text-align: start;
+  white-space: nowrap;
+}
+
+.entry:hover { background: var(--secondary) }
+
+.about { display: grid }
+
+.who {
+  display: flex;
+  align-items: baseline;
+  gap: 0.35rem;
+  min-width: 0;
+}
+
+b, small {
+  overflow: hidden;
+  text-overflow: ellipsis;
+}
+
+small {
+  color: var(--muted-foreground);
+  font-size: 0.75rem;
+}
+
+.star :global(svg) {
+  width: 0.75rem;
+  height: 0.75rem;
+  color: var(--warning-mark);
+  fill: currentColor;
+}
