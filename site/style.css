@@ -36,3 +36,24 @@ h2, h3, p { margin: 0 }
 h2 { font-size: 1.05rem }
 
 hgroup p { font-size: 0.82rem }
+
+.mark-free { background: var(--free) }
+
+.mark-if_needed { background: var(--if-needed) }
+
+.mark-busy { background: var(--accent) }
+
+/* The number or letter that ties a suggestion to its place on the grid. */
+.tag {
+  display: grid;
+  place-content: center;
+  min-width: 1.2rem;
+  height: 1.2rem;
+  border-radius: 1rem;
+  background: var(--foreground);
+  color: var(--background);
+  font-size: 0.7rem;
+  font-weight: 700;
+}
+
+.pair .tag { background: var(--pair) }

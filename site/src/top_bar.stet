@@ -1,9 +1,9 @@
 import icons { Icon }
-import ./clock { Length }
+import ./clock
 import ./offset_select { OffsetSelect }
 import ./state
 
-const usual_lengths: List<Length> = [2, 3, 4, 6, 8, 12, 16]
+const usual_lengths: List<Int> = [2, 3, 4, 6, 8, 12, 16]
 
 pub view TopBar() {
   <header>

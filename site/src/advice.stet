@@ -1,0 +1,56 @@
+// All that the page recommends for a plan.
+import ./clock { Length, Quarter }
+import ./pairs { Pair }
+import ./person { Person, is_available }
+import ./ranking { head_count }
+
+pub data Advice {
+  singles: List<Quarter>,
+  pair: Pair?,
+  // This is offered too when `pair` misses a required person, or its sessions overlap.
+  fallback: Pair?,
+}
+
+spec fn suits_everyone(people: [Person], start: Quarter, length: Length) -> Bool {
+  people.size > 0 and every guest in people { is_available(guest, start, length) }
+}
+
+// These claims are about what would harm the organizer, however the times were ranked.
+pub fn advise(people: [Person], length: Length) -> Advice {
+  // A required person isn't busy for even a minute of a suggested session.
+  claim every start in result.singles {
+    every guest in people { not guest.is_required or is_available(guest, start, length) }
+  }
+
+  // People who could all meet at once are never split up, or offered a worse time first.
+  claim every start: Quarter {
+    if suits_everyone(people, start, length) {
+      result.pair is none
+        and result.fallback is none
+        and result.singles.size > 0
+        and suits_everyone(people, result.singles[0], length)
+    }
+  }
+
+  singles = ranking.suggestions(people, length)
+  pair = pairs.widest(people, length)
+  if pair is some(widest) and not widest.is_workable(people, length) {
+    to_beat = singles.first().map(start => head_count(people, start, length)) else 0
+    return Advice { singles, pair, fallback: pairs.widest_workable(people, length, to_beat) }
+  }
+
+  Advice { singles, pair, fallback: none }
+}
+
+// Those who have no stretch of time that's long enough, anywhere in the week.
+pub fn unreachable(people: [Person], length: Length) -> List<Person> {
+  people.filter(guest => not has_any_time(guest, length))
+}
+
+fn has_any_time(guest: Person, length: Length) -> Bool {
+  for start in 0..clock.quarters_per_week {
+    if guest.answer(start, length) != :busy { return true }
+  }
+
+  false
+}

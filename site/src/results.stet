@@ -1,0 +1,94 @@
+// The verdict, the pair of sessions and the ranked times.
+import ./clock { Quarter }
+import ./pairs { Pair }
+import ./person { Mark, Person }
+import ./ranking
+import ./state
+import ./words
+
+pub view Results() {
+  live verdict = words.verdict(state.people, state.length, state.found)
+
+  <section class="results" aria-label="Suggestions">
+    <hgroup role="status"><h2>{@verdict.headline}</h2> <p>{@verdict.detail}</p></hgroup>
+    if state.found.pair is some(pair) {
+      <PairCard title="Two sessions" pair={pair} letters={("A", "B")}/>
+    }
+    if state.found.fallback is some(pair) {
+      <PairCard title="Or, without that catch" pair={pair} letters={("C", "D")}/>
+    }
+    if not state.people.is_empty() { <Singles/> }
+  </section>
+}
+
+view PairCard(title: Str, pair: Pair, letters: (Str, Str)) {
+  live missed = state.people.filter(guest => not pair.reaches(guest, state.length))
+  live required = @missed.filter(guest => guest.is_required)
+
+  <button class="plain choice pair">
+    <span class="line">
+      <b>{title}</b>
+      <span class="count">
+        "{pair.reach(state.people, state.length)} of {state.people.size} together"
+      </span>
+    </span>
+    <Session tag={letters.0} start={pair.first}/>
+    <Session tag={letters.1} start={pair.second}/>
+    <Names label="Would miss both" people={@missed}/>
+    if not @required.is_empty() {
+      <span class="catch">"This leaves out someone who’s required: {words.names(@required)}."</span>
+    }
+    if clock.overlap(pair.first, pair.second, state.length) {
+      <span class="catch">"These overlap, so they need two hosts."</span>
+    }
+  </button>
+}
+
+view Singles() {
+  live required = state.people.filter(guest => guest.is_required)
+
+  <hgroup class="singles-heading">
+    <h3>"Best single times"</h3>
+    if not @required.is_empty() {
+      subject = if state.listed.is_empty() { "No time" } else { "Each one" }
+      <p>"{subject} includes {words.names(@required)}."</p>
+    }
+  </hgroup>
+  <ol>
+    for index, start in state.listed key start {
+      <li><button class="plain choice"><Session tag="{index + 1}" start={start}/></button></li>
+    }
+  </ol>
+  if state.listed.size < state.found.singles.size {
+    <button class="ghost" on.click={state.list_more()}>"Show more times"</button>
+  }
+}
+
+view Session(tag: Str, start: Quarter) {
+  fn who(answer: Mark) -> List<Person> {
+    ranking.who_answers(state.people, start, state.length, answer)
+  }
+
+  <span class="session">
+    <span class="tag">{tag}</span>
+    <span class="line">
+      <b class="when">{clock.span_text(clock.to_local(start, state.offset), state.length)}</b>
+      <span class="count">
+        "{ranking.head_count(state.people, start, state.length)} of {state.people.size}"
+      </span>
+    </span>
+    <span class="pips" aria-hidden="true">
+      for answer in Mark.all {
+        for seat in 0..who(answer).size { <i class="mark-{answer.name}"></i> }
+      }
+    </span>
+    <Names label="Would miss" people={who(:busy)}/>
+    <Names label="If needed" people={who(:if_needed)}/>
+  </span>
+}
+
+view Names(label: Str, people: [Person]) {
+  if not people.is_empty() {
+    <span class="names"><span>"{label}: "</span>{words.names(people)}</span>
+  }
+}

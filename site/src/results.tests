@@ -1,0 +1,78 @@
+import test_tabs { BrowserTab, css }
+import ./helpers { someone }
+import ./page_helpers { open_with }
+
+with test_tabs
+
+fn verdict(tab: BrowserTab) -> Text { tab.texts(css(".results [role=status] > *")).join(" / ") }
+
+test "times are ranked on the chosen clock, with who would miss each" {
+  tab = open_with([
+    someone("Ada", is_required: true, free: [("Mon 14:00", 2), ("Tue 14:00", 3)]),
+    someone("Bo", offset: -20, free: [("Wed 09:00", 2)], if_needed: [("Tue 09:00", 3)]),
+    someone("Cy", offset: 22, free: [("Tue 19:30", 2), ("Wed 19:30", 2)]),
+  ])
+  expect verdict(tab) == "Everyone can meet / One session is enough."
+  expect tab.count(css(".results .pair")) == 0
+  expect tab.texts(css("ol .when")) == ["Tue 14:00–15:00", "Mon 14:00–15:00"]
+  expect tab.texts(css("ol .count")) == ["3 of 3", "1 of 3"]
+  expect tab.texts(css("ol .names")) == ["If needed: Bo", "Would miss: Bo and Cy"]
+  expect Mark.all.map(mark => tab.count(css("ol .mark-{mark.name}"))) == [3, 1, 2]
+  expect tab.is_visible("Each one includes Ada.")
+
+  tab.type("Show times in", "UTC+10")
+  expect tab.texts(css("ol .when")) == ["Wed 00:00–01:00", "Tue 00:00–01:00"]
+  tab.type("Length", "90 minutes")
+  expect tab.texts(css("ol .when")) == ["Wed 00:00–01:30"]
+  expect verdict(tab)
+    == "No time suits everyone / Cy can’t spare 90 minutes at any time. "
+      + "A second session wouldn’t reach anyone more."
+}
+
+test "two sessions are proposed when the required people share no time" {
+  tab = open_with([
+    someone("Ada", is_required: true, free: [("Mon 09:00", 2)]),
+    someone("Bo", offset: 36, is_required: true, free: [("Tue 09:00", 2)]),
+  ])
+  expect verdict(tab)
+    == "No time suits everyone / Ada and Bo are required, but share no time. "
+      + "Two sessions reach everyone."
+  expect tab.texts(css(".pair .when")) == ["Mon 09:00–10:00", "Tue 00:00–01:00"]
+  expect tab.texts(css(".pair .count")) == ["2 of 2 together", "1 of 2", "1 of 2"]
+  expect tab.count(css("ol li")) == 0 and tab.is_visible("No time includes Ada and Bo.")
+  expect tab.count(css(".catch")) == 0
+}
+
+test "a pair that leaves out a required person says so, and comes with one that doesn't" {
+  tab = open_with([
+    someone("Ada", free: [("Mon 09:00", 2)]),
+    someone("Bo", free: [("Mon 09:00", 2)]),
+    someone("Cy", free: [("Tue 09:00", 2)]),
+    someone("Di", free: [("Tue 09:00", 2)]),
+    someone("Ed", is_required: true, free: [("Wed 09:00", 2)]),
+  ])
+  expect verdict(tab) == "No time suits everyone / Two sessions reach 4 of 5 at most."
+  expect tab.texts(css(".catch")) == ["This leaves out someone who’s required: Ed."]
+  expect tab.texts(css(".pair > .names")) == ["Would miss both: Ed", "Would miss both: Cy and Di"]
+  expect tab.texts(css(".pair > .line .count")) == ["4 of 5 together", "3 of 5 together"]
+  expect tab.texts(css("ol .when")) == ["Wed 09:00–10:00"]
+}
+
+test "sessions that overlap say so" {
+  tab = open_with([
+    someone("Ada", free: [("Mon 09:00", 2)]),
+    someone("Bo", free: [("Mon 09:30", 2)]),
+  ])
+  expect tab.texts(css(".catch")) == ["These overlap, so they need two hosts."]
+}
+
+test "more times are shown on request" {
+  tab = open_with([someone("Ada", free: [("Mon 09:00", 14)])])
+  expect tab.count(css("ol li")) == 5
+  tab.click("Show more times")
+  expect tab.count(css("ol li")) == 7 and not tab.is_visible("Show more times")
+}
+
+test "an empty plan says what it needs" {
+  expect verdict(open_with([])) == "No times yet / Times appear once someone has 1 hour to spare."
+}

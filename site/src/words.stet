@@ -1,0 +1,45 @@
+// The sentences that sum up a plan.
+import ./advice { Advice }
+import ./clock { Length }
+import ./person { Person }
+import ./ranking
+
+pub fn names(people: [Person]) -> Text {
+  all = people.map(guest => guest.name)
+  if all.size < 2 { return all.join("") }
+  "{all[..all.size - 1].join(", ")} and {all[all.size - 1]}"
+}
+
+pub data Verdict { headline: Text, detail: Text }
+
+pub fn verdict(people: [Person], length: Length, found: Advice) -> Verdict {
+  stuck = advice.unreachable(people, length)
+  if stuck.size == people.size {
+    return Verdict {
+      headline: "No times yet",
+      detail: "Times appear once someone has {clock.length_text(length)} to spare.",
+    }
+  }
+
+  if found.singles.first() is some(best)
+      and ranking.head_count(people, best, length) == people.size {
+    return Verdict { headline: "Everyone can meet", detail: "One session is enough." }
+  }
+
+  var reasons = List<Text>()
+  if not stuck.is_empty() {
+    reasons.push("{names(stuck)} can’t spare {clock.length_text(length)} at any time.")
+  }
+
+  if found.singles.is_empty() and not stuck.any(guest => guest.is_required) {
+    reasons.push("{names(people.filter(it => it.is_required))} are required, but share no time.")
+  }
+
+  reasons.push(match found.pair?.reach(people, length) {
+    none => "A second session wouldn’t reach anyone more."
+    some(reach) if reach == people.size => "Two sessions reach everyone."
+    some(reach) => "Two sessions reach {reach} of {people.size} at most."
+  })
+
+  Verdict { headline: "No time suits everyone", detail: reasons.join(" ") }
+}
