@@ -28,6 +28,30 @@ ul {
 
 .entry:hover { background: var(--secondary) }
 
+.entry[aria-current="true"] {
+  background: var(--selected);
+  box-shadow: inset 0 0 0 1px color-mix(in oklab, var(--primary) 40%, transparent);
+}
+
+.everyone {
+  flex: none;
+  padding-block: 0.6rem;
+}
+
+.everyone :global(svg) {
+  width: 2rem;
+  color: var(--primary-text);
+}
+
+form {
+  display: flex;
+  flex-flow: row nowrap;
+  gap: 0.4rem;
+  padding: 0.25rem 0.5rem;
+}
+
+input { min-width: 0 }
+
 .about { display: grid }
 
 .who {

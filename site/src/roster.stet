@@ -3,18 +3,29 @@ import avatar { Avatar }
 import icons { Icon }
 import ./clock
 import ./person { Person }
+import ./plan
 import ./state
 
 pub view Roster() {
   <section class="roster" aria-label="People">
+    <button
+      class="plain entry everyone"
+      aria-current={state.selected is none}
+      on.click={state.select(none)}
+    >
+      <Icon name={icons.users}/>
+      <b>"Everyone"</b>
+      <small>{state.people.size.with_noun("person", "people")}</small>
+    </button>
     <ul>
-      for index, guest in state.people key index { <li><Entry guest={guest}/></li> }
+      for index, guest in state.people key index { <li><Entry index={index} guest={guest}/></li> }
     </ul>
+    <AddPeople/>
   </section>
 }
 
-view Entry(guest: Person) {
-  <button class="plain entry">
+view Entry(index: Int, guest: Person) {
+  <button class="plain entry" aria-current={state.selected == index} on.click={state.select(index)}>
     <Avatar name={guest.name} aria-hidden="true"/>
     <span class="about">
       <span class="who">
@@ -32,4 +43,25 @@ view Entry(guest: Person) {
       </small>
     </span>
   </button>
+}
+
+view AddPeople() {
+  var typed = ""
+  live names = plan.read_names(@typed)
+
+  fn add() {
+    state.add_people(@names)
+    @typed = ""
+  }
+
+  <form on.submit={add()}>
+    <input
+      id="add-people"
+      aria-label="Add people"
+      placeholder="Add names: Ann, Bo…"
+      autocomplete="off"
+      value={edit @typed}
+    />
+    <button disabled={@names.is_empty()}>"Add"</button>
+  </form>
 }

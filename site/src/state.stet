@@ -1,13 +1,15 @@
 // The plan, which is kept in the browser, and how it's being looked at.
 import storage
+import extra/undo { History }
 import ./advice
 import ./clock { Length, Offset }
 import ./example
+import ./person { Person }
 import ./plan { Plan }
 
 const times_per_page = 5
 
-live saved_plan = storage.slot("plan", example.team)
+live saved_plan = storage.slot("plan", example.team, on.outside_change: follow_other_tab())
 live saved_offset = storage.slot<Offset>("offset", 0)
 var device_offset = Offset.of(Window.utc_offset_minutes() / clock.minutes_per_quarter) else 0
 
@@ -27,8 +29,77 @@ pub fn list_more() { @list_limit += times_per_page }
 
 pub fn show_times_in(chosen: Offset) { @saved_offset.set(chosen) }
 
-fn save(changed: Plan) { @saved_plan.set(changed) }
+// The position of the person whose week is open, or none for everyone's.
+pub var selected: Int? = none
+pub live selected_person: Person? = if @selected is some(index) { @people.get(index) } else { none }
+
+pub fn select(index: Int?) { @selected = index }
+
+// A step remembers whose week was open, so that Undo shows what it takes back.
+data Step { meeting: Plan, selected: Int? }
+
+var history = History<Step>.new(max_steps: 200)
+pub live can_undo = @history.can_undo()
+pub live can_redo = @history.can_redo()
+
+fn current_step() -> Step { Step { meeting: @meeting, selected: @selected } }
+
+fn save(changed: Plan) {
+  if changed == @meeting { return }
+  @history.record(current_step())
+  @saved_plan.set(changed)
+}
+
+pub fn undo_step() {
+  var step = current_step()
+  if @history.undo(edit step) { restore(step) }
+}
+
+pub fn redo_step() {
+  var step = current_step()
+  if @history.redo(edit step) { restore(step) }
+}
+
+fn restore(step: Step) {
+  @saved_plan.set(step.meeting)
+  @selected = step.selected
+}
+
+// Undo would erase the other tab's work, and someone else may now be at the selected position.
+fn follow_other_tab() {
+  @history.clear()
+  @selected = none
+}
 
 pub fn set_title(title: Str) { save(Plan { ..@meeting, title: title.trim() }) }
 
 pub fn set_length(chosen: Length) { save(Plan { ..@meeting, length: chosen }) }
+
+pub fn add_people(names: [Text]) {
+  first = @people.size
+  var changed = copy @meeting
+  for name in names { changed.add(name, @offset) }
+  save(changed)
+  @selected = first
+}
+
+pub fn change_person(change: fn(edit Person)) {
+  index = @selected else return
+  var changed = copy @meeting
+  change(edit changed.people[index])
+  save(changed)
+}
+
+pub fn rename(typed: Str) {
+  if typed.is_blank() or @selected_person?.name == typed.trim() { return }
+  name = @meeting.unused_name(typed.trim())
+  change_person(it => it.name = name)
+}
+
+pub fn remove_person() {
+  index = @selected else return
+  var changed = copy @meeting
+  _ = changed.people.remove(index)
+  save(changed)
+  @selected = none
+}

@@ -33,3 +33,8 @@ label {
   min-width: 0;
   font-weight: 600;
 }
+
+.buttons {
+  display: flex;
+  gap: 0.25rem;
+}

@@ -19,6 +19,26 @@ pub view TopBar() {
     <label>
       "Show times in" <OffsetSelect offset={state.offset} on.pick={state.show_times_in(value)}/>
     </label>
+    <div class="buttons">
+      <button
+        class="ghost icon"
+        aria-label="Undo"
+        data-tip="Undo"
+        disabled={not state.can_undo}
+        on.click={state.undo_step()}
+      >
+        <Icon name={icons.undo_2}/>
+      </button>
+      <button
+        class="ghost icon"
+        aria-label="Redo"
+        data-tip="Redo"
+        disabled={not state.can_redo}
+        on.click={state.redo_step()}
+      >
+        <Icon name={icons.redo_2}/>
+      </button>
+    </div>
   </header>
 }
 

@@ -1,0 +1,13 @@
+.details {
+  display: flex;
+  flex-wrap: wrap;
+  align-items: end;
+  gap: 0.5rem 0.6rem;
+}
+
+.grows {
+  flex: 1 1 7.5rem;
+  min-width: 0;
+}
+
+.required { margin-bottom: 0.35rem }

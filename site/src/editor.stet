@@ -1,0 +1,38 @@
+// One person's details and week.
+import icons { Icon }
+import ./offset_select { OffsetSelect }
+import ./person { Person }
+import ./state
+
+pub view Editor(guest: Person) {
+  <section class="stage" aria-label="{guest.name}’s week"><Details guest={guest}/></section>
+}
+
+view Details(guest: Person) {
+  <div class="details">
+    <label class="grows">
+      "Name" <input value={guest.name} autocomplete="off" on.change={state.rename(value)}/>
+    </label>
+    <label>
+      "Clock offset"
+      <OffsetSelect offset={guest.offset} on.pick={state.change_person(it => it.offset = value)}/>
+    </label>
+    <label class="required">
+      <input
+        type="checkbox"
+        role="switch"
+        checked={guest.is_required}
+        on.change={state.change_person(it => it.is_required = checked)}
+      />
+      "Required"
+    </label>
+    <button
+      class="ghost icon"
+      aria-label="Remove {guest.name}"
+      data-tip="Remove {guest.name}"
+      on.click={state.remove_person()}
+    >
+      <Icon name={icons.trash_2}/>
+    </button>
+  </div>
+}

@@ -1,0 +1,77 @@
+import test_tabs { css, open_tab }
+import ./helpers { someone }
+import ./page_helpers { open_with }
+
+with test_tabs
+
+test "people are added on the clock that's showing, one or several at a time" {
+  tab = open_with([])
+  tab.type("Show times in", "UTC+2")
+  tab.type("Add people", " , ")
+  expect tab.is_disabled("Add")
+  tab.type("Add people", " Ada, ,Bo ")
+  tab.press("enter")
+  tab.press("enter")
+  expect tab.texts(css(".roster li b")) == ["Ada", "Bo"]
+  expect tab.texts(css("li .detail")) == ["UTC+2 · 0 free half hours", "UTC+2 · 0 free half hours"]
+  expect tab.value("Name") == "Ada" and tab.value("Add people") == ""
+}
+
+test "a name can't be blank, or the same as another" {
+  tab = open_with([someone("Ada"), someone("Bo")])
+  tab.click(css(".entry", showing: "Bo"))
+  tab.type("Name", " ")
+  tab.press("enter")
+  expect tab.value("Name") == "Bo"
+  tab.type("Name", "Bo ")
+  tab.press("enter")
+  expect tab.value("Name") == "Bo"
+  tab.type("Name", "Ada")
+  tab.type("Add people", "Ada")
+  tab.click("Add")
+  expect tab.texts(css(".roster li b")) == ["Ada", "Ada 2", "Ada 3"]
+}
+
+test "a name that's left half typed goes to the right person" {
+  tab = open_with([someone("Ada"), someone("Bo")])
+  tab.click(css(".entry", showing: "Ada"))
+  tab.type("Name", "Adele")
+  tab.click(css(".entry", showing: "Bo"))
+  expect tab.texts(css(".roster li b")) == ["Adele", "Bo"] and tab.value("Name") == "Bo"
+}
+
+test "a new offset keeps the person's local hours, and being required narrows the times" {
+  tab = open_with([
+    someone("Ada", free: [("Mon 09:00", 2)]),
+    someone("Bo", free: [("Mon 09:00", 2)]),
+  ])
+  tab.click(css(".entry", showing: "Bo"))
+  tab.type("Clock offset", "UTC−5")
+  expect tab.texts(css("ol .when")) == ["Mon 09:00–10:00", "Mon 14:00–15:00"]
+  tab.click(css("[role=switch]"))
+  expect tab.texts(css("ol .when")) == ["Mon 14:00–15:00"]
+}
+
+test "a removal can be undone and redone" {
+  tab = open_with([someone("Ada"), someone("Bo"), someone("Cy")])
+  expect tab.is_disabled("Undo")
+  tab.click(css(".entry", showing: "Bo"))
+  tab.click("Remove Bo")
+  expect tab.texts(css(".roster li b")) == ["Ada", "Cy"]
+  tab.click("Undo")
+  expect tab.texts(css(".roster li b")) == ["Ada", "Bo", "Cy"] and tab.value("Name") == "Bo"
+  tab.click("Redo")
+  tab.reload()
+  expect tab.texts(css(".roster li b")) == ["Ada", "Cy"]
+}
+
+test "another tab's change can't be undone from here, or put someone else in the editor" {
+  first = open_with([someone("Ada"), someone("Bo")])
+  second = open_tab("/")
+  first.click(css(".entry", showing: "Ada"))
+  first.type("Length", "2 hours")
+  second.click(css(".entry", showing: "Ada"))
+  second.click("Remove Ada")
+  expect first.texts(css(".roster li b")) == ["Bo"] and first.value("Length") == "8"
+  expect first.is_disabled("Undo") and first.count(css(".details")) == 0
+}
