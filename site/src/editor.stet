@@ -1,11 +1,15 @@
 // One person's details and week.
 import icons { Icon }
 import ./offset_select { OffsetSelect }
+import ./painter { Painter }
 import ./person { Person }
 import ./state
 
 pub view Editor(guest: Person) {
-  <section class="stage" aria-label="{guest.name}’s week"><Details guest={guest}/></section>
+  <section class="stage" aria-label="{guest.name}’s week">
+    <Details guest={guest}/>
+    <Painter guest={guest}/>
+  </section>
 }
 
 view Details(guest: Person) {

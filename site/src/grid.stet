@@ -1,7 +1,7 @@
 // The frame of a week, with a column for each day.
 import ./clock { Quarter, quarters_per_day, quarters_per_hour }
 
-pub view WeekGrid(children: view()) {
+pub view WeekGrid(children: view(), ...div) {
   <div class="week">
     <div class="days" aria-hidden="true">
       for day in clock.day_names { <span>{day}</span> }
@@ -11,7 +11,7 @@ pub view WeekGrid(children: view()) {
         <span>{clock.time_text(time)}</span>
       }
     </div>
-    <div class="cells">children()</div>
+    <div class="cells" ...>children()</div>
   </div>
 }
 
@@ -25,4 +25,14 @@ pub view Placed(start: Quarter, length: Int, children: view(), ...div) {
   >
     children()
   </div>
+}
+
+// The quarter hour at the pointer, or the nearest one if it's been dragged off the grid.
+pub fn time_under(event: PointerEvent) -> Quarter {
+  day = part_at(event.x / event.width, clock.days_per_week)
+  day * quarters_per_day + part_at(event.y / event.height, quarters_per_day)
+}
+
+fn part_at(fraction: F64, parts: Int) -> Int {
+  (fraction * F64(parts)).floor().to_int_clamped(0, parts - 1)
 }

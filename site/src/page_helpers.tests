@@ -1,6 +1,7 @@
 import json
 import test_tabs { BrowserTab, css, open_blank_tab }
 import ./clock
+import ./helpers { at }
 import ./person { Person }
 import ./plan { Plan }
 
@@ -10,6 +11,14 @@ pub fn open_with(people: List<Person>) -> BrowserTab {
   tab.store(:local, "plan", json.encode(Plan { people }))
   tab.visit("/")
   tab
+}
+
+// Moves the pointer to the middle of a quarter hour on the grid.
+pub fn point_at(tab: BrowserTab, time: Str) {
+  grid = tab.bounding_box(css(".cells"))
+  x = (F64(at(time) / 96) + 0.5) * grid.width / 7.0
+  y = (F64(at(time) % 96) + 0.5) * grid.height / 96.0
+  tab.point_at(css(".cells"), x, y)
 }
 
 // Reads back, from their pixels, the spans of time that some elements cover on the grid.

@@ -1,0 +1,105 @@
+// The brushes, and the grid that they mark one person's week on.
+import ./blocks
+import ./brush { Area }
+import ./clock { Offset }
+import ./grid { Placed, WeekGrid, time_under }
+import ./person { Mark, Person }
+import ./state
+
+// These two carry over from one person to the next.
+var mark = Mark.free
+var is_on_own_clock = true
+
+pub fn choose_brush(chosen: Mark) { @mark = chosen }
+
+fn paint(area: Area, offset: Offset, with_mark: Mark) {
+  state.change_person(it => it = brush.painted(it, area, offset, with_mark))
+}
+
+pub view Painter(guest: Person) {
+  live offset: Offset = if @is_on_own_clock { guest.offset } else { state.offset }
+
+  <div class="tools">
+    <Brushes/>
+    <button class="ghost end" on.click={paint(brush.weekdays(9, 17), guest.offset, :free)}>
+      "Free weekdays 9–17"
+    </button>
+    <button class="ghost" on.click={paint(brush.whole_week, guest.offset, :busy)}>"Clear"</button>
+  </div>
+  <Canvas guest={guest} offset={@offset}/>
+  <div class="tools">
+    <small>"Drag to brush half hours. This grid is in {clock.offset_text(@offset)}."</small>
+    if guest.offset != state.offset {
+      <button class="link end" on.click={@is_on_own_clock = not @is_on_own_clock}>
+        if @is_on_own_clock {
+          "See it in {clock.offset_text(state.offset)}"
+        } else {
+          "See it on their clock"
+        }
+      </button>
+    }
+  </div>
+}
+
+view Brushes() {
+  <div class="segmented" role="group" aria-label="Brush">
+    for choice in Mark.all {
+      <button aria-pressed={@mark == choice} on.click={choose_brush(choice)}>
+        <i class="swatch mark-{choice.name}"></i>
+        {choice.label}
+      </button>
+    }
+  </div>
+}
+
+data Stroke { area: Area, pointer: Int }
+
+// A stroke is only drawn until it's let go, so one that's interrupted changes nothing.
+view Canvas(guest: Person, offset: Offset) {
+  var stroke: Stroke? = none
+  live shown = if @stroke is some(held) {
+    brush.painted(guest, held.area, offset, @mark)
+  } else {
+    guest
+  }
+
+  fn begin(event: PointerEvent) {
+    if event.button != 0 { return }
+    time = time_under(event)
+    @stroke = Stroke { area: Area { from: time, to: time }, pointer: event.id }
+  }
+
+  fn extend(event: PointerEvent) {
+    if edit @stroke is some(held) and held.pointer == event.id { held.area.to = time_under(event) }
+  }
+
+  fn finish(event: PointerEvent) {
+    if @stroke?.pointer != event.id { return }
+    if @stroke.take() is some(held) { paint(held.area, offset, @mark) }
+  }
+
+  <WeekGrid
+    class="canvas"
+    tabindex="0"
+    role="application"
+    aria-label="{guest.name}’s half hours"
+    on.pointerdown={begin(event)}
+    on.pointermove={extend(event)}
+    on.pointerup={finish(event)}
+    on.pointercancel={@stroke = none}
+    on.keydown.escape={@stroke = none}
+  >
+    <Marks guest={@shown} offset={offset}/>
+  </WeekGrid>
+}
+
+view Marks(guest: Person, offset: Offset) {
+  for block in blocks.of_week(guest.seen_from(offset)) key block.start {
+    if block.value == :busy { continue }
+    <Placed start={block.start} length={block.length} class="marked mark-{block.value.name}">
+      if block.length > 1 {
+        "{clock.time_text(block.start)}–{clock.time_text(clock.wrap(block.start + block.length))}"
+      }
+    </Placed>
+  }
+}
