@@ -4,11 +4,11 @@
 
 /* This sheet has the colors and the page's frame. Each view's own rules are beside it, in src/. */
 :root {
-  --heat-low: light-dark(#f6f9dd, #182328);
-  --heat-high: light-dark(#00535e, #6ff0b4);
+  --heat-low: light-dark(#f5f8dc, #1b2230);
+  --heat-high: light-dark(#00a99d, #0b8459);
   --free: light-dark(#7fd3ae, #1c7a5b);
   --if-needed: repeating-linear-gradient(135deg, light-dark(#fbe7ad, #5c4716) 0 4px, light-dark(#f6d680, #73591b) 4px 8px);
-  --pair: light-dark(#c2410c, #ffa06b);
+  --pair: light-dark(#6d35d6, #c5a8ff);
 }
 
 .app {
@@ -55,5 +55,3 @@ hgroup p { font-size: 0.82rem }
   font-size: 0.7rem;
   font-weight: 700;
 }
-
-.pair .tag { background: var(--pair) }

@@ -25,7 +25,26 @@ header {
   display: grid;
   place-content: center;
   background: color-mix(in oklch, var(--heat-high) var(--share), var(--heat-low));
-  color: light-dark(#062722, #fff);
 }
 
-.heat.strong { color: light-dark(#fff, #04201b) }
+.overlay { cursor: pointer }
+
+.empty { margin: auto }
+
+/* The height is fixed, so that the grid doesn't move under the pointer as the words change. */
+footer {
+  display: flex;
+  flex: none;
+  align-items: center;
+  gap: 0.75rem;
+  height: 3.3rem;
+}
+
+.readout {
+  display: grid;
+  flex: 1;
+  max-height: 100%;
+  overflow-y: auto;
+  font-size: 0.8rem;
+  line-height: 1.35;
+}

@@ -3,6 +3,7 @@ import ./blocks
 import ./brush { Area }
 import ./clock { Offset }
 import ./grid { Placed, WeekGrid, time_under }
+import ./markers { Markers }
 import ./person { Mark, Person }
 import ./state
 
@@ -90,6 +91,7 @@ view Canvas(guest: Person, offset: Offset) {
     on.keydown.escape={@stroke = none}
   >
     <Marks guest={@shown} offset={offset}/>
+    <Markers offset={offset}/>
   </WeekGrid>
 }
 

@@ -60,6 +60,16 @@ pub fn Person.answer(self, start: Quarter, length: Length) -> Mark {
   worst
 }
 
+// The session that suits the person best, or none if they can't come to any.
+pub fn Person.best_session(self, starts: [Quarter], length: Length) -> Quarter? {
+  claim (result is none) == every start in starts { not is_available(self, start, length) }
+  claim if result is some(start) { starts.has(start) and is_available(self, start, length) }
+
+  free = starts.first_where(start => @answer(start, length) == :free)
+  if free is not none { return free }
+  starts.first_where(start => @answer(start, length) == :if_needed)
+}
+
 // The person's mark for each quarter hour of the week, as another clock tells it.
 pub fn Person.seen_from(self, offset: Offset) -> List<Mark> {
   claim result.size == quarters_per_week

@@ -41,6 +41,13 @@ ol {
   background: color-mix(in oklab, var(--pair) 5%, var(--card));
 }
 
+.pair .tag { background: var(--pair) }
+
+.choice[aria-pressed="true"] {
+  border-color: var(--foreground);
+  box-shadow: 0 0 0 1px var(--foreground);
+}
+
 .session {
   display: grid;
   grid-template-columns: auto minmax(0, 1fr);

@@ -3,6 +3,7 @@ import ./clock { Quarter }
 import ./pairs { Pair }
 import ./person { Mark, Person }
 import ./ranking
+import ./spotlight
 import ./state
 import ./words
 
@@ -25,7 +26,7 @@ view PairCard(title: Str, pair: Pair, letters: (Str, Str)) {
   live missed = state.people.filter(guest => not pair.reaches(guest, state.length))
   live required = @missed.filter(guest => guest.is_required)
 
-  <button class="plain choice pair">
+  <Choice class="pair" starts={[pair.first, pair.second]}>
     <span class="line">
       <b>{title}</b>
       <span class="count">
@@ -41,6 +42,17 @@ view PairCard(title: Str, pair: Pair, letters: (Str, Str)) {
     if clock.overlap(pair.first, pair.second, state.length) {
       <span class="catch">"These overlap, so they need two hosts."</span>
     }
+  </Choice>
+}
+
+view Choice(starts: List<Quarter>, children: view(), ...button) {
+  <button
+    class="plain choice"
+    aria-pressed={spotlight.picked == starts}
+    on.click={spotlight.pick(starts)}
+    ...
+  >
+    children()
   </button>
 }
 
@@ -56,7 +68,7 @@ view Singles() {
   </hgroup>
   <ol>
     for index, start in state.listed key start {
-      <li><button class="plain choice"><Session tag="{index + 1}" start={start}/></button></li>
+      <li><Choice starts={[start]}><Session tag="{index + 1}" start={start}/></Choice></li>
     }
   </ol>
   if state.listed.size < state.found.singles.size {

@@ -77,3 +77,12 @@ small {
   color: var(--warning-mark);
   fill: currentColor;
 }
+
+.answer {
+  display: inline-block;
+  padding-inline: 0.4rem;
+  border-radius: 4px;
+  font-variant-numeric: tabular-nums;
+}
+
+.answer:not(.mark-busy) { color: var(--foreground) }

@@ -4,6 +4,7 @@ import icons { Icon }
 import ./clock
 import ./person { Person }
 import ./plan
+import ./spotlight
 import ./state
 
 pub view Roster() {
@@ -37,12 +38,22 @@ view Entry(index: Int, guest: Person) {
         }
         <small>{guest.city}</small>
       </span>
-      <small class="detail">
-        free = guest.free_half_hours(state.offset).with_noun("free half hour", "free half hours")
-        "{clock.offset_text(guest.offset)} · {free}"
-      </small>
+      <small class="detail"><Detail guest={guest}/></small>
     </span>
   </button>
+}
+
+view Detail(guest: Person) {
+  if spotlight.starts.first() is some(first) {
+    start = guest.best_session(spotlight.starts, state.length) else first
+    answer = guest.answer(start, state.length)
+    <span class="answer mark-{answer.name}">
+      "{clock.day_and_time_text(clock.to_local(start, guest.offset))} · {answer.label}"
+    </span>
+  } else {
+    free = guest.free_half_hours(state.offset).with_noun("free half hour", "free half hours")
+    "{clock.offset_text(guest.offset)} · {free}"
+  }
 }
 
 view AddPeople() {

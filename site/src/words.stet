@@ -1,13 +1,27 @@
 // The sentences that sum up a plan.
 import ./advice { Advice }
-import ./clock { Length }
+import ./clock { Length, Offset, Quarter }
 import ./person { Person }
 import ./ranking
 
-pub fn names(people: [Person]) -> Text {
-  all = people.map(guest => guest.name)
+pub fn names(people: [Person]) -> Text { listed(people.map(guest => guest.name)) }
+
+fn listed(all: [Text]) -> Text {
   if all.size < 2 { return all.join("") }
   "{all[..all.size - 1].join(", ")} and {all[all.size - 1]}"
+}
+
+pub fn sessions(starts: [Quarter], length: Length, offset: Offset) -> Text {
+  listed(starts.map(start => clock.span_text(clock.to_local(start, offset), length)))
+}
+
+pub fn turnout(people: [Person], starts: [Quarter], length: Length) -> Text {
+  missing = people
+    .filter(guest => guest.best_session(starts, length) is none)
+    .map(guest => "{guest.name}{if guest.is_required { " (required)" } else { "" }}")
+  if missing.is_empty() { return "Everyone can come." }
+  if missing.size == people.size { return "Nobody can come." }
+  "{people.size - missing.size} of {people.size} can come. {listed(missing)} would miss it."
 }
 
 pub data Verdict { headline: Text, detail: Text }

@@ -1,0 +1,66 @@
+import test_tabs { BrowserTab, css }
+import ./helpers { someone }
+import ./page_helpers { drawn, open_with, point_at }
+
+with test_tabs
+
+fn open_trio() -> BrowserTab {
+  open_with([
+    someone("Ada", is_required: true, free: [("Mon 14:00", 2)]),
+    someone("Bo", offset: -20, if_needed: [("Mon 09:00", 3)]),
+    someone("Yui", offset: 36, free: [("Wed 08:30", 2)]),
+  ])
+}
+
+test "the suggestions are outlined at their times, on whichever clock the grid has" {
+  tab = open_trio()
+  expect drawn(tab, ".outline-single") == ["Mon 14:00–15:00"]
+  expect drawn(tab, ".outline-pair") == ["Mon 14:00–15:00", "Tue 23:30–00:00", "Wed 00:00–00:30"]
+  tab.type("Show times in", "UTC+1")
+  expect drawn(tab, ".outline-pair") == ["Mon 15:00–16:00", "Wed 00:30–01:30"]
+  tab.click(css(".entry", showing: "Bo"))
+  expect drawn(tab, ".outline-single") == ["Mon 09:00–10:00"]
+}
+
+test "pointing at a time shows it on everyone's clock, and a click keeps it" {
+  tab = open_trio()
+  tab.type("Show times in", "UTC+1")
+  point_at(tab, "Mon 15:45")
+  expect tab.texts(css(".readout > *"))
+    == ["Mon 15:30–16:30", "1 of 3 can come. Ada (required) and Yui would miss it."]
+  expect tab.texts(css("li .detail"))
+    == ["Mon 14:30 · Busy", "Mon 09:30 · If needed", "Mon 23:30 · Busy"]
+  tab.hover("Length")
+  expect tab.has_text(css(".readout"), "Point at a time")
+
+  point_at(tab, "Mon 15:30")
+  tab.pointer_down()
+  tab.pointer_up()
+  tab.hover("Length")
+  tab.type("Show times in", "UTC")
+  expect drawn(tab, ".outline-picked") == ["Mon 14:30–15:30"]
+}
+
+test "picking a pair gives each person their own session, until it's picked again" {
+  tab = open_trio()
+  tab.click(css(".choice.pair"))
+  expect tab.texts(css(".readout > *"))
+    == ["Mon 14:00–15:00 and Tue 23:30–00:30", "Everyone can come."]
+  expect tab.texts(css("li .detail"))
+    == ["Mon 14:00 · Free", "Mon 09:00 · If needed", "Wed 08:30 · Free"]
+  tab.click(css(".choice.pair"))
+  expect tab.texts(css("li .detail"))[0] == "UTC · 2 free half hours"
+}
+
+test "a time isn't still hovered once its grid has gone" {
+  tab = open_trio()
+  point_at(tab, "Mon 15:00")
+  tab.press_in(css(".entry", showing: "Bo"), "enter")
+  expect tab.texts(css("li .detail"))[0] == "UTC · 2 free half hours"
+}
+
+test "an empty plan leads to the field for names" {
+  tab = open_with([])
+  tab.click("Add the first person")
+  expect tab.is_focused("Add people")
+}

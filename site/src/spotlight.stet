@@ -1,0 +1,23 @@
+// The times, in UTC, that the organizer is looking into.
+import ./clock { Quarter }
+import ./state
+
+// This has one session, a pair of them, or nothing.
+pub var picked: List<Quarter> = []
+pub var hovered: Quarter? = none
+
+pub live starts: List<Quarter> = if @hovered is some(start) { [start] } else { @picked }
+
+// Picking the same thing again lets go of it.
+pub fn pick(chosen: List<Quarter>) {
+  @picked = if chosen == @picked { [] } else { chosen }
+}
+
+pub fn hover(start: Quarter?) { @hovered = start }
+
+// A grid that's replaced while the pointer is on it never hears the pointer leave.
+task forget_hover {
+  restart on state.selected
+
+  @hovered = none
+}
