@@ -1,3 +1,4 @@
+import widgets/toasts
 import widgets/tooltips
 import ./editor { Editor }
 import ./overview { Overview }
@@ -18,6 +19,7 @@ view Page() {
       }
       <Results/>
     </main>
+    <toasts.ToastList/>
     <tooltips.Tooltips/>
   </div>
 }

@@ -11,3 +11,8 @@
 }
 
 .required { margin-bottom: 0.35rem }
+
+.city, label:not(.required) {
+  display: grid;
+  gap: 0.25rem;
+}

@@ -1,5 +1,6 @@
 // One person's details and week.
 import icons { Icon }
+import ./city_field { CityField }
 import ./offset_select { OffsetSelect }
 import ./painter { Painter }
 import ./person { Person }
@@ -17,6 +18,7 @@ view Details(guest: Person) {
     <label class="grows">
       "Name" <input value={guest.name} autocomplete="off" on.change={state.rename(value)}/>
     </label>
+    <div class="grows city"><label for="city">"City"</label> <CityField city={guest.city}/></div>
     <label>
       "Clock offset"
       <OffsetSelect offset={guest.offset} on.pick={state.change_person(it => it.offset = value)}/>

@@ -1,4 +1,4 @@
-import test_tabs { css, open_tab }
+import test_tabs { css, open_tab, role }
 import ./helpers { someone }
 import ./page_helpers { open_with }
 
@@ -74,4 +74,38 @@ test "another tab's change can't be undone from here, or put someone else in the
   second.click("Remove Ada")
   expect first.texts(css(".roster li b")) == ["Bo"] and first.value("Length") == "8"
   expect first.is_disabled("Undo") and first.count(css(".details")) == 0
+}
+
+test "a city sets the offset, whether it's picked or typed in full, and another place doesn't" {
+  tab = open_with([someone("Ada"), someone("Bo")])
+  tab.click(css(".entry", showing: "Ada"))
+  tab.type("City", "kathm")
+  tab.press("enter")
+  expect tab.value("City") == "Kathmandu" and tab.value("Clock offset") == "23"
+  tab.type("City", "to")
+  tab.click(role(:option, "Tokyo"))
+  expect tab.value("City") == "Tokyo" and tab.value("Clock offset") == "36"
+  tab.type("City", "sao paulo")
+  tab.press("tab")
+  expect tab.value("City") == "São Paulo" and tab.value("Clock offset") == "-12"
+  tab.type("City", "Recife")
+  tab.click(css(".entry", showing: "Bo"))
+  expect tab.value("City") == ""
+  tab.click(css(".entry", showing: "Ada"))
+  expect tab.value("City") == "Recife" and tab.value("Clock offset") == "-12"
+  tab.type("City", "")
+  tab.press("enter")
+  expect tab.value("City") == "" and tab.value("Clock offset") == "-12"
+}
+
+test "a city that's typed again as it was doesn't hide an undo" {
+  tab = open_with([someone("Ada")])
+  tab.click(css("li .entry"))
+  for _ in 0..2 {
+    tab.type("City", "Recife")
+    tab.press("tab")
+  }
+
+  tab.click("Undo")
+  expect tab.value("City") == ""
 }

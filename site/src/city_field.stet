@@ -1,0 +1,51 @@
+import locale
+import widgets/combobox { Combobox }
+import widgets/toasts
+import ./cities { City }
+import ./clock { Offset }
+import ./state
+
+// Picking a city sets the offset that it has today. Any other words are kept as a label.
+pub view CityField(city: Str) {
+  var typed: Text? = none
+  live matches = cities.matching(@typed else "")
+
+  fn pick(chosen: City) {
+    @typed = none
+    offset = offset_today(chosen) else {
+      toasts.show("This browser doesn’t know that city’s clock. Choose its offset.", kind: :warning)
+      return
+    }
+
+    state.change_person(it => {
+      it.city = chosen.name
+      it.offset = offset
+    })
+  }
+
+  // Someone who types a city's whole name expects its clock, whether or not they pick it.
+  fn finish_typing() {
+    label: Text = (@typed.take() else return).trim()
+    known = cities.matching(label).first_where(it => it.name.char_count() == label.char_count())
+    if known is some(chosen) { pick(chosen) } else { state.change_person(it => it.city = label) }
+  }
+
+  <Combobox
+    id="city"
+    placeholder="Look up a city"
+    text={@typed else city}
+    options={@matches}
+    mode={if @typed?.is_blank() == false { :auto_highlight } else { :suggest }}
+    no_options="Not listed. Choose its clock offset."
+    on.input={@typed = value}
+    on.pick={pick(value)}
+    on.blur={finish_typing()}
+  >
+    view row(option) { {option.name} }
+  </Combobox>
+}
+
+fn offset_today(city: City) -> Offset? {
+  ahead = try locale.utc_offset(Clock.now(), zone: city.zone)
+  Offset.of(ahead.ms() / 15m.ms())
+}
