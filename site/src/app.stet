@@ -1,5 +1,6 @@
 import widgets/toasts
 import widgets/tooltips
+import ./commands
 import ./editor { Editor }
 import ./overview { Overview }
 import ./results { Results }
@@ -8,7 +9,7 @@ import ./state
 import ./top_bar { TopBar }
 
 view Page() {
-  <div class="app">
+  <div class="app" on.keydown={commands.press(event)}>
     <TopBar/>
     <main>
       <Roster/>
@@ -19,6 +20,7 @@ view Page() {
       }
       <Results/>
     </main>
+    <commands.Help/>
     <toasts.ToastList/>
     <tooltips.Tooltips/>
   </div>

@@ -1,7 +1,7 @@
 // One person's details and week.
 import icons { Icon }
 import ./city_field { CityField }
-import ./offset_select { OffsetSelect }
+import ./controls { IconButton, OffsetSelect }
 import ./painter { Painter }
 import ./person { Person }
 import ./state
@@ -32,13 +32,8 @@ view Details(guest: Person) {
       />
       "Required"
     </label>
-    <button
-      class="ghost icon"
-      aria-label="Remove {guest.name}"
-      data-tip="Remove {guest.name}"
-      on.click={state.remove_person()}
-    >
+    <IconButton label="Remove {guest.name}" on.click={state.remove_person()}>
       <Icon name={icons.trash_2}/>
-    </button>
+    </IconButton>
   </div>
 }

@@ -36,3 +36,20 @@ pub fn time_under(event: PointerEvent) -> Quarter {
 fn part_at(fraction: F64, parts: Int) -> Int {
   (fraction * F64(parts)).floor().to_int_clamped(0, parts - 1)
 }
+
+// The keyboard's cursor begins at nine on Monday.
+pub const first_cursor: Quarter = 9 * quarters_per_hour
+
+// Where an arrow key takes a cursor that moves by half hours, or none for any other key.
+pub fn moved(cursor: Quarter, key: Str) -> Quarter? {
+  (right, down) = match key {
+    "ArrowLeft" => (-1, 0)
+    "ArrowRight" => (1, 0)
+    "ArrowUp" => (0, -2)
+    "ArrowDown" => (0, 2)
+    else => return none
+  }
+
+  day = (cursor / quarters_per_day + right).clamp(0, clock.days_per_week - 1)
+  day * quarters_per_day + (cursor % quarters_per_day + down).clamp(0, quarters_per_day - 2)
+}

@@ -35,6 +35,23 @@ fn start_for(time: Quarter) -> Quarter {
 view Overlay() {
   live counts = blocks.overlay(state.people, state.offset)
   live peak = @counts.max() else 0
+  var cursor: Quarter = grid.first_cursor
+
+  fn press(event: KeyEvent) {
+    if grid.moved(@cursor, event.key) is some(next) {
+      @cursor = next
+      spotlight.hover(start_for(next))
+      event.prevent_default()
+    } else if event.key is " " | "Enter" {
+      spotlight.pick([start_for(@cursor)])
+      event.prevent_default()
+    }
+  }
+
+  fn click(time: Quarter) {
+    @cursor = time - time % 2
+    spotlight.pick([start_for(time)])
+  }
 
   <header>
     <hgroup>
@@ -50,7 +67,9 @@ view Overlay() {
     aria-label="Starting times"
     on.pointermove={if not event.touch { spotlight.hover(start_for(time_under(event))) }}
     on.pointerleave={spotlight.hover(none)}
-    on.click={spotlight.pick([start_for(time_under(event))])}
+    on.pointerup={if event.button == 0 { click(time_under(event)) }}
+    on.keydown={press(event)}
+    on.blur={spotlight.hover(none)}
   >
     <Heat counts={@counts} peak={@peak}/>
     <Markers offset={state.offset}/>

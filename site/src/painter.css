@@ -30,3 +30,9 @@ small, .link { font-size: 0.8rem }
   overflow: hidden;
   text-align: center;
 }
+
+.canvas:focus-visible .cursor {
+  z-index: 1;
+  border-radius: 3px;
+  outline: 2px dashed var(--foreground);
+}

@@ -1,7 +1,7 @@
 // The brushes, and the grid that they mark one person's week on.
 import ./blocks
 import ./brush { Area }
-import ./clock { Offset }
+import ./clock { Offset, Quarter }
 import ./grid { Placed, WeekGrid, time_under }
 import ./markers { Markers }
 import ./person { Mark, Person }
@@ -53,11 +53,13 @@ view Brushes() {
   </div>
 }
 
-data Stroke { area: Area, pointer: Int }
+// A stroke that's made with the keys has no pointer.
+data Stroke { area: Area, pointer: Int? }
 
 // A stroke is only drawn until it's let go, so one that's interrupted changes nothing.
 view Canvas(guest: Person, offset: Offset) {
   var stroke: Stroke? = none
+  var cursor: Quarter = grid.first_cursor
   live shown = if @stroke is some(held) {
     brush.painted(guest, held.area, offset, @mark)
   } else {
@@ -67,6 +69,7 @@ view Canvas(guest: Person, offset: Offset) {
   fn begin(event: PointerEvent) {
     if event.button != 0 { return }
     time = time_under(event)
+    @cursor = time - time % 2
     @stroke = Stroke { area: Area { from: time, to: time }, pointer: event.id }
   }
 
@@ -79,6 +82,23 @@ view Canvas(guest: Person, offset: Offset) {
     if @stroke.take() is some(held) { paint(held.area, offset, @mark) }
   }
 
+  fn press(event: KeyEvent) {
+    from = @stroke?.area.from else @cursor
+    if grid.moved(@cursor, event.key) is some(to) {
+      @stroke = if event.shift { Stroke { area: Area { from, to }, pointer: none } } else { none }
+      @cursor = to
+    } else if event.key is " " | "Enter" {
+      paint(Area { from, to: @cursor }, offset, @mark)
+      @stroke = none
+    } else if event.key == "Escape" {
+      @stroke = none
+    } else {
+      return
+    }
+
+    event.prevent_default()
+  }
+
   <WeekGrid
     class="canvas"
     tabindex="0"
@@ -88,11 +108,16 @@ view Canvas(guest: Person, offset: Offset) {
     on.pointermove={extend(event)}
     on.pointerup={finish(event)}
     on.pointercancel={@stroke = none}
-    on.keydown.escape={@stroke = none}
+    on.keydown={press(event)}
+    on.blur={@stroke = none}
   >
     <Marks guest={@shown} offset={offset}/>
     <Markers offset={offset}/>
+    <Placed start={@cursor} length={2} class="cursor"/>
   </WeekGrid>
+  <p class="sr-only" role="status">
+    "{clock.day_and_time_text(@cursor)}, {guest.mark_at(@cursor - offset).label}"
+  </p>
 }
 
 view Marks(guest: Person, offset: Offset) {

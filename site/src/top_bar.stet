@@ -1,6 +1,7 @@
 import icons { Icon }
 import ./clock
-import ./offset_select { OffsetSelect }
+import ./commands
+import ./controls { IconButton, OffsetSelect }
 import ./state
 
 const usual_lengths: List<Int> = [2, 3, 4, 6, 8, 12, 16]
@@ -20,24 +21,15 @@ pub view TopBar() {
       "Show times in" <OffsetSelect offset={state.offset} on.pick={state.show_times_in(value)}/>
     </label>
     <div class="buttons">
-      <button
-        class="ghost icon"
-        aria-label="Undo"
-        data-tip="Undo"
-        disabled={not state.can_undo}
-        on.click={state.undo_step()}
-      >
+      <IconButton label="Undo" disabled={not state.can_undo} on.click={state.undo_step()}>
         <Icon name={icons.undo_2}/>
-      </button>
-      <button
-        class="ghost icon"
-        aria-label="Redo"
-        data-tip="Redo"
-        disabled={not state.can_redo}
-        on.click={state.redo_step()}
-      >
+      </IconButton>
+      <IconButton label="Redo" disabled={not state.can_redo} on.click={state.redo_step()}>
         <Icon name={icons.redo_2}/>
-      </button>
+      </IconButton>
+      <IconButton label="Help" on.click={commands.open_help()}>
+        <Icon name={icons.circle_question_mark}/>
+      </IconButton>
     </div>
   </header>
 }

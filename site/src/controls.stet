@@ -1,3 +1,4 @@
+// Controls that several parts of the page use.
 import ./clock { Offset }
 
 // Besides the whole hours, these are the offsets that some place keeps, in winter or in summer.
@@ -11,4 +12,8 @@ pub view OffsetSelect(offset: Offset, on.pick: Offset) {
       }
     }
   </select>
+}
+
+pub view IconButton(label: Str, children: view(), ...button) {
+  <button class="ghost icon" aria-label={label} data-tip={label} ...>children()</button>
 }

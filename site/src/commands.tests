@@ -1,0 +1,48 @@
+import test_tabs { css, role }
+import ./helpers { someone }
+import ./page_helpers { drawn, open_with }
+
+with test_tabs
+
+test "a week can be brushed with the keys alone" {
+  tab = open_with([someone("Ada")])
+  tab.press_in(css("li .entry"), "enter")
+  tab.focus(css(".cells"))
+  for key in ["down", "shift+down", "shift+right"] { tab.press(key) }
+  tab.press("space")
+  for key in ["2", "down", "space"] { tab.press(key) }
+  expect drawn(tab, ".cells .mark-free") == ["Mon 09:30–10:30", "Tue 09:30–10:30"]
+  expect drawn(tab, ".cells .mark-if_needed") == ["Tue 10:30–11:00"]
+  expect tab.has_text(css(".stage [role=status]"), "Tue 10:30, If needed")
+  tab.press("ctrl+z")
+  expect drawn(tab, ".cells .mark-if_needed").is_empty()
+}
+
+test "an area that's stretched and then left isn't brushed" {
+  tab = open_with([someone("Ada")])
+  tab.click(css("li .entry"))
+  for leave in ["tab", "up", "escape"] {
+    tab.press_in(css(".cells"), "shift+down")
+    expect tab.count(css(".marked")) == 1
+    tab.press(leave)
+    expect tab.count(css(".marked")) == 0
+  }
+}
+
+test "a time can be picked with the keys, which stop at the grid's edge" {
+  tab = open_with([someone("Ada", free: [("Tue 08:30", 2)])])
+  tab.focus(css(".cells"))
+  for key in ["left", "right", "up", "enter", "down", "shift+tab"] { tab.press(key) }
+  expect tab.texts(css(".readout > *")) == ["Tue 08:30–09:30", "Everyone can come."]
+}
+
+test "shortcuts work outside the fields, and not in them" {
+  tab = open_with([someone("Ada")])
+  tab.click(css("li .entry"))
+  tab.type("Name", "Renee?")
+  expect tab.value("Name") == "Renee?" and tab.count(role(:dialog)) == 0
+  tab.press_in(css(".cells"), "e")
+  expect tab.is_visible("Everyone’s week")
+  tab.press("?")
+  expect tab.is_visible(role(:dialog, "How it works"))
+}
