@@ -2,8 +2,10 @@
 import icons { Icon }
 import ./blocks
 import ./clock { Quarter }
+import ./controls { IconButton }
 import ./grid { Placed, WeekGrid, time_under }
 import ./markers { Markers }
+import ./sharing
 import ./spotlight
 import ./state
 import ./words
@@ -107,5 +109,11 @@ view Readout() {
         <span>{words.turnout(state.people, spotlight.starts, state.length)}</span>
       }
     </p>
+    if not spotlight.picked.is_empty() {
+      <button class="primary" on.click={sharing.copy_invitation()}>"Copy invitation"</button>
+      <IconButton label="Clear the picked time" on.click={spotlight.pick([])}>
+        <Icon name={icons.x}/>
+      </IconButton>
+    }
   </footer>
 }

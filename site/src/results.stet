@@ -18,7 +18,7 @@ pub view Results() {
     if state.found.fallback is some(pair) {
       <PairCard title="Or, without that catch" pair={pair} letters={("C", "D")}/>
     }
-    if not state.people.is_empty() { <Singles/> }
+    <Singles/>
   </section>
 }
 
@@ -59,7 +59,8 @@ view Choice(starts: List<Quarter>, children: view(), ...button) {
 view Singles() {
   live required = state.people.filter(guest => guest.is_required)
 
-  <hgroup class="singles-heading">
+  if state.listed.is_empty() and @required.is_empty() { return }
+  <hgroup>
     <h3>"Best single times"</h3>
     if not @required.is_empty() {
       subject = if state.listed.is_empty() { "No time" } else { "Each one" }

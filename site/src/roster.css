@@ -86,3 +86,11 @@ small {
 }
 
 .answer:not(.mark-busy) { color: var(--foreground) }
+
+.example {
+  display: flex;
+  justify-content: space-between;
+  align-items: center;
+  margin-top: auto;
+  padding: 0.25rem 0.5rem;
+}

@@ -4,6 +4,7 @@ import icons { Icon }
 import ./clock
 import ./person { Person }
 import ./plan
+import ./sharing
 import ./spotlight
 import ./state
 
@@ -22,6 +23,12 @@ pub view Roster() {
       for index, guest in state.people key index { <li><Entry index={index} guest={guest}/></li> }
     </ul>
     <AddPeople/>
+    if state.is_example {
+      <p class="example">
+        <small>"This is an example."</small>
+        <button class="primary small" on.click={sharing.start_new_plan()}>"Start your own"</button>
+      </p>
+    }
   </section>
 }
 

@@ -16,6 +16,7 @@ var device_offset = Offset.of(Window.utc_offset_minutes() / clock.minutes_per_qu
 pub live meeting = @saved_plan.value
 pub live people = @meeting.people
 pub live length = @meeting.length
+pub live is_example = @people == example.team.people
 
 // The clock that times are shown on. It's no part of the plan, so choosing one changes nobody.
 pub live offset: Offset = @saved_offset.found else @device_offset
@@ -69,6 +70,12 @@ fn restore(step: Step) {
 fn follow_other_tab() {
   @history.clear()
   @selected = none
+}
+
+pub fn replace_plan(next: Plan) {
+  save(next)
+  @selected = none
+  @list_limit = times_per_page
 }
 
 pub fn set_title(title: Str) { save(Plan { ..@meeting, title: title.trim() }) }

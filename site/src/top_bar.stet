@@ -2,6 +2,7 @@ import icons { Icon }
 import ./clock
 import ./commands
 import ./controls { IconButton, OffsetSelect }
+import ./sharing
 import ./state
 
 const usual_lengths: List<Int> = [2, 3, 4, 6, 8, 12, 16]
@@ -30,6 +31,10 @@ pub view TopBar() {
       <IconButton label="Help" on.click={commands.open_help()}>
         <Icon name={icons.circle_question_mark}/>
       </IconButton>
+      <IconButton label="New plan" on.click={sharing.start_new_plan()}>
+        <Icon name={icons.file_plus}/>
+      </IconButton>
+      <button on.click={sharing.copy_link()}><Icon name={icons.link}/>"Copy link"</button>
     </div>
   </header>
 }

@@ -2,6 +2,7 @@
 import ./advice { Advice }
 import ./clock { Length, Offset, Quarter }
 import ./person { Person }
+import ./plan { Plan }
 import ./ranking
 
 pub fn names(people: [Person]) -> Text { listed(people.map(guest => guest.name)) }
@@ -22,6 +23,25 @@ pub fn turnout(people: [Person], starts: [Quarter], length: Length) -> Text {
   if missing.is_empty() { return "Everyone can come." }
   if missing.size == people.size { return "Nobody can come." }
   "{people.size - missing.size} of {people.size} can come. {listed(missing)} would miss it."
+}
+
+pub fn invitation(meeting: Plan, starts: [Quarter], offset: Offset) -> Text {
+  var text: Text = if meeting.title.is_empty() { "Meeting" } else { meeting.title }
+  for start in starts {
+    text.add("\n\n{on_clock(start, meeting.length, offset)}")
+    for guest in meeting.people {
+      answer = guest.answer(start, meeting.length)
+      if answer == :busy { continue }
+      text.add("\n- {guest.name}: {on_clock(start, meeting.length, guest.offset)}")
+      if answer == :if_needed { text.add(", if needed") }
+    }
+  }
+
+  "{text}\n\n{turnout(meeting.people, starts, meeting.length)}"
+}
+
+fn on_clock(start: Quarter, length: Length, offset: Offset) -> Text {
+  "{sessions([start], length, offset)} ({clock.offset_text(offset)})"
 }
 
 pub data Verdict { headline: Text, detail: Text }

@@ -1,0 +1,67 @@
+// Passing a plan on, and replacing it with another.
+import browser
+import router
+import widgets/dialog
+import widgets/toasts
+import ./link
+import ./plan { Plan }
+import ./spotlight
+import ./state
+import ./words
+
+pub fn copy_link() {
+  here = browser.window.location
+  copy_text(
+    "{here.origin}{here.pathname}#{link.encode(state.meeting)}",
+    "Link copied. It holds a copy of this plan.",
+  )
+}
+
+pub fn copy_invitation() {
+  copy_text(words.invitation(state.meeting, spotlight.picked, state.offset), "Invitation copied.")
+}
+
+action copy_text(text: Text, success: Text) {
+  queue if running
+
+  if await Clipboard.write(text) {
+    toasts.show(success, kind: :success)
+  } else {
+    toasts.show("This browser wouldn’t copy it.", kind: :error)
+  }
+}
+
+pub action start_new_plan() {
+  skip if running
+
+  await offer_to_replace(Plan {}, "Start a new plan?")
+}
+
+task open_link {
+  restart on router.fragment()
+
+  if router.fragment().is_empty() { return }
+  if link.decode(router.fragment()) is some(shared) {
+    // A link that's pasted into an open tab arrives as Back and Forward do, and those decline any
+    // open question. So let that move finish first.
+    _ = await Window.next_frame()
+    await offer_to_replace(shared, "Open the plan in this link?")
+  } else {
+    toasts.show("That link is damaged or cut short, so it wasn’t opened.", kind: :error)
+  }
+
+  // Otherwise a reload would offer the link again, over any changes made since.
+  router.replace("/")
+}
+
+fn offer_to_replace(next: Plan, question: Str) {
+  if not state.people.is_empty() and not state.is_example and next != state.meeting {
+    detail = "This replaces the plan that’s kept in this browser."
+    if not await dialog.confirm(question, detail: detail, accept: "Replace", is_destructive: true) {
+      return
+    }
+  }
+
+  state.replace_plan(next)
+  spotlight.pick([])
+}

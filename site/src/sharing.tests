@@ -1,0 +1,74 @@
+import test_tabs { css, open_tab }
+import ./helpers { someone }
+import ./page_helpers { open_with }
+
+with test_tabs
+
+test "a copied link opens the same plan in another browser" {
+  mine = open_with([someone("Zoë", offset: 22, free: [("Mon 09:00", 2)])])
+  mine.click("Copy link")
+  copied = mine.copied() else panic("nothing was copied")
+  fragment = copied.cut('#').1 else panic("the link has no plan")
+  theirs = open_tab("/#{fragment}", browser: "theirs")
+  expect theirs.texts(css(".roster li b")) == ["Zoë"] and theirs.address() == "/"
+  expect theirs.texts(css("ol .when")) == ["Mon 03:30–04:30"]
+}
+
+test "a link asks before it replaces someone's work" {
+  tab = open_with([someone("Ada")])
+  address = "/#{link.encode(Plan { people: [someone("Bo")] })}"
+  tab.visit(address)
+  tab.click("Cancel")
+  expect tab.texts(css(".roster li b")) == ["Ada"]
+  tab.visit(address)
+  tab.click("Replace")
+  expect tab.texts(css(".roster li b")) == ["Bo"]
+  tab.click("Undo")
+  expect tab.texts(css(".roster li b")) == ["Ada"]
+}
+
+test "a damaged link changes nothing" {
+  tab = open_with([someone("Ada")])
+  tab.visit("/#eyJ0aXRsZ")
+  expect tab.is_visible("That link is damaged or cut short, so it wasn’t opened.")
+  expect tab.texts(css(".roster li b")) == ["Ada"]
+}
+
+test "a new plan replaces the example at once, but asks about real work" {
+  tab = open_tab("/")
+  tab.click("Start your own")
+  tab.type("Add people", "Ada")
+  tab.click("Add")
+  expect not tab.is_visible("Start your own")
+  tab.click("New plan")
+  tab.click("Cancel")
+  expect tab.texts(css(".roster li b")) == ["Ada"]
+}
+
+test "an invitation gives each person their session on their own clock" {
+  tab = open_with([
+    someone("Ada", free: [("Mon 14:00", 2)], if_needed: [("Tue 23:00", 2)]),
+    someone("Bo", offset: -20, free: [("Mon 09:00", 2)]),
+    someone("Yui", offset: 36, free: [("Wed 08:00", 2)]),
+    someone("Zed"),
+  ])
+  tab.type("Meeting name", "Retro")
+  tab.type("Show times in", "UTC+1")
+  tab.click(css(".choice.pair"))
+  tab.click("Copy invitation")
+  expect tab.copied() == """
+    Retro
+
+    Mon 15:00–16:00 (UTC+1)
+    - Ada: Mon 14:00–15:00 (UTC)
+    - Bo: Mon 09:00–10:00 (UTC−5)
+
+    Wed 00:00–01:00 (UTC+1)
+    - Ada: Tue 23:00–00:00 (UTC), if needed
+    - Yui: Wed 08:00–09:00 (UTC+9)
+
+    3 of 4 can come. Zed would miss it.
+    """
+  tab.click("Clear the picked time")
+  expect not tab.is_visible("Copy invitation")
+}
