@@ -55,3 +55,24 @@ hgroup p { font-size: 0.82rem }
   font-size: 0.7rem;
   font-weight: 700;
 }
+
+/* In a narrow window the people become a strip along the top, and the whole page scrolls. */
+@media (width < 70rem) {
+  .app { height: auto }
+
+  main { grid-template: auto / minmax(0, 1fr) 20rem }
+
+  main > .stage {
+    align-self: start;
+    min-height: 50rem;
+    overflow: visible;
+  }
+}
+
+@media (width < 48rem) {
+  main { grid-template: auto / minmax(0, 1fr) }
+
+  main > .stage { padding-inline: 0.75rem }
+
+  main > .stage:has(.empty) { min-height: 0 }
+}

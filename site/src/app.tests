@@ -1,4 +1,4 @@
-import test_tabs { css, open_blank_tab, open_tab }
+import test_tabs { css, open_blank_tab, open_tab, wait }
 import ./helpers { someone }
 import ./page_helpers { drawn, open_with }
 
@@ -40,4 +40,29 @@ test "the title, the length and the clock are kept" {
   tab.reload()
   expect [tab.value("Meeting name"), tab.value("Length"), tab.value("Show times in")]
     == ["Retro", "6", "8"]
+}
+
+test "the page fits a phone and a tablet, even with a long name" {
+  tab = open_with([
+    someone("Wolfeschlegelsteinhausen".repeat(4), is_required: true),
+    someone("Bo", free: [("Mon 09:00", 2)]),
+  ])
+  tab.resize(each(360, 800), 800)
+  expect not tab.overflows_horizontally(css("html, .results"))
+  tab.click(css(".entry", showing: "Bo"))
+  expect not tab.overflows_horizontally(css("html"))
+}
+
+test "picking a suggestion on a phone brings its invitation into view" {
+  tab = open_with([someone("Ada", free: [("Mon 09:00", 20)])])
+  tab.resize(390, 600)
+  tab.click(css("li .entry"))
+  tab.click(css("ol li:last-child .choice"))
+  wait(1s)
+  expect 0.0 <= tab.bounding_box("Copy invitation").y < 600.0
+}
+
+test "random use never breaks the page" {
+  set_time_limit(120s)
+  open_tab("/").run_random_steps(60)
 }

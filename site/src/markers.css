@@ -26,3 +26,10 @@
 }
 
 :is([data-tag="C"], [data-tag="D"]) .tag { right: calc(50% - 0.6rem) }
+
+@media (width < 36rem) {
+  .tag {
+    margin-inline: -0.35rem;
+    scale: 0.8;
+  }
+}

@@ -48,3 +48,16 @@ footer {
   font-size: 0.8rem;
   line-height: 1.35;
 }
+
+@media (width < 36rem) {
+  footer {
+    flex-wrap: wrap;
+    align-content: start;
+    height: 7.5rem;
+  }
+
+  .readout {
+    flex-basis: 100%;
+    max-height: 4.4rem;
+  }
+}

@@ -98,7 +98,7 @@ view Heat(counts: [Int], peak: Int) {
 }
 
 view Readout() {
-  <footer>
+  <footer id="readout">
     <p class="readout" role="status">
       if spotlight.starts.is_empty() {
         <span class="muted">

@@ -36,3 +36,8 @@ small, .link { font-size: 0.8rem }
   border-radius: 3px;
   outline: 2px dashed var(--foreground);
 }
+
+/* A phone's columns are too narrow for the times. */
+@media (width < 36rem) {
+  .marked { color: transparent }
+}

@@ -2,6 +2,7 @@
   padding-inline: 1rem;
   border-left: 1px solid var(--border);
   background: var(--sidebar);
+  overflow-wrap: anywhere;
 }
 
 .results > * { flex: none }

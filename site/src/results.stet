@@ -46,10 +46,17 @@ view PairCard(title: Str, pair: Pair, letters: (Str, Str)) {
 }
 
 view Choice(starts: List<Quarter>, children: view(), ...button) {
+  // The invitation is under everyone's week, which on a phone may be off the screen.
+  fn pick() {
+    spotlight.pick(starts)
+    state.select(none)
+    Window.scroll_into_view("readout")
+  }
+
   <button
     class="plain choice"
     aria-pressed={spotlight.picked == starts}
-    on.click={spotlight.pick(starts)}
+    on.click={pick()}
     ...
   >
     children()

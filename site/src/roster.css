@@ -94,3 +94,27 @@ small {
   margin-top: auto;
   padding: 0.25rem 0.5rem;
 }
+
+@media (width < 70rem) {
+  .roster {
+    grid-column: 1 / -1;
+    display: grid;
+    grid-template-columns: auto minmax(0, 1fr);
+    border-right: 0;
+    border-bottom: 1px solid var(--border);
+  }
+
+  ul {
+    display: flex;
+    overflow-x: auto;
+  }
+
+  li {
+    flex: none;
+    max-width: 16rem;
+  }
+
+  .everyone small, .everyone :global(svg) { display: none }
+
+  form, .example { grid-column: 1 / -1 }
+}

@@ -38,3 +38,23 @@ label {
   display: flex;
   gap: 0.25rem;
 }
+
+@media (width < 48rem) {
+  header { column-gap: 0.6rem }
+
+  h1 { min-width: 0 }
+
+  .title { flex-basis: 8rem }
+
+  label {
+    display: grid;
+    flex: 1 1 40%;
+    gap: 0.1rem;
+    font-size: 0.75rem;
+  }
+
+  .buttons {
+    flex: 1;
+    justify-content: space-between;
+  }
+}
