@@ -53,6 +53,16 @@ fn list_cities() -> List<City> {
   cities.sorted_by(city => city.name)
 }
 
+// Those that begin with the text come first, since Enter picks the first one.
 pub fn matching(typed: Str) -> List<City> {
-  all.filter(city => text_search.contains(city.name, typed.trim()))
+  wanted = text_search.fold(typed.trim())
+  found = all.filter(city => text_search.fold(city.name).contains(wanted))
+  found.sorted_by(city => not text_search.fold(city.name).starts_with(wanted))
 }
+
+pub fn named(typed: Str) -> City? {
+  all.first_where(city => text_search.fold(city.name) == text_search.fold(typed))
+}
+
+expect matching("BA")[0].name == "Baghdad"
+expect named("new york")?.zone == "America/New_York" and named("york") is none

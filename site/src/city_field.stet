@@ -26,7 +26,7 @@ pub view CityField(city: Str) {
   // Someone who types a city's whole name expects its clock, whether or not they pick it.
   fn finish_typing() {
     label: Text = (@typed.take() else return).trim()
-    known = cities.matching(label).first_where(it => it.name.char_count() == label.char_count())
+    known = cities.named(label)
     if known is some(chosen) { pick(chosen) } else { state.change_person(it => it.city = label) }
   }
 

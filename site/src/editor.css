@@ -15,4 +15,7 @@
 .city, label:not(.required) {
   display: grid;
   gap: 0.25rem;
+  margin: 0;
 }
+
+input:not([type="checkbox"]), .city :global(input) { margin: 0 }

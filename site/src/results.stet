@@ -53,12 +53,7 @@ view Choice(starts: List<Quarter>, children: view(), ...button) {
     Window.scroll_into_view("readout")
   }
 
-  <button
-    class="plain choice"
-    aria-pressed={spotlight.picked == starts}
-    on.click={pick()}
-    ...
-  >
+  <button class="plain choice" aria-pressed={spotlight.picked == starts} on.click={pick()} ...>
     children()
   </button>
 }
