@@ -66,3 +66,10 @@ test "random use never breaks the page" {
   set_time_limit(120s)
   open_tab("/").run_random_steps(60)
 }
+
+test "a saved plan that's damaged isn't swapped for the example in silence" {
+  tab = open_blank_tab()
+  tab.store(:local, "plan", `{"people":[{"name":"Ada","offset":0,"week":["free"]}]}`)
+  tab.visit("/")
+  expect tab.is_visible("The saved plan couldn’t be read.")
+}

@@ -116,5 +116,5 @@ small {
 
   .everyone small, .everyone :global(svg) { display: none }
 
-  form, .example { grid-column: 1 / -1 }
+  form, .alert, .example { grid-column: 1 / -1 }
 }

@@ -16,6 +16,7 @@ var device_offset = Offset.of(Window.utc_offset_minutes() / clock.minutes_per_qu
 pub live meeting = @saved_plan.value
 pub live people = @meeting.people
 pub live length = @meeting.length
+pub live is_unreadable = @saved_plan.is_unreadable
 pub live is_example = @people == example.team.people
 
 // The clock that times are shown on. It's no part of the plan, so choosing one changes nobody.
