@@ -32,6 +32,14 @@ pub fn advise(people: [Person], length: Length) -> Advice {
     }
   }
 
+  // If two sessions could reach everyone and one can't, then such a pair is proposed.
+  claim every pair: Pair {
+    if people.size > 0 and pair.reach(people, length) == people.size {
+      result.pair?.reach(people, length) == people.size
+        or any start: Quarter { suits_everyone(people, start, length) }
+    }
+  }
+
   singles = ranking.suggestions(people, length)
   pair = pairs.widest(people, length)
   if pair is some(widest) and not widest.is_workable(people, length) {

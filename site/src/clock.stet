@@ -28,6 +28,8 @@ pub fn to_utc(local: Quarter, offset: Offset) -> Quarter { wrap(local - offset) 
 
 // Whether two meetings of the same length share any time.
 pub fn overlap(first: Quarter, second: Quarter, length: Length) -> Bool {
+  claim result == (wrap(second - first) < length or wrap(first - second) < length)
+
   gap = (first - second).abs()
   gap < length or quarters_per_week - gap < length
 }

@@ -13,6 +13,9 @@ pub fn Pair.reaches(self, guest: Person, length: Length) -> Bool {
 }
 
 pub fn Pair.reach(self, people: [Person], length: Length) -> Int {
+  claim result
+    == people.count(it => is_available(it, @first, length) or is_available(it, @second, length))
+
   people.count(guest => @reaches(guest, length))
 }
 

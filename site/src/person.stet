@@ -32,6 +32,10 @@ pub spec fn is_available(person: Person, start: Int, length: Int) -> Bool {
   every minute in start * 15..(start + length) * 15 { mark_at_minute(person, minute) != :busy }
 }
 
+pub spec fn is_wholly_free(person: Person, start: Int, length: Int) -> Bool {
+  every minute in start * 15..(start + length) * 15 { mark_at_minute(person, minute) == :free }
+}
+
 pub fn Person.mark_at(self, utc: Int) -> Mark {
   claim every minute in utc * 15..(utc + 1) * 15 { mark_at_minute(self, minute) == result }
 
@@ -41,14 +45,12 @@ pub fn Person.mark_at(self, utc: Int) -> Mark {
 // The worst that the person has marked for any part of a meeting.
 pub fn Person.answer(self, start: Quarter, length: Length) -> Mark {
   claim (result != :busy) == is_available(self, start, length)
-  claim (result == :free)
-    == every minute in start * 15..(start + length) * 15 { mark_at_minute(self, minute) == :free }
+  claim (result == :free) == is_wholly_free(self, start, length)
 
   var worst = Mark.free
   for quarter in start..start + length {
     invariant worst != :busy and is_available(self, start, quarter - start)
-    invariant (worst == :free)
-      == every minute in start * 15..quarter * 15 { mark_at_minute(self, minute) == :free }
+    invariant (worst == :free) == is_wholly_free(self, start, quarter - start)
 
     match @mark_at(quarter) {
       :busy => return :busy

@@ -1,6 +1,6 @@
 // Ranks the times at which a single session could start.
 import ./clock { Length, Quarter, quarters_per_day, quarters_per_hour, quarters_per_week }
-import ./person { Mark, Person, is_available }
+import ./person { Mark, Person, is_available, is_wholly_free }
 
 const office_opens = 9 * quarters_per_hour
 const office_closes = 17 * quarters_per_hour
@@ -12,6 +12,9 @@ pub fn head_count(people: [Person], start: Quarter, length: Length) -> Int {
 }
 
 fn reluctant_count(people: [Person], start: Quarter, length: Length) -> Int {
+  claim result
+    == people.count(it => is_available(it, start, length) and not is_wholly_free(it, start, length))
+
   people.count(it => it.answer(start, length) == :if_needed)
 }
 

@@ -23,7 +23,9 @@ pub view Roster() {
       for index, guest in state.people key index { <li><Entry index={index} guest={guest}/></li> }
     </ul>
     <AddPeople/>
-    if state.is_unreadable { <p class="alert warning">"The saved plan couldn’t be read."</p> }
+    if state.is_unreadable {
+      <p class="alert warning">"The saved plan couldn’t be read."</p>
+    }
     if state.is_example {
       <p class="example">
         <small>"This is an example."</small>
