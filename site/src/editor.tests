@@ -50,6 +50,7 @@ test "a new offset keeps the person's local hours, and being required narrows th
   expect tab.texts(css("ol .when")) == ["Mon 09:00–10:00", "Mon 14:00–15:00"]
   tab.click(css("[role=switch]"))
   expect tab.texts(css("ol .when")) == ["Mon 14:00–15:00"]
+  expect tab.texts(css(".who:has(.star) b")) == ["Bo"]
 }
 
 test "a removal can be undone and redone" {

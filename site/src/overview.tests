@@ -64,3 +64,16 @@ test "an empty plan leads to the field for names" {
   tab.click("Add the first person")
   expect tab.is_focused("Add people")
 }
+
+test "the grid's tags match the list's, and its legend gives the fullest count" {
+  tab = open_trio()
+  expect tab.texts(css(".cells .tag")) == ["1", "A", "B"]
+  expect tab.texts(css(".results .tag")) == ["A", "B", "1"]
+  expect tab.has_text(css(".legend"), "2 of 3")
+}
+
+test "a suggestion at a quarter past can be pointed at" {
+  tab = open_with([someone("Sita", offset: 23, free: [("Tue 09:00", 2)])])
+  point_at(tab, "Tue 03:15")
+  expect tab.texts(css(".readout > *")) == ["Tue 03:15–04:15", "Everyone can come."]
+}

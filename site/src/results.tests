@@ -76,3 +76,11 @@ test "more times are shown on request" {
 test "an empty plan says what it needs" {
   expect verdict(open_with([])) == "No times yet / Times appear once someone has 1 hour to spare."
 }
+
+test "there's no second pair if it would do no better than one session" {
+  tab = open_with([
+    someone("Ada", free: [("Mon 09:00", 2)]),
+    someone("Bo", free: [("Mon 09:30", 2)]),
+  ])
+  expect tab.texts(css(".pair > .line b")) == ["Two sessions"]
+}

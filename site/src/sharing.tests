@@ -36,10 +36,11 @@ test "a damaged link changes nothing" {
 
 test "a new plan replaces the example at once, but asks about real work" {
   tab = open_tab("/")
+  tab.click(css(".choice.pair"))
   tab.click("Start your own")
   tab.type("Add people", "Ada")
   tab.click("Add")
-  expect not tab.is_visible("Start your own")
+  expect not tab.is_visible("Start your own") and tab.count(css(".outline-picked")) == 0
   tab.click("New plan")
   tab.click("Cancel")
   expect tab.texts(css(".roster li b")) == ["Ada"]
