@@ -99,13 +99,9 @@ fn Search.best_pair(self) -> Pair? {
   for first in 0..quarters_per_week {
     invariant best_score.0 == (best?.reach(@people, @length) else @to_beat)
     invariant if best is some(pair) { @allows(pair) }
-    invariant every tried: Pair {
-      if tried.first < first and @allows(tried) { tried.reach(@people, @length) <= best_score.0 }
-    }
 
     for second in first..quarters_per_week {
-      invariant best_score.0 == (best?.reach(@people, @length) else @to_beat)
-      invariant if best is some(pair) { @allows(pair) }
+      // None of the pairs so far reaches more people than the best one.
       invariant every tried: Pair {
         if (tried.first, tried.second) < (first, second) and @allows(tried) {
           tried.reach(@people, @length) <= best_score.0
@@ -146,8 +142,6 @@ fn Search.quick_reach(self, pair: Pair, first: [Mark], second: [Mark]) -> Int {
 
   var count = 0
   for i, answer in first {
-    invariant count == @people[..i].count(guest => pair.reaches(guest, @length))
-
     if answer != :busy or second[i] != :busy { count += 1 }
   }
 

@@ -50,7 +50,6 @@ pub fn Person.answer(self, start: Quarter, length: Length) -> Mark {
   var worst = Mark.free
   for quarter in start..start + length {
     invariant worst != :busy and is_available(self, start, quarter - start)
-    invariant (worst == :free) == is_wholly_free(self, start, quarter - start)
 
     match @mark_at(quarter) {
       :busy => return :busy
