@@ -12,10 +12,8 @@
 
 .required { margin-bottom: 0.35rem }
 
-.city, label:not(.required) {
-  display: grid;
-  gap: 0.25rem;
-  margin: 0;
-}
+.details > label:not(.required) { gap: 0.25rem }
 
-input:not([type="checkbox"]), .city :global(input) { margin: 0 }
+.city { display: grid }
+
+.city label { margin-bottom: 0.25rem }

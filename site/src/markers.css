@@ -15,21 +15,18 @@
   position: absolute;
   z-index: 1;
   top: calc(50% - 0.6rem);
-  left: 2px;
+  left: -0.45rem;
   box-shadow: 0 0 0 1.5px var(--background);
 }
 
 /* One time can have a number and two letters, so each has its own place. */
 .lettered {
-  inset-inline: auto 2px;
+  inset-inline: auto 0.45rem;
   background: var(--pair);
 }
 
 :is([data-tag="C"], [data-tag="D"]) .tag { right: calc(50% - 0.6rem) }
 
 @media (width < 36rem) {
-  .tag {
-    margin-inline: -0.35rem;
-    scale: 0.8;
-  }
+  .tag { scale: 0.8 }
 }
