@@ -26,10 +26,23 @@ pub fn to_local(utc: Quarter, offset: Offset) -> Quarter { wrap(utc + offset) }
 
 pub fn to_utc(local: Quarter, offset: Offset) -> Quarter { wrap(local - offset) }
 
+spec fn is_under_way(start: Int, length: Int, minute: Int) -> Bool {
+  (minute - start * 15).floor_mod(7 * 24 * 60) < length * 15
+}
+
+pub spec fn share_a_minute(first: Int, second: Int, length: Int) -> Bool {
+  any minute in 0..7 * 24 * 60 {
+    is_under_way(first, length, minute) and is_under_way(second, length, minute)
+  }
+}
+
 // Whether two meetings of the same length share any time.
 pub fn overlap(first: Quarter, second: Quarter, length: Length) -> Bool {
+  claim result == share_a_minute(first, second, length)
   claim result == (wrap(second - first) < length or wrap(first - second) < length)
 
+  // If they share a minute, then they share the first minute of one of them.
+  prove is_under_way(first, length, first * 15) and is_under_way(second, length, second * 15)
   gap = (first - second).abs()
   gap < length or quarters_per_week - gap < length
 }

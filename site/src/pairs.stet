@@ -21,6 +21,14 @@ pub fn Pair.reach(self, people: [Person], length: Length) -> Int {
 
 // One organizer can run both sessions, and each required person can come to one of them.
 pub fn Pair.is_workable(self, people: [Person], length: Length) -> Bool {
+  spec has_all_required = every guest in people {
+    if guest.is_required {
+      is_available(guest, @first, length) or is_available(guest, @second, length)
+    }
+  }
+
+  claim result == (has_all_required and not clock.share_a_minute(@first, @second, length))
+
   not clock.overlap(@first, @second, length)
     and people.all(guest => not guest.is_required or @reaches(guest, length))
 }

@@ -54,3 +54,20 @@ test "a tie goes to free time, and then to kind hours" {
   bo = someone("Bo", free: [("Wed 03:00", 2), ("Thu 08:00", 2)], if_needed: [("Tue 09:00", 2)])
   expect times(widest([on(["Mon"]), bo], 4)) == "Mon 09:00 + Thu 08:00"
 }
+
+fn is_workable(people: [Person], first: Str, second: Str) -> Bool {
+  Pair { first: at(first), second: at(second) }.is_workable(people, 4)
+}
+
+test "a workable pair needs each required person at one session, and nobody else" {
+  people = [on(["Mon"], is_required: true), on(["Tue"], is_required: true), on(["Wed"])]
+  expect is_workable(people, "Mon 09:00", "Tue 09:00")
+  expect not is_workable(people, "Mon 09:00", "Wed 09:00")
+  expect not is_workable(people, "Mon 09:15", "Tue 09:00")
+}
+
+test "a workable pair's sessions may touch, but not overlap, even at the end of the week" {
+  expect is_workable([], "Mon 09:00", "Mon 10:00") and is_workable([], "Mon 00:30", "Sun 23:30")
+  expect not is_workable([], "Mon 09:00", each("Mon 09:00", "Mon 09:45"))
+  expect not is_workable([], "Mon 00:15", "Sun 23:30")
+}
