@@ -1,8 +1,8 @@
 // All that the page recommends for a plan.
-import ./clock { Length, Quarter }
+import ./clock { Length, Quarter, share_a_minute }
 import ./pairs { Pair }
 import ./person { Person, is_available }
-import ./ranking { head_count }
+import ./ranking { has_all_required, head_count, is_as_good }
 
 pub data Advice {
   singles: List<Quarter>,
@@ -15,11 +15,29 @@ spec fn suits_everyone(people: [Person], start: Quarter, length: Length) -> Bool
   people.size > 0 and every guest in people { is_available(guest, start, length) }
 }
 
-// These claims are about what would harm the organizer, however the times were ranked.
+// The page shows just what this returns, so each rule about suggestions is claimed here.
 pub fn advise(people: [Person], length: Length) -> Advice {
   // A required person isn't busy for even a minute of a suggested session.
   claim every start in result.singles {
     every guest in people { not guest.is_required or is_available(guest, start, length) }
+  }
+
+  // Each single time suits someone. They're in order, and no two of them overlap.
+  claim every start in result.singles { head_count(people, start, length) > 0 }
+  claim every later in 0..result.singles.size {
+    every earlier in 0..later {
+      is_as_good(people, result.singles[earlier], result.singles[later], length)
+        and not share_a_minute(result.singles[earlier], result.singles[later], length)
+    }
+  }
+
+  // A time is only left off for one that overlaps it, and is at least as good.
+  claim every start: Quarter {
+    if has_all_required(people, start, length) and head_count(people, start, length) > 0 {
+      any kept in result.singles {
+        share_a_minute(kept, start, length) and is_as_good(people, kept, start, length)
+      }
+    }
   }
 
   // People who could all meet at once are never split up, or offered a worse time first.

@@ -36,7 +36,7 @@ pub fn awkwardness(people: [Person], start: Quarter, length: Length) -> Int {
   })
 }
 
-spec fn has_all_required(people: [Person], start: Int, length: Int) -> Bool {
+pub spec fn has_all_required(people: [Person], start: Int, length: Int) -> Bool {
   every guest in people { not guest.is_required or is_available(guest, start, length) }
 }
 
@@ -55,7 +55,7 @@ fn cost(people: [Person], start: Quarter, length: Length) -> (Int, Int, Int) {
 }
 
 // More people come, or as many come and no more of them would rather not.
-spec fn is_as_good(people: [Person], start: Quarter, other: Quarter, length: Length) -> Bool {
+pub spec fn is_as_good(people: [Person], start: Quarter, other: Quarter, length: Length) -> Bool {
   lead = head_count(people, start, length) - head_count(people, other, length)
   lead > 0
     or (lead == 0
@@ -85,6 +85,11 @@ pub fn suggestions(people: [Person], length: Length) -> List<Quarter> {
   claim every start in result { has_all_required(people, start, length) }
   claim every later in 0..result.size {
     every earlier in 0..later { is_as_good(people, result[earlier], result[later], length) }
+  }
+
+  claim every start in result { head_count(people, start, length) > 0 }
+  claim every later in 0..result.size {
+    every earlier in 0..later { not clock.overlap(result[earlier], result[later], length) }
   }
 
   // A time is only passed over for one that overlaps it, and is at least as good.
