@@ -15,6 +15,12 @@ spec fn suits_everyone(people: [Person], start: Quarter, length: Length) -> Bool
   people.size > 0 and every guest in people { is_available(guest, start, length) }
 }
 
+spec fn beats_every_time(people: [Person], pair: Pair, length: Length) -> Bool {
+  every start: Quarter {
+    head_count(people, start, length) < pair.reach(people, length)
+  }
+}
+
 // The page shows just what this returns, so each rule about suggestions is claimed here.
 pub fn advise(people: [Person], length: Length) -> Advice {
   // A required person isn't busy for even a minute of a suggested session.
@@ -56,6 +62,13 @@ pub fn advise(people: [Person], length: Length) -> Advice {
       result.pair?.reach(people, length) == people.size
         or any start: Quarter { suits_everyone(people, start, length) }
     }
+  }
+
+  // A pair is proposed exactly when two sessions can reach more people than any one can.
+  claim (result.pair is none) == every pair: Pair { not beats_every_time(people, pair, length) }
+  claim if result.pair is some(proposed) {
+    beats_every_time(people, proposed, length)
+      and every pair: Pair { pair.reach(people, length) <= proposed.reach(people, length) }
   }
 
   singles = ranking.suggestions(people, length)

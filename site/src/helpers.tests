@@ -1,4 +1,5 @@
 import ./clock { Offset, Quarter }
+import ./pairs { Pair }
 import ./person { Mark, Person }
 
 // Reads a time such as "Tue 09:30".
@@ -27,4 +28,19 @@ pub fn someone(
   }
 
   Person { name, offset, is_required, week }
+}
+
+// Someone who's free from 9:00 to 10:00 on the given days.
+pub fn on(days: [Str], is_required: Bool = false) -> Person {
+  var guest = someone("Ada", is_required: is_required)
+  for day in days {
+    for step in 0..2 { guest.week[at("{day} 09:00") / 2 + step] = :free }
+  }
+
+  guest
+}
+
+pub fn times(found: Pair?) -> Text {
+  pair = found else return "none"
+  "{clock.day_and_time_text(pair.first)} + {clock.day_and_time_text(pair.second)}"
 }

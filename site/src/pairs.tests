@@ -1,19 +1,4 @@
-import ./helpers { at, someone }
-
-fn times(found: Pair?) -> Text {
-  pair = found else return "none"
-  "{clock.day_and_time_text(pair.first)} + {clock.day_and_time_text(pair.second)}"
-}
-
-// Someone who's free from 9:00 to 10:00 on the given days.
-fn on(days: [Str], is_required: Bool = false) -> Person {
-  var guest = someone("Ada", is_required: is_required)
-  for day in days {
-    for step in 0..2 { guest.week[at("{day} 09:00") / 2 + step] = :free }
-  }
-
-  guest
-}
+import ./helpers { at, on, someone, times }
 
 test "the best pair needn't include the best single session" {
   people = [

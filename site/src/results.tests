@@ -84,3 +84,16 @@ test "there's no second pair if it would do no better than one session" {
   ])
   expect tab.texts(css(".pair > .line b")) == ["Two sessions"]
 }
+
+test "a pair that can't reach everyone is still shown, with who would miss it" {
+  tab = open_with([
+    someone("Ada", free: [("Mon 09:00", 2)]),
+    someone("Bo", free: [("Tue 09:00", 2)]),
+    someone("Cy", if_needed: [("Wed 09:00", 2)]),
+  ])
+  expect verdict(tab) == "No time suits everyone / Two sessions reach 2 of 3 at most."
+  expect tab.texts(css(".pair .when")) == ["Mon 09:00–10:00", "Tue 09:00–10:00"]
+  expect tab.texts(css(".pair .names"))
+    == ["Would miss: Bo and Cy", "Would miss: Ada and Cy", "Would miss both: Cy"]
+  expect tab.count(css(".catch")) == 0
+}
