@@ -12,6 +12,8 @@ pub data Advice {
 }
 
 spec fn suits_everyone(people: [Person], start: Quarter, length: Length) -> Bool {
+  claim result == (people.size > 0 and head_count(people, start, length) == people.size)
+
   people.size > 0 and every guest in people { is_available(guest, start, length) }
 }
 
@@ -19,6 +21,20 @@ spec fn beats_every_time(people: [Person], pair: Pair, length: Length) -> Bool {
   every start: Quarter {
     head_count(people, start, length) < pair.reach(people, length)
   }
+}
+
+// It has no catch, and reaches somebody, and more people than any time that could be suggested.
+spec fn is_worth_offering(people: [Person], pair: Pair, length: Length) -> Bool {
+  reach = pair.reach(people, length)
+  beats_the_singles = every start: Quarter {
+    if has_all_required(people, start, length) { head_count(people, start, length) < reach }
+  }
+
+  pair.is_workable(people, length) and reach > 0 and beats_the_singles
+}
+
+spec fn first_turnout(people: [Person], singles: [Quarter], length: Length) -> Int {
+  if singles.is_empty() { 0 } else { head_count(people, singles[0], length) }
 }
 
 // The page shows just what this returns, so each rule about suggestions is claimed here.
@@ -43,6 +59,13 @@ pub fn advise(people: [Person], length: Length) -> Advice {
       any kept in result.singles {
         share_a_minute(kept, start, length) and is_as_good(people, kept, start, length)
       }
+    }
+  }
+
+  // No time that suits the required people brings more than the first suggestion.
+  claim every start: Quarter {
+    if has_all_required(people, start, length) {
+      head_count(people, start, length) <= first_turnout(people, result.singles, length)
     }
   }
 
@@ -71,7 +94,35 @@ pub fn advise(people: [Person], length: Length) -> Advice {
       and every pair: Pair { pair.reach(people, length) <= proposed.reach(people, length) }
   }
 
+  // Without a pair, one session would do for everyone who could ever come.
+  claim if result.pair is none {
+    any start: Quarter { pairs.suits_all_who_have_time(people, start, length) }
+  }
+
+  // A second pair is offered exactly when the first has a catch, and some pair is worth offering.
+  spec has_a_catch = result.pair is some(proposed) and not proposed.is_workable(people, length)
+  claim every pair: Pair {
+    if has_a_catch and is_worth_offering(people, pair, length) { result.fallback is not none }
+  }
+
+  claim if result.fallback is some(offered) {
+    has_a_catch and is_worth_offering(people, offered, length)
+  }
+
+  // No workable pair reaches more people than the second one.
+  claim every pair: Pair {
+    if result.fallback is some(offered) and pair.is_workable(people, length) {
+      pair.reach(people, length) <= offered.reach(people, length)
+    }
+  }
+
   singles = ranking.suggestions(people, length)
+  prove every start: Quarter {
+    if has_all_required(people, start, length) {
+      head_count(people, start, length) <= first_turnout(people, singles, length)
+    }
+  }
+
   pair = pairs.widest(people, length)
   if pair is some(widest) and not widest.is_workable(people, length) {
     to_beat = singles.first().map(start => head_count(people, start, length)) else 0
@@ -79,6 +130,51 @@ pub fn advise(people: [Person], length: Length) -> Advice {
   }
 
   Advice { singles, pair, fallback: none }
+}
+
+// An organizer who can't accept a catch could never do better by finding a pair herself.
+pub proof fn no_workable_pair_does_better(
+  people: [Person],
+  length: Length,
+  found: Advice,
+  hers: Pair,
+) {
+  require found == advise(people, length)
+  require hers.is_workable(people, length)
+
+  spec reach = hers.reach(people, length)
+  claim first_turnout(people, found.singles, length) >= reach
+    or (found.pair is some(pair)
+      and pair.is_workable(people, length)
+      and pair.reach(people, length) >= reach)
+    or (found.fallback is some(second) and second.reach(people, length) >= reach)
+
+  // A time that suits everyone who has any time suits the required people too, since her pair
+  // reaches them.
+  prove every start: Quarter {
+    if pairs.suits_all_who_have_time(people, start, length) {
+      has_all_required(people, start, length) and head_count(people, start, length) >= reach
+    }
+  }
+
+  prove first_turnout(people, found.singles, length) >= reach
+    or is_worth_offering(people, hers, length)
+}
+
+// She's never asked to hold a session that adds nobody.
+pub proof fn each_session_adds_someone(people: [Person], length: Length, pair: Pair) {
+  require advise(people, length).pair == pair or advise(people, length).fallback == pair
+
+  claim head_count(people, pair.first, length) < pair.reach(people, length)
+  claim head_count(people, pair.second, length) < pair.reach(people, length)
+
+  // If one session of a workable pair were enough, it could be suggested alone.
+  prove every start in [pair.first, pair.second] {
+    if pair.is_workable(people, length)
+        and head_count(people, start, length) >= pair.reach(people, length) {
+      has_all_required(people, start, length)
+    }
+  }
 }
 
 // Those who have no stretch of time that's long enough, anywhere in the week.

@@ -1,4 +1,4 @@
-import ./helpers { on, times }
+import ./helpers { on, someone, times }
 
 test "a pair is proposed even if it can't reach everyone" {
   found = advise([on(["Mon"]), on(["Tue"]), on(["Tue"]), on(["Wed"]), on(["Wed"])], 4)
@@ -9,4 +9,34 @@ test "a pair is proposed even if it can't reach everyone" {
 test "no pair is proposed for the sake of someone who has no time" {
   found = advise([on(["Mon", "Tue"]), on(["Tue"]), on([], is_required: each(false, true))], 4)
   expect found.pair is none and found.fallback is none
+}
+
+// Mon + Tue reaches four of these, but any required person who's added is free on another day.
+fn crowd_and(others: [Person]) -> List<Person> {
+  var people: List<Person> = [on(["Mon"]), on(["Mon"]), on(["Tue"]), on(["Tue"])]
+  people.extend(others)
+  people
+}
+
+test "a second pair is offered when there's no single suggestion" {
+  found = advise(crowd_and([on(["Wed"], is_required: true), on(["Thu"], is_required: true)]), 4)
+  expect found.singles.is_empty()
+  expect times(found.pair) == "Mon 09:00 + Tue 09:00"
+  expect times(found.fallback) == "Wed 09:00 + Thu 09:00"
+}
+
+test "there's no second pair when the required people would need three sessions" {
+  found = advise(crowd_and(["Wed", "Thu", "Fri"].map(day => on([day], is_required: true))), 4)
+  expect found.singles.is_empty() and found.fallback is none
+  expect times(found.pair) == "Mon 09:00 + Tue 09:00"
+}
+
+test "a second pair has to beat the best single suggestion, and not just the worst" {
+  people = [
+    someone("Ada", free: [("Mon 09:00", 2), ("Fri 09:00", 2)]),
+    someone("Bo", free: [("Mon 09:00", 2)]),
+    someone("Cy", free: [("Mon 09:30", 2)]),
+  ]
+  found = advise(people, 4)
+  expect times(found.pair) == "Mon 09:00 + Mon 09:30" and found.fallback is none
 }

@@ -33,6 +33,14 @@ pub fn Pair.is_workable(self, people: [Person], length: Length) -> Bool {
     and people.all(guest => not guest.is_required or @reaches(guest, length))
 }
 
+pub spec fn suits_all_who_have_time(people: [Person], start: Quarter, length: Length) -> Bool {
+  every other: Quarter {
+    every guest in people {
+      if is_available(guest, other, length) { is_available(guest, start, length) }
+    }
+  }
+}
+
 // The pair that reaches the most people, or none if a single session reaches as many.
 pub fn widest(people: [Person], length: Length) -> Pair? {
   claim if result is some(best) {
@@ -53,8 +61,31 @@ pub fn widest(people: [Person], length: Length) -> Pair? {
     }
   }
 
-  to_beat = head_count(people, fullest_start(people, length), length)
+  claim if result is none {
+    any start: Quarter { suits_all_who_have_time(people, start, length) }
+  }
+
+  fullest = fullest_start(people, length)
+  proof no_second_session_helps(people, fullest, length)
+  to_beat = head_count(people, fullest, length)
   Search { people, length, to_beat, must_be_workable: false }.best_pair()
+}
+
+// Anyone who could only come at another time would be added by a second session at that time.
+proof fn no_second_session_helps(people: [Person], start: Quarter, length: Length) {
+  spec turnout = head_count(people, start, length)
+  claim if every pair: Pair { pair.reach(people, length) <= turnout } {
+    suits_all_who_have_time(people, start, length)
+  }
+
+  prove every other: Quarter {
+    both = Pair { first: min(start, other), second: max(start, other) }
+    if both.reach(people, length) <= turnout {
+      every guest in people {
+        if is_available(guest, other, length) { is_available(guest, start, length) }
+      }
+    }
+  }
 }
 
 // The workable pair that reaches the most people, or none if that's no more than `to_beat`.

@@ -1,6 +1,6 @@
 import test_tabs { BrowserTab, css }
 import ./helpers { someone }
-import ./page_helpers { open_with }
+import ./page_helpers { drawn, open_with }
 
 with test_tabs
 
@@ -96,4 +96,30 @@ test "a pair that can't reach everyone is still shown, with who would miss it" {
   expect tab.texts(css(".pair .names"))
     == ["Would miss: Bo and Cy", "Would miss: Ada and Cy", "Would miss both: Cy"]
   expect tab.count(css(".catch")) == 0
+}
+
+test "the second pair is shown, and can be picked, when no single time is" {
+  tab = open_with([
+    someone("Ada", free: [("Mon 09:00", 2)]),
+    someone("Bo", free: [("Mon 09:00", 2)]),
+    someone("Cy", free: [("Tue 09:00", 2)]),
+    someone("Di", free: [("Tue 09:00", 2)]),
+    someone("Ed", is_required: true, free: [("Wed 09:00", 2)]),
+    someone("Flo", is_required: true, free: [("Thu 09:00", 2)]),
+  ])
+  expect verdict(tab)
+    == "No time suits everyone / Ed and Flo are required, but share no time. "
+      + "Two sessions reach 4 of 6 at most."
+  expect tab.count(css("ol li")) == 0
+  expect tab.texts(css(".catch")) == ["This leaves out someone who’s required: Ed and Flo."]
+  expect tab.texts(css(".pair > .line .count")) == ["4 of 6 together", "2 of 6 together"]
+
+  sessions = ["Mon", "Tue", "Wed", "Thu"].map(day => "{day} 09:00–10:00")
+  expect tab.texts(css(".pair .when")) == sessions and drawn(tab, ".outline-pair") == sessions
+  expect tab.texts(css(".results .tag")) == ["A", "B", "C", "D"]
+  expect tab.texts(css(".cells .tag")) == ["A", "B", "C", "D"]
+
+  tab.click(css(".choice.pair", showing: "Or, without that catch"))
+  expect tab.texts(css(".readout > *"))
+    == ["Wed 09:00–10:00 and Thu 09:00–10:00", "2 of 6 can come. Ada, Bo, Cy and Di would miss it."]
 }
