@@ -99,8 +99,15 @@ pub fn advise(people: [Person], length: Length) -> Advice {
     any start: Quarter { pairs.suits_all_who_have_time(people, start, length) }
   }
 
-  // A second pair is offered exactly when the first has a catch, and some pair is worth offering.
+  // The pair only has a catch if that lets it reach more people.
   spec has_a_catch = result.pair is some(proposed) and not proposed.is_workable(people, length)
+  claim every pair: Pair {
+    if has_a_catch and result.pair is some(proposed) and pair.is_workable(people, length) {
+      pair.reach(people, length) < proposed.reach(people, length)
+    }
+  }
+
+  // A second pair is offered exactly when the first has a catch, and some pair is worth offering.
   claim every pair: Pair {
     if has_a_catch and is_worth_offering(people, pair, length) { result.fallback is not none }
   }

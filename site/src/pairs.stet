@@ -53,6 +53,15 @@ pub fn widest(people: [Person], length: Length) -> Pair? {
     }
   }
 
+  // A tie never goes to a pair that has a catch.
+  claim every pair: Pair {
+    if result is some(best)
+        and not best.is_workable(people, length)
+        and pair.is_workable(people, length) {
+      pair.reach(people, length) < best.reach(people, length)
+    }
+  }
+
   claim if result is none {
     any start: Quarter {
       every pair: Pair {
@@ -131,19 +140,31 @@ fn Search.best_pair(self) -> Pair? {
     }
   }
 
+  claim every pair: Pair {
+    if result is some(best)
+        and not best.is_workable(@people, @length)
+        and pair.is_workable(@people, @length) {
+      pair.reach(@people, @length) < best.reach(@people, @length)
+    }
+  }
+
   if @to_beat >= @people.size { return none }
   sessions = List.filled_by(quarters_per_week, start => @session_at(start))
   var best: Pair? = none
   var best_score = (@to_beat, false, (0, 0, 0))
   for first in 0..quarters_per_week {
     invariant best_score.0 == (best?.reach(@people, @length) else @to_beat)
-    invariant if best is some(pair) { @allows(pair) }
+    invariant if best is some(pair) {
+      @allows(pair) and best_score.1 == pair.is_workable(@people, @length)
+    }
 
     for second in first..quarters_per_week {
-      // None of the pairs so far reaches more people than the best one.
+      // None of the pairs so far reaches more people than the best one, or as many without its
+      // catch.
       invariant every tried: Pair {
         if (tried.first, tried.second) < (first, second) and @allows(tried) {
-          tried.reach(@people, @length) <= best_score.0
+          (tried.reach(@people, @length), tried.is_workable(@people, @length))
+            <= (best_score.0, best_score.1)
         }
       }
 
