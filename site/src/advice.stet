@@ -184,12 +184,20 @@ pub proof fn each_session_adds_someone(people: [Person], length: Length, pair: P
   }
 }
 
+pub spec fn has_no_time(guest: Person, length: Length) -> Bool {
+  every start: Quarter { not is_available(guest, start, length) }
+}
+
 // Those who have no stretch of time that's long enough, anywhere in the week.
 pub fn unreachable(people: [Person], length: Length) -> List<Person> {
+  claim result == people.filter(guest => has_no_time(guest, length))
+
   people.filter(guest => not has_any_time(guest, length))
 }
 
 fn has_any_time(guest: Person, length: Length) -> Bool {
+  claim result == not has_no_time(guest, length)
+
   for start in 0..clock.quarters_per_week {
     if guest.answer(start, length) != :busy { return true }
   }

@@ -40,3 +40,16 @@ test "a second pair has to beat the best single suggestion, and not just the wor
   found = advise(people, 4)
   expect times(found.pair) == "Mon 09:00 + Mon 09:30" and found.fallback is none
 }
+
+test "only those who have no whole stretch are unreachable" {
+  people = [
+    someone("Busy"),
+    someone("First", free: [("Mon 00:00", 2)]),
+    someone("Scraps", free: [("Mon 09:00", 1), ("Mon 10:00", 1)]),
+    someone("Mixed", free: [("Mon 09:00", 1)], if_needed: [("Mon 09:30", 1)]),
+    someone("Last", offset: 23, free: [("Mon 05:30", 2)]),  // That's Sunday 23:45 in UTC.
+  ]
+  expect unreachable(people, 4).map(it => it.name) == ["Busy", "Scraps"]
+  expect unreachable(people, 2).map(it => it.name) == ["Busy"]
+  expect unreachable(people, 5) == people
+}

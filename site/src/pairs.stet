@@ -6,7 +6,7 @@ import ./ranking { head_count }
 // The two starts, in UTC.
 pub data Pair { first: Quarter, second: Quarter } where first <= second
 
-pub fn Pair.reaches(self, guest: Person, length: Length) -> Bool {
+fn Pair.reaches(self, guest: Person, length: Length) -> Bool {
   claim result == (is_available(guest, @first, length) or is_available(guest, @second, length))
 
   guest.answer(@first, length) != :busy or guest.answer(@second, length) != :busy
@@ -17,6 +17,12 @@ pub fn Pair.reach(self, people: [Person], length: Length) -> Int {
     == people.count(it => is_available(it, @first, length) or is_available(it, @second, length))
 
   people.count(guest => @reaches(guest, length))
+}
+
+pub fn Pair.misses(self, people: [Person], length: Length) -> List<Person> {
+  claim result == people.filter(it => not is_available(it, @first, length) and not is_available(it, @second, length))
+
+  people.filter(guest => not @reaches(guest, length))
 }
 
 // One organizer can run both sessions, and each required person can come to one of them.

@@ -23,6 +23,16 @@ pub fn who_answers(people: [Person], start: Quarter, length: Length, answer: Mar
     result == people.filter(it => not is_available(it, start, length))
   }
 
+  claim if answer == :if_needed {
+    result == people.filter(
+      it => is_available(it, start, length) and not is_wholly_free(it, start, length)
+    )
+  }
+
+  claim if answer == :free {
+    result == people.filter(it => is_wholly_free(it, start, length))
+  }
+
   people.filter(it => it.answer(start, length) == answer)
 }
 

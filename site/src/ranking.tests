@@ -48,3 +48,14 @@ test "a meeting starts on the hour of the people in it" {
 test "a meeting can run over the end of the week" {
   expect times([someone("Ada", free: [("Sun 23:30", 2)])]) == ["Sun 23:30"]
 }
+
+test "each person is listed under their worst mark for the meeting" {
+  people = [
+    someone("Ada", free: [("Mon 09:00", 1)]),
+    someone("Bo", free: [("Mon 09:00", 1)], if_needed: [("Mon 09:30", 1)]),
+    someone("Cy", free: [("Mon 09:00", 2)]),
+    someone("Di", if_needed: [("Mon 09:00", 2)]),
+  ]
+  groups = Mark.all.map(answer => who_answers(people, at("Mon 09:00"), 4, answer))
+  expect groups.map(group => group.map(it => it.name).join(" ")) == ["Cy", "Bo Di", "Ada"]
+}

@@ -23,7 +23,7 @@ pub view Results() {
 }
 
 view PairCard(title: Str, pair: Pair, letters: (Str, Str)) {
-  live missed = state.people.filter(guest => not pair.reaches(guest, state.length))
+  live missed = pair.misses(state.people, state.length)
   live required = @missed.filter(guest => guest.is_required)
 
   <Choice class="pair" starts={[pair.first, pair.second]}>
