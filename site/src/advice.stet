@@ -11,13 +11,13 @@ pub data Advice {
   fallback: Pair?,
 }
 
-spec fn suits_everyone(people: [Person], start: Quarter, length: Length) -> Bool {
+pub spec fn suits_everyone(people: [Person], start: Quarter, length: Length) -> Bool {
   claim result == (people.size > 0 and head_count(people, start, length) == people.size)
 
   people.size > 0 and every guest in people { is_available(guest, start, length) }
 }
 
-spec fn beats_every_time(people: [Person], pair: Pair, length: Length) -> Bool {
+pub spec fn beats_every_time(people: [Person], pair: Pair, length: Length) -> Bool {
   every start: Quarter {
     head_count(people, start, length) < pair.reach(people, length)
   }
@@ -181,6 +181,31 @@ pub proof fn each_session_adds_someone(people: [Person], length: Length, pair: P
         and head_count(people, start, length) >= pair.reach(people, length) {
       has_all_required(people, start, length)
     }
+  }
+}
+
+// If anyone has time, something is suggested unless no time suits all the required people.
+pub proof fn only_the_required_rule_out_every_time(
+  people: [Person],
+  length: Length,
+  found: Advice,
+) {
+  require found == advise(people, length)
+  require any guest in people { not has_no_time(guest, length) }
+
+  claim found.singles.is_empty()
+    == every start: Quarter { not has_all_required(people, start, length) }
+
+  prove any start: Quarter { head_count(people, start, length) > 0 }
+
+  if people.first_where(guest => guest.is_required) is some(required) {
+    prove every start: Quarter {
+      if has_all_required(people, start, length) {
+        is_available(required, start, length) and head_count(people, start, length) > 0
+      }
+    }
+  } else {
+    prove every start: Quarter { has_all_required(people, start, length) }
   }
 }
 

@@ -20,7 +20,9 @@ pub fn Pair.reach(self, people: [Person], length: Length) -> Int {
 }
 
 pub fn Pair.misses(self, people: [Person], length: Length) -> List<Person> {
-  claim result == people.filter(it => not is_available(it, @first, length) and not is_available(it, @second, length))
+  claim result == people.filter(
+    it => not is_available(it, @first, length) and not is_available(it, @second, length)
+  )
 
   people.filter(guest => not @reaches(guest, length))
 }

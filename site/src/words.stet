@@ -1,13 +1,28 @@
 // The sentences that sum up a plan.
-import ./advice { Advice }
+import ./advice { Advice, has_no_time }
 import ./clock { Length, Offset, Quarter }
+import ./pairs { Pair }
 import ./person { Person }
 import ./plan { Plan }
 import ./ranking
 
-pub fn names(people: [Person]) -> Text { listed(people.map(guest => guest.name)) }
+// "Ada", "Ada and Bo", or "Ada, Bo and Cy".
+spec fn in_a_row(all: [Text]) -> [u8] {
+  last = all.last() else return []
+  if all.size == 1 { last.bytes } else { all[..all.size - 1].join(", ") + " and " + last }
+}
+
+spec fn roll_call(people: [Person]) -> [u8] { in_a_row(people.map(guest => guest.name)) }
+
+pub fn names(people: [Person]) -> Text {
+  claim result == roll_call(people)
+
+  listed(people.map(guest => guest.name))
+}
 
 fn listed(all: [Text]) -> Text {
+  claim result == in_a_row(all)
+
   if all.size < 2 { return all.join("") }
   "{all[..all.size - 1].join(", ")} and {all[all.size - 1]}"
 }
@@ -60,20 +75,84 @@ pub fn verdict(people: [Person], length: Length, found: Advice) -> Verdict {
     return Verdict { headline: "Everyone can meet", detail: "One session is enough." }
   }
 
-  var reasons = List<Text>()
+  var detail = ""
   if not stuck.is_empty() {
-    reasons.push("{names(stuck)} can’t spare {clock.length_text(length)} at any time.")
+    detail.add("{names(stuck)} can’t spare {clock.length_text(length)} at any time. ")
   }
 
   if found.singles.is_empty() and not stuck.any(guest => guest.is_required) {
-    reasons.push("{names(people.filter(it => it.is_required))} are required, but share no time.")
+    detail.add("{names(people.filter(it => it.is_required))} are required, but share no time. ")
   }
 
-  reasons.push(match found.pair?.reach(people, length) {
+  detail.add(match found.pair?.reach(people, length) {
     none => "A second session wouldn’t reach anyone more."
     some(reach) if reach == people.size => "Two sessions reach everyone."
     some(reach) => "Two sessions reach {reach} of {people.size} at most."
   })
 
-  Verdict { headline: "No time suits everyone", detail: reasons.join(" ") }
+  Verdict { headline: "No time suits everyone", detail }
+}
+
+// This and the next lemma judge a verdict by the people's weeks, and not by what was found.
+pub proof fn headline_is_true(people: [Person], length: Length, found: Advice, said: Verdict) {
+  require found == advice.advise(people, length), said == verdict(people, length, found)
+
+  spec is_blank = every guest in people { has_no_time(guest, length) }
+  spec can_all_meet = any start: Quarter { advice.suits_everyone(people, start, length) }
+  claim (said.headline == "No times yet") == is_blank
+  claim (said.headline == "Everyone can meet") == can_all_meet
+  claim (said.headline == "No time suits everyone") == not (is_blank or can_all_meet)
+  claim if can_all_meet { said.detail == "One session is enough." }
+  claim if is_blank {
+    said.detail == "Times appear once someone has {clock.length_text(length)} to spare."
+  }
+}
+
+// Each reason is given exactly when it holds, and nothing else is said.
+pub proof fn reasons_are_true(
+  people: [Person],
+  length: Length,
+  found: Advice,
+  said: Verdict,
+  best: Pair,
+) {
+  require found == advice.advise(people, length), said == verdict(people, length, found)
+  require said.headline == "No time suits everyone"
+  require every pair: Pair { pair.reach(people, length) <= best.reach(people, length) }
+
+  claim said.detail
+    == about_the_stuck(people, length)
+      + about_the_required(people, length)
+      + about_two_sessions(people, length, best)
+
+  spec stuck = people.filter(guest => has_no_time(guest, length))
+  prove stuck.size < people.size
+  prove stuck.any(guest => guest.is_required)
+    == any guest in people { guest.is_required and has_no_time(guest, length) }
+  proof advice.only_the_required_rule_out_every_time(people, length, found)
+  prove (found.pair is not none) == advice.beats_every_time(people, best, length)
+  prove if found.pair is some(pair) { pair.reach(people, length) == best.reach(people, length) }
+}
+
+spec fn about_the_stuck(people: [Person], length: Length) -> [u8] {
+  stuck = people.filter(guest => has_no_time(guest, length))
+  if stuck.is_empty() { return [] }
+  roll_call(stuck) + " can’t spare " + clock.length_text(length) + " at any time. "
+}
+
+spec fn about_the_required(people: [Person], length: Length) -> [u8] {
+  share_a_time = any start: Quarter { ranking.has_all_required(people, start, length) }
+  one_is_stuck = any guest in people { guest.is_required and has_no_time(guest, length) }
+  if share_a_time or one_is_stuck { return [] }
+  roll_call(people.filter(guest => guest.is_required)) + " are required, but share no time. "
+}
+
+spec fn about_two_sessions(people: [Person], length: Length, best: Pair) -> [u8] {
+  most = best.reach(people, length)
+  if not advice.beats_every_time(people, best, length) {
+    return "A second session wouldn’t reach anyone more."
+  }
+
+  if most == people.size { return "Two sessions reach everyone." }
+  "Two sessions reach {most} of {people.size} at most."
 }

@@ -1,0 +1,36 @@
+import ./helpers { someone }
+
+fn verdict_on(people: [Person], length: Length = 4) -> Text {
+  said = verdict(people, length, advice.advise(people, length))
+  "{said.headline} / {said.detail}"
+}
+
+test "there are no times yet until someone has a whole stretch" {
+  people = [someone("Ada", if_needed: [("Mon 09:00", 2)])]
+  expect verdict_on(people, length: 6)
+    == "No times yet / Times appear once someone has 90 minutes to spare."
+  expect verdict_on(people) == "Everyone can meet / One session is enough."
+}
+
+test "a required person who has no time isn't said to clash with the others" {
+  people = [
+    someone("Ada", is_required: true),
+    someone("Bo", is_required: true, free: [("Mon 09:00", 2)]),
+  ]
+  expect verdict_on(people)
+    == "No time suits everyone / Ada can’t spare 1 hour at any time. "
+      + "A second session wouldn’t reach anyone more."
+}
+
+test "a verdict gives all the reasons that hold, and names only those whom each is about" {
+  people = [
+    someone("Ada", is_required: true, free: [("Mon 09:00", 2)]),
+    someone("Bo"),
+    someone("Cy", is_required: true, free: [("Tue 09:00", 2)]),
+    someone("Di", free: [("Tue 09:00", 2)]),
+    someone("Ed", free: [("Tue 09:00", 1)]),
+  ]
+  expect verdict_on(people)
+    == "No time suits everyone / Bo and Ed can’t spare 1 hour at any time. "
+      + "Ada and Cy are required, but share no time. Two sessions reach 3 of 5 at most."
+}
