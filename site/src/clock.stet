@@ -47,20 +47,54 @@ pub fn overlap(first: Quarter, second: Quarter, length: Length) -> Bool {
   gap < length or quarters_per_week - gap < length
 }
 
+// What a clock shows so many minutes after its Monday began, or before it if they're negative.
+spec fn face(minute: Int) -> [u8] {
+  two_digits(minute.floor_mod(24 * 60) / 60) + ":" + two_digits(minute.floor_mod(60))
+}
+
+spec fn two_digits(number: Int) -> [u8] {
+  if number < 10 { "0" + signed_decimal(number) } else { signed_decimal(number) }
+}
+
+spec fn weekday(minute: Int) -> Str {
+  ["Mon", "Tue", "Wed", "Thu", "Fri", "Sat", "Sun"][minute.floor_mod(7 * 24 * 60) / (24 * 60)]
+}
+
+pub spec fn written_span(from_minute: Int, minutes: Int) -> [u8] {
+  weekday(from_minute) + " " + face(from_minute) + "–" + face(from_minute + minutes)
+}
+
+pub spec fn written_offset(minutes_ahead: Int) -> [u8] {
+  if minutes_ahead == 0 { return "UTC" }
+  (sign, gap) = if minutes_ahead > 0 { ("+", minutes_ahead) } else { ("−", -minutes_ahead) }
+  "UTC"
+    + sign
+    + signed_decimal(gap / 60)
+    + if gap % 60 > 0 { ":" + two_digits(gap % 60) } else { "" }
+}
+
 pub fn time_text(time: Quarter) -> Text {
+  claim result == face(time * 15)
+
   minutes = time % quarters_per_day * minutes_per_quarter
   "{(minutes / 60).zero_pad(2)}:{(minutes % 60).zero_pad(2)}"
 }
 
 pub fn day_and_time_text(time: Quarter) -> Text {
+  claim result == weekday(time * 15) + " " + face(time * 15)
+
   "{day_names[time / quarters_per_day]} {time_text(time)}"
 }
 
 pub fn span_text(start: Quarter, length: Length) -> Text {
+  claim result == written_span(start * 15, length * 15)
+
   "{day_and_time_text(start)}–{time_text(wrap(start + length))}"
 }
 
 pub fn offset_text(offset: Offset) -> Text {
+  claim result == written_offset(offset * 15)
+
   if offset == 0 { return "UTC" }
   minutes = offset.abs() * minutes_per_quarter
   hours = "UTC{if offset < 0 { "−" } else { "+" }}{minutes / 60}"
