@@ -92,6 +92,18 @@ pub fn span_text(start: Quarter, length: Length) -> Text {
   "{day_and_time_text(start)}–{time_text(wrap(start + length))}"
 }
 
+// A meeting that starts at a time in UTC, as another clock tells it.
+pub fn span_on(start: Quarter, length: Length, offset: Offset) -> Text {
+  claim result == written_span((start + offset) * 15, length * 15)
+
+  spec minute = (start + offset) * 15
+  spec local = to_local(start, offset) * 15
+  prove weekday(local) == weekday(minute)
+  prove face(local) == face(minute)
+  prove face(local + length * 15) == face(minute + length * 15)
+  span_text(to_local(start, offset), length)
+}
+
 pub fn offset_text(offset: Offset) -> Text {
   claim result == written_offset(offset * 15)
 

@@ -87,7 +87,7 @@ view Session(tag: Str, start: Quarter) {
   <span class="session">
     <span class="tag">{tag}</span>
     <span class="line">
-      <b class="when">{clock.span_text(clock.to_local(start, state.offset), state.length)}</b>
+      <b class="when">{clock.span_on(start, state.length, state.offset)}</b>
       <span class="count">
         "{ranking.head_count(state.people, start, state.length)} of {state.people.size}"
       </span>

@@ -1,6 +1,6 @@
 import test_tabs { css, open_tab }
 import ./helpers { someone }
-import ./page_helpers { open_with }
+import ./page_helpers { open_with, point_at }
 
 with test_tabs
 
@@ -72,4 +72,30 @@ test "an invitation gives each person their session on their own clock" {
     """
   tab.click("Clear the picked time")
   expect not tab.is_visible("Copy invitation")
+}
+
+test "an invitation follows changes that are made after its time was picked" {
+  tab = open_with([
+    someone("Ada", free: [("Mon 09:00", 3)]),
+    someone("Bo", is_required: true, free: [("Mon 09:00", 2)]),
+  ])
+  tab.click(css("ol .choice"))
+  tab.type("Length", "90 minutes")
+  tab.click("Copy invitation")
+  expect tab.copied() == """
+    Meeting
+
+    Mon 09:00–10:30 (UTC)
+    - Ada: Mon 09:00–10:30 (UTC)
+
+    1 of 2 can come. Bo (required) would miss it.
+    """
+}
+
+test "an invitation is for the picked time, wherever the pointer is" {
+  tab = open_with([someone("Ada", free: [("Mon 09:00", 2)])])
+  tab.click(css("ol .choice"))
+  point_at(tab, "Thu 15:00")
+  tab.press_in("Copy invitation", "enter")
+  expect tab.copied()?.lines()[2] == "Mon 09:00–10:00 (UTC)"
 }

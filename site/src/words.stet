@@ -2,7 +2,7 @@
 import ./advice { Advice, has_no_time }
 import ./clock { Length, Offset, Quarter }
 import ./pairs { Pair }
-import ./person { Person }
+import ./person { Person, is_available, is_wholly_free }
 import ./plan { Plan }
 import ./ranking
 
@@ -28,23 +28,76 @@ fn listed(all: [Text]) -> Text {
 }
 
 pub fn sessions(starts: [Quarter], length: Length, offset: Offset) -> Text {
-  listed(starts.map(start => clock.span_text(clock.to_local(start, offset), length)))
+  listed(starts.map(start => clock.span_on(start, length, offset)))
+}
+
+// Those who can come to none of the sessions.
+spec fn absentees(people: [Person], starts: [Quarter], length: Length) -> [Text] {
+  people
+    .filter(guest => every start in starts { not is_available(guest, start, length) })
+    .map(guest => if guest.is_required { "{guest.name} (required)" } else { guest.name })
+}
+
+spec fn written_turnout(people: [Person], starts: [Quarter], length: Length) -> [u8] {
+  coming = people.count(guest => any start in starts { is_available(guest, start, length) })
+  if coming == people.size { return "Everyone can come." }
+  if coming == 0 { return "Nobody can come." }
+  absent = in_a_row(absentees(people, starts, length))
+  "{coming} of {people.size} can come. " + absent + " would miss it."
 }
 
 pub fn turnout(people: [Person], starts: [Quarter], length: Length) -> Text {
+  claim result == written_turnout(people, starts, length)
+
   missing = people
     .filter(guest => guest.best_session(starts, length) is none)
     .map(guest => "{guest.name}{if guest.is_required { " (required)" } else { "" }}")
+  prove missing == absentees(people, starts, length)
+  prove people.size - missing.size
+    == people.count(guest => any start in starts { is_available(guest, start, length) })
   if missing.is_empty() { return "Everyone can come." }
   if missing.size == people.size { return "Nobody can come." }
   "{people.size - missing.size} of {people.size} can come. {listed(missing)} would miss it."
 }
 
+spec fn written_time(start: Quarter, length: Length, offset: Offset) -> [u8] {
+  clock.written_span((start + offset) * 15, length * 15)
+    + " ("
+    + clock.written_offset(offset * 15)
+    + ")"
+}
+
+// A guest is only listed if they can stay throughout, and is told the time on their own clock.
+spec fn written_guest(guest: Person, start: Quarter, length: Length) -> [u8] {
+  if not is_available(guest, start, length) { return [] }
+  line = "\n- " + guest.name + ": " + written_time(start, length, guest.offset)
+  if is_wholly_free(guest, start, length) { line } else { line + ", if needed" }
+}
+
+spec fn written_session(meeting: Plan, start: Quarter, offset: Offset) -> [u8] {
+  "\n\n"
+    + written_time(start, meeting.length, offset)
+    + meeting.people.flat_map(guest => written_guest(guest, start, meeting.length))
+}
+
 pub fn invitation(meeting: Plan, starts: [Quarter], offset: Offset) -> Text {
+  spec title = if meeting.title.is_empty() { "Meeting" } else { meeting.title }
+  claim result
+    == title
+      + starts.flat_map(start => written_session(meeting, start, offset))
+      + "\n\n"
+      + written_turnout(meeting.people, starts, meeting.length)
+
   var text: Text = if meeting.title.is_empty() { "Meeting" } else { meeting.title }
-  for start in starts {
+  for session, start in starts {
+    invariant text == title + starts[..session].flat_map(it => written_session(meeting, it, offset))
+
     text.add("\n\n{on_clock(start, meeting.length, offset)}")
-    for guest in meeting.people {
+    spec above = text
+    for seat, guest in meeting.people {
+      invariant text
+        == above + meeting.people[..seat].flat_map(it => written_guest(it, start, meeting.length))
+
       answer = guest.answer(start, meeting.length)
       if answer == :busy { continue }
       text.add("\n- {guest.name}: {on_clock(start, meeting.length, guest.offset)}")
@@ -56,7 +109,9 @@ pub fn invitation(meeting: Plan, starts: [Quarter], offset: Offset) -> Text {
 }
 
 fn on_clock(start: Quarter, length: Length, offset: Offset) -> Text {
-  "{sessions([start], length, offset)} ({clock.offset_text(offset)})"
+  claim result == written_time(start, length, offset)
+
+  "{clock.span_on(start, length, offset)} ({clock.offset_text(offset)})"
 }
 
 pub data Verdict { headline: Text, detail: Text }

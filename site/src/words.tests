@@ -1,4 +1,4 @@
-import ./helpers { someone }
+import ./helpers { at, someone }
 
 fn verdict_on(people: [Person], length: Length = 4) -> Text {
   said = verdict(people, length, advice.advise(people, length))
@@ -33,4 +33,31 @@ test "a verdict gives all the reasons that hold, and names only those whom each 
   expect verdict_on(people)
     == "No time suits everyone / Bo and Ed can’t spare 1 hour at any time. "
       + "Ada and Cy are required, but share no time. Two sessions reach 3 of 5 at most."
+}
+
+test "an invitation gives each person their own day, on both sides of the end of the week" {
+  meeting = Plan {
+    length: 6,
+    people: [
+      someone("Kai", offset: -38, free: [("Sun 13:30", 3)]),
+      someone("Sita", offset: 23, free: [("Mon 04:30", 3)], if_needed: [("Mon 06:00", 1)]),
+      someone("Ada", is_required: true, free: [("Sun 23:00", 2)]),
+    ],
+  }
+
+  expect invitation(meeting, [at("Sun 23:00")], 0) == """
+    Meeting
+
+    Sun 23:00–00:30 (UTC)
+    - Kai: Sun 13:30–15:00 (UTC−9:30)
+    - Sita: Mon 04:45–06:15 (UTC+5:45), if needed
+
+    2 of 3 can come. Ada (required) would miss it.
+    """
+}
+
+test "an invitation to a time that suits nobody says so" {
+  meeting = Plan { title: "Retro", people: [someone("Ada"), someone("Bo")] }
+  expect invitation(meeting, [at("Mon 00:00")], -4)
+    == "Retro\n\nSun 23:00–00:00 (UTC−1)\n\nNobody can come."
 }
