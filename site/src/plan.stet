@@ -18,11 +18,24 @@ pub fn read_names(text: Str) -> List<Text> {
 
 // A newcomer is busy all week, so that nobody is counted on for a time that they never offered.
 pub fn Plan.add(edit self, name: Str, offset: Offset) {
+  spec before = old @people
+  claim @people.size == before.size + 1 and @people[..before.size] == before
+  claim every guest in @people[before.size..] {
+    every mark in guest.week { mark == :busy }
+  }
+
+  claim every guest in @people[before.size..] {
+    every other in before { other.name != guest.name }
+  }
+
   @people.push(Person { name: @unused_name(name), offset, week: person.busy_week() })
 }
 
 // Suggestions name people, so a second Ada becomes "Ada 2".
 pub fn Plan.unused_name(self, wanted: Str) -> Text {
+  claim every guest in @people { guest.name != result }
+  claim (result == wanted) == every guest in @people { guest.name != wanted }
+
   var name: Text = wanted
   var number = 1
   while @people.any(guest => guest.name == name) {
