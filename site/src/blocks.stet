@@ -5,9 +5,31 @@ import ./person { Person }
 // A stretch of one day, through which a value stays the same.
 pub data Block<T> { start: Quarter, length: Int, value: T }
 
+// The blocks follow each other from the start of the week up to `end`, with no gap or overlap.
+spec fn cover<T>(blocks: [Block<T>], end: Int) -> Bool {
+  last = blocks.last() else return end == 0
+  blocks[0].start == 0 and last.start + last.length == end and every i in 1..blocks.size {
+    blocks[i].start == blocks[i - 1].start + blocks[i - 1].length
+  }
+}
+
+spec fn is_true_to<T: Equal>(block: Block<T>, values: [T]) -> Bool {
+  end = block.start + block.length
+  block.start < end <= values.size
+    and block.start / quarters_per_day == (end - 1) / quarters_per_day
+    and every quarter in block.start..end { values[quarter] == block.value }
+}
+
 pub fn of_week<T: Equal + Copy>(values: [T]) -> List<Block<T>> {
+  // Each quarter hour is drawn just once, with its own value, in its own day's column.
+  claim cover(result, values.size)
+  claim every block in result { is_true_to(block, values) }
+
   var blocks = List<Block<T>>()
   for start, value in values {
+    invariant cover(blocks, start)
+    invariant every block in blocks { is_true_to(block, values) }
+
     if start % quarters_per_day != 0 and value == values[start - 1] {
       blocks[blocks.size - 1].length += 1
     } else {
