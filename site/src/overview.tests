@@ -1,6 +1,6 @@
 import test_tabs { BrowserTab, css }
 import ./helpers { someone }
-import ./page_helpers { drawn, open_with, point_at }
+import ./page_helpers { drawn, open_long_meeting, open_with, point_at }
 
 with test_tabs
 
@@ -76,4 +76,21 @@ test "a suggestion at a quarter past can be pointed at" {
   tab = open_with([someone("Sita", offset: 23, free: [("Tue 09:00", 2)])])
   point_at(tab, "Tue 03:15")
   expect tab.texts(css(".readout > *")) == ["Tue 03:15–04:15", "Everyone can come."]
+}
+
+test "the outlines, the readout and each person's answer go by the whole of a long meeting" {
+  tab = open_long_meeting()
+  tab.click(css(".choice.pair"))
+  expect drawn(tab, ".outline-picked") == ["Mon 09:00–10:30", "Mon 10:00–11:30"]
+  expect tab.texts(css(".readout > *")) == [
+    "Mon 09:00–10:30 and Mon 10:00–11:30",
+    "3 of 5 can come. Ed (required) and Flo would miss it.",
+  ]
+  expect tab.texts(css("li .detail")) == [
+    "Mon 09:00 · Free",
+    "Mon 09:00 · If needed",
+    "Mon 10:00 · Free",
+    "Mon 09:00 · Busy",
+    "Mon 09:00 · Busy",
+  ]
 }

@@ -1,7 +1,7 @@
 import json
 import test_tabs { BrowserTab, css, open_blank_tab }
 import ./clock
-import ./helpers { at }
+import ./helpers { at, someone }
 import ./person { Person }
 import ./plan { Plan }
 
@@ -33,3 +33,17 @@ pub fn drawn(tab: BrowserTab, selector: Str) -> List<Text> {
 }
 
 fn nearest(value: F64) -> Int { value.round().to_int() else panic("the grid has no size") }
+
+// A plan for 90 minutes. If it were for an hour, Ed and Flo could come, and the two sessions that
+// suit the others wouldn't overlap.
+pub fn open_long_meeting() -> BrowserTab {
+  tab = open_with([
+    someone("Ada", free: [("Mon 09:00", 3)]),
+    someone("Bo", free: [("Mon 09:00", 2)], if_needed: [("Mon 10:00", 1)]),
+    someone("Cy", free: [("Mon 10:00", 3)]),
+    someone("Ed", is_required: true, free: [("Mon 09:00", 2)]),
+    someone("Flo", free: [("Mon 10:00", 2)]),
+  ])
+  tab.type("Length", "90 minutes")
+  tab
+}

@@ -65,6 +65,9 @@ pub fn Person.answer(self, start: Quarter, length: Length) -> Mark {
 pub fn Person.best_session(self, starts: [Quarter], length: Length) -> Quarter? {
   claim (result is none) == every start in starts { not is_available(self, start, length) }
   claim if result is some(start) { starts.has(start) and is_available(self, start, length) }
+  claim if any start in starts { is_wholly_free(self, start, length) } {
+    result is some(best) and is_wholly_free(self, best, length)
+  }
 
   free = starts.first_where(start => @answer(start, length) == :free)
   if free is not none { return free }

@@ -28,3 +28,8 @@ test "Kathmandu's half hours aren't rounded" {
 test "free time at the ends of the week is kept on every clock" (own: Offset, other: Offset) {
   expect someone("Ada", offset: own, free: [("Sun 22:00", 9)]).free_half_hours(other) == 9
 }
+
+test "someone who could come to either session gets the one for which they're free" {
+  ada = someone("Ada", free: [("Tue 09:00", 2)], if_needed: [("Mon 09:00", 2)])
+  expect ada.best_session([at("Mon 09:00"), at("Tue 09:00")], 4) == at("Tue 09:00")
+}

@@ -1,6 +1,6 @@
 import test_tabs { BrowserTab, css }
 import ./helpers { someone }
-import ./page_helpers { drawn, open_with }
+import ./page_helpers { drawn, open_long_meeting, open_with }
 
 with test_tabs
 
@@ -69,6 +69,8 @@ test "sessions that overlap say so" {
 test "more times are shown on request" {
   tab = open_with([someone("Ada", free: [("Mon 09:00", 14)])])
   expect tab.count(css("ol li")) == 5
+  expect tab.texts(css("ol .when")).map(it => it.first_bytes(6)).join(", ")
+    == "Mon 09, Mon 10, Mon 11, Mon 12, Mon 13"
   tab.click("Show more times")
   expect tab.count(css("ol li")) == 7 and not tab.is_visible("Show more times")
 }
@@ -122,4 +124,18 @@ test "the second pair is shown, and can be picked, when no single time is" {
   tab.click(css(".choice.pair", showing: "Or, without that catch"))
   expect tab.texts(css(".readout > *"))
     == ["Wed 09:00–10:00 and Thu 09:00–10:00", "2 of 6 can come. Ada, Bo, Cy and Di would miss it."]
+}
+
+test "a pair's counts, names and catches go by the whole of a long meeting" {
+  tab = open_long_meeting()
+  expect tab.texts(css(".pair .when")) == ["Mon 09:00–10:30", "Mon 10:00–11:30"]
+  expect tab.texts(css(".pair .count")) == ["3 of 5 together", "2 of 5", "1 of 5"]
+  expect tab.texts(css(".pair .names")) == [
+    "Would miss: Cy, Ed and Flo",
+    "If needed: Bo",
+    "Would miss: Ada, Bo, Ed and Flo",
+    "Would miss both: Ed and Flo",
+  ]
+  expect tab.texts(css(".catch"))
+    == ["This leaves out someone who’s required: Ed.", "These overlap, so they need two hosts."]
 }
