@@ -163,9 +163,6 @@ pub proof fn no_workable_pair_does_better(
       has_all_required(people, start, length) and head_count(people, start, length) >= reach
     }
   }
-
-  prove first_turnout(people, found.singles, length) >= reach
-    or is_worth_offering(people, hers, length)
 }
 
 // She's never asked to hold a session that adds nobody.

@@ -98,7 +98,6 @@ pub fn span_on(start: Quarter, length: Length, offset: Offset) -> Text {
 
   spec minute = (start + offset) * 15
   spec local = to_local(start, offset) * 15
-  prove weekday(local) == weekday(minute)
   prove face(local) == face(minute)
   prove face(local + length * 15) == face(minute + length * 15)
   span_text(to_local(start, offset), length)

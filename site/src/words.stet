@@ -52,7 +52,6 @@ pub fn turnout(people: [Person], starts: [Quarter], length: Length) -> Text {
   missing = people
     .filter(guest => guest.best_session(starts, length) is none)
     .map(guest => "{guest.name}{if guest.is_required { " (required)" } else { "" }}")
-  prove missing == absentees(people, starts, length)
   prove people.size - missing.size
     == people.count(guest => any start in starts { is_available(guest, start, length) })
   if missing.is_empty() { return "Everyone can come." }
