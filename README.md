@@ -17,25 +17,44 @@ Press `?` for the keys.
 
 ## Its rules
 
-These are proved, for any people, offsets and length of meeting.
+These are proved, for any people, offsets and length of meeting. Those in advice.stet are claimed of
+`advise`, which is what the page calls. A pair has a *catch* if its sessions share a minute, or a
+required person can come to neither.
 
 | Rule | In site/src |
 |-|-|
 | A person counts as available exactly when they're free or possible for every minute of the meeting. | person.stet |
 | Seeing a week on another clock only moves its marks, and never changes its total of free half hours. | person.stet |
-| No suggested single session leaves out a required person. | ranking.stet, advice.stet |
-| Single times are in order of how many can come, and then of how few are only possible. A time that suits someone, and everyone required, is only left off for one that overlaps it and is as good. | ranking.stet |
+| No suggested single session leaves out a required person. | advice.stet |
+| Single times don't overlap, and are in order of how many can come, and then of how few are only possible. A time that suits someone, and everyone required, is only left off for one that overlaps it and is as good. | advice.stet |
 | If a time suits everyone, the first suggestion does, and no pair is proposed. | advice.stet |
-| The search finds a pair exactly when two sessions can reach more people than any one, and no pair reaches more than the one that it finds. | pairs.stet |
+| A pair is proposed exactly when two sessions can reach more people than any one. No pair reaches more, and it only has a catch if every pair that reaches as many does. | advice.stet, pairs.stet |
+| A second pair is offered exactly when the first has a catch, and a pair without one beats the best single suggestion, or reaches anyone if there's no single suggestion. It reaches the most of those pairs. | advice.stet, pairs.stet |
+| No pair without a catch reaches more people than the best offer without one, and each session of an offered pair adds someone. | advice.stet |
+| The lists of who's free, only possible or busy at a time, who'd miss both sessions, and who has no time at all, hold just those people. | ranking.stet, pairs.stet, advice.stet |
+| The verdict says "Everyone can meet" exactly when they can, and "No times yet" exactly when nobody has time. Otherwise it names who has no time, says if the required people each have time but share none, and says what two sessions could do. | words.stet |
+| Under each session, an invitation lists just those who can stay throughout, with the day and time on their own clocks, and "if needed" unless they're wholly free. It counts who can come, and names just those who can come to no session. | words.stet, clock.stet |
+| The overlay counts who's free or possible in each quarter hour, and the blocks for a grid hold each quarter hour once, with its own value. | blocks.stet |
+| A person who's added is busy all week, and gets a name that nobody else has. | plan.stet |
 
-Everything that the page draws and says is only tested. So are the further tie-breaks, when a second
-pair is offered, which half hours a stroke touches, cities, undo, saving, links and invitations.
+**The proofs stop at the views.** That the page gives these functions the right people, length, clock
+and picked time, that the verdict gets the advice for the same plan, and that the answers are drawn
+and copied as they are, is only tested. The proofs cover calls that return, and don't rule out a
+panic: an index or a range that the compiler can't prove safe is checked at run time.
+
+**These are only tested too:**
+
+- The further tie-breaks, which model.tests compares with a plain version on generated teams.
+- The sentences that a view puts together itself, such as a pair's warnings, and how a length is
+  worded, as in "90 minutes".
+- Which half hours a stroke touches, renaming, cities, undo, saving and links.
 
 ## Where the brief was silent
 
 - **Must a pair include the required people?** The brief asks only that it reach the most, so it
   does. If it then leaves out a required person, or its sessions overlap, the page says so. It also
-  offers the best pair that has neither catch, if that beats the best single suggestion.
+  offers the best pair that has neither catch, if that beats the best single suggestion, or if there
+  is none.
 - **There's no pair if a second session would add nobody,** and the page names who has no time at all.
 - **The week repeats and has no dates,** so a meeting can run from Sunday into Monday. Offsets are
   fixed: a city gives the one that it has today, and doesn't follow a later change of the clocks.
@@ -51,8 +70,9 @@ pair is offered, which half hours a stroke touches, cities, undo, saving, links 
     stet prove
     stet release        # writes the site to site/dist
 
-In site/src, the rules are clock, person, brush, blocks, ranking, pairs and advice, which have no
-vars or views. state and spotlight hold what the page knows, and app.stet puts the views together.
+In site/src, the rules are clock, person, brush, blocks, plan, ranking, pairs, advice and words, which
+have no vars or views. state and spotlight hold what the page knows, and app.stet puts the views
+together.
 
 It uses Stet's look, icons, avatar, combobox, dialog, shortcuts, toasts, tooltips and undo. It leaves
 out these parts:
