@@ -172,11 +172,23 @@ pub proof fn each_session_adds_someone(people: [Person], length: Length, pair: P
   claim head_count(people, pair.first, length) < pair.reach(people, length)
   claim head_count(people, pair.second, length) < pair.reach(people, length)
 
-  // If one session of a workable pair were enough, it could be suggested alone.
-  prove every start in [pair.first, pair.second] {
-    if pair.is_workable(people, length)
-        and head_count(people, start, length) >= pair.reach(people, length) {
-      has_all_required(people, start, length)
+  could_stand_alone(people, length, pair, pair.first)
+  could_stand_alone(people, length, pair, pair.second)
+}
+
+// If one session of a workable pair were enough, it could be suggested alone.
+proof fn could_stand_alone(people: [Person], length: Length, pair: Pair, start: Quarter) {
+  require start == pair.first or start == pair.second
+
+  spec is_enough = head_count(people, start, length) >= pair.reach(people, length)
+  claim if is_enough and pair.is_workable(people, length) {
+    has_all_required(people, start, length)
+  }
+
+  prove every guest in people {
+    if is_enough
+        and (is_available(guest, pair.first, length) or is_available(guest, pair.second, length)) {
+      is_available(guest, start, length)
     }
   }
 }
