@@ -32,6 +32,22 @@ test "a name can't be blank, or the same as another" {
   expect tab.texts(css(".roster li b")) == ["Ada", "Ada 2", "Ada 3"]
 }
 
+test "names that only differ in ways that can't be seen get numbers too" {
+  tab = open_with([someone("Ann Lee"), someone("Zoë")])
+  tab.type("Add people", "Ann  Lee,\u{a0},Zoe\u{308}")
+  tab.click("Add")
+  expect tab.texts(css(".roster li b")) == ["Ann Lee", "Zoë", "Ann Lee 2", "Zoe\u{308} 2"]
+  expect tab.count(css(".roster li")) == 4
+}
+
+test "a person's own name doesn't count as taken" {
+  tab = open_with([someone("Ada"), someone("Ada 2")])
+  tab.click(css(".entry", showing: "Ada 2"))
+  tab.type("Name", "Ada")
+  tab.press("enter")
+  expect tab.texts(css(".roster li b")) == ["Ada", "Ada 2"] and tab.value("Name") == "Ada 2"
+}
+
 test "a name that's left half typed goes to the right person" {
   tab = open_with([someone("Ada"), someone("Bo")])
   tab.click(css(".entry", showing: "Ada"))

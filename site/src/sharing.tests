@@ -27,6 +27,12 @@ test "a link asks before it replaces someone's work" {
   expect tab.texts(css(".roster li b")) == ["Ada"]
 }
 
+test "everyone in a link gets a name of their own" {
+  people = ["Ada", "Ada", " "].map(name => someone(name))
+  tab = open_tab("/#{link.encode(Plan { people })}")
+  expect tab.texts(css(".roster li b")) == ["Ada", "Ada 2", "Someone"]
+}
+
 test "a damaged link changes nothing" {
   tab = open_with([someone("Ada")])
   tab.visit("/#eyJ0aXRsZ")
