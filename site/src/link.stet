@@ -20,13 +20,14 @@ pub fn encode(meeting: Plan) -> Text {
 
 pub fn decode(text: Str) -> Plan? {
   linked = json.decode<LinkedPlan>(try codec.from_base64(text)) catch _ { return none }
-  var people = List<Person>()
+  var meeting = Plan { title: linked.title, length: linked.length }
   for guest in linked.people {
-    LinkedPerson { name, city, offset, is_required, runs } = guest
-    people.push(Person { name, city, offset, is_required, week: try unpack(runs) })
+    LinkedPerson { city, offset, is_required, runs, .. } = guest
+    name = if plan.is_name(guest.name) { guest.name } else { "Someone" }
+    meeting.admit(Person { name, city, offset, is_required, week: try unpack(runs) })
   }
 
-  Plan { title: linked.title, length: linked.length, people }
+  meeting
 }
 
 // A run of equal marks is one byte, which is 64 times the mark's number, plus the run's length.

@@ -3,14 +3,18 @@ import ./example
 import ./helpers { someone }
 
 test "a plan reads back from its link" (
+  title: Text,
   name: Text,
+  city: Text,
+  is_required: Bool,
   offset: Offset,
   length: Length,
   strokes: List<(Area, Mark)>,
 ) {
-  var guest = someone(name, offset: offset)
+  var guest = Person { ..someone("{name}.", offset: offset, is_required: is_required), city }
   for (area, mark) in strokes { guest = brush.painted(guest, area, 0, mark) }
-  meeting = Plan { title: "Retro", length, people: [guest] }
+  var meeting = Plan { title, length }
+  for _ in 0..2 { meeting.admit(guest) }
   expect decode(encode(meeting)) == meeting
 }
 

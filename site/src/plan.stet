@@ -1,19 +1,41 @@
 // All that the organizer has entered.
 import json { Json }
+import unicode
 import ./clock { Length, Offset }
 import ./person { Person }
 
 pub data Plan { title: Text = "", length: Length = 4, people: List<Person> = [] }
 pub Plan is Json
 
+// A page shows any run of spaces as one.
+fn tidy(name: Str) -> Text { unicode.words(name).join(" ") }
+
+// Two names read alike if they only differ in case, in spacing, in how an accent was typed, or in
+// characters that can't be seen.
+fn reading(name: Str) -> Text {
+  unicode.name_key(tidy(unicode.split_where(name, unicode.is_default_ignorable).join("")))
+}
+
+pub fn is_name(text: Str) -> Bool { not reading(text).is_empty() }
+
 // Reads names that are separated by commas.
 pub fn read_names(text: Str) -> List<Text> {
   var names = List<Text>()
   for part in text.split(',') {
-    if not part.is_blank() { names.push(part.trim()) }
+    if is_name(part) { names.push(part) }
   }
 
   names
+}
+
+// Suggestions name people, so anyone who joins gets a name that doesn't read like another's.
+pub fn Plan.admit(edit self, guest: Person) {
+  spec before = old @people
+  claim identical(self, Plan { ..old self, people: @people })
+  claim @people == before + [Person { ..guest, name: @people[before.size].name }]
+  claim every other in before { reading(other.name) != reading(@people[before.size].name) }
+
+  @people.push(Person { ..guest, name: unused_name(guest.name, @people) })
 }
 
 // A newcomer is busy all week, so that nobody is counted on for a time that they never offered.
@@ -25,22 +47,37 @@ pub fn Plan.add(edit self, name: Str, offset: Offset) {
   }
 
   claim every guest in @people[before.size..] {
-    every other in before { other.name != guest.name }
+    every other in before { reading(other.name) != reading(guest.name) }
   }
 
-  @people.push(Person { name: @unused_name(name), offset, week: person.busy_week() })
+  @admit(Person { name, offset, week: person.busy_week() })
 }
 
-// Suggestions name people, so a second Ada becomes "Ada 2".
-pub fn Plan.unused_name(self, wanted: Str) -> Text {
-  claim every guest in @people { guest.name != result }
-  claim (result == wanted) == every guest in @people { guest.name != wanted }
+pub fn Plan.rename(edit self, index: Int, wanted: Str) {
+  require 0 <= index < @people.size
 
-  var name: Text = wanted
+  spec before = old @people
+  claim @people.size == before.size
+  claim @people[index] == Person { ..before[index], name: @people[index].name }
+  claim every seat, other in @people {
+    seat == index or (other == before[seat] and reading(other.name) != reading(@people[index].name))
+  }
+
+  @people[index].name = unused_name(wanted, @people[..index] + @people[index + 1..])
+}
+
+// A second Ada becomes "Ada 2".
+fn unused_name(wanted: Str, others: [Person]) -> Text {
+  claim every other in others { reading(other.name) != reading(result) }
+  claim (result == tidy(wanted))
+    == every other in others { reading(other.name) != reading(tidy(wanted)) }
+
+  taken = others.map(other => reading(other.name))
+  var name = tidy(wanted)
   var number = 1
-  while @people.any(guest => guest.name == name) {
+  while taken.has(reading(name)) {
     number += 1
-    name = "{wanted} {number}"
+    name = "{tidy(wanted)} {number}"
   }
 
   name

@@ -99,9 +99,11 @@ pub fn change_person(change: fn(edit Person)) {
 }
 
 pub fn rename(typed: Str) {
-  if typed.is_blank() or @selected_person?.name == typed.trim() { return }
-  name = @meeting.unused_name(typed.trim())
-  change_person(it => it.name = name)
+  if not plan.is_name(typed) { return }
+  index = @selected else return
+  var changed = copy @meeting
+  changed.rename(index, typed)
+  save(changed)
 }
 
 pub fn remove_person() {
