@@ -27,6 +27,15 @@ test "a link asks before it replaces someone's work" {
   expect tab.texts(css(".roster li b")) == ["Ada"]
 }
 
+test "a link asks before it replaces a meeting that only has a name" {
+  tab = open_with([])
+  tab.type("Meeting name", "Board")
+  tab.press("enter")
+  tab.visit("/#{link.encode(Plan { people: [someone("Bo")] })}")
+  tab.click("Cancel")
+  expect tab.value("Meeting name") == "Board"
+}
+
 test "everyone in a link gets a name of their own" {
   people = ["Ada", "Ada", " "].map(name => someone(name))
   tab = open_tab("/#{link.encode(Plan { people })}")
