@@ -47,3 +47,25 @@ pub fn open_long_meeting() -> BrowserTab {
   tab.type("Length", "90 minutes")
   tab
 }
+
+// Each kind of change that can be made to a plan that has someone in it.
+pub type Edit = title | length | add | name | city | offset | required | brush | remove
+
+// This leaves the focus where the change was made.
+pub fn make(tab: BrowserTab, change: Edit) {
+  tab.click(css("li:first-child .entry"))
+  match change {
+    :title => tab.type("Meeting name", "Board")
+    :length => tab.type("Length", "2 hours")
+    :add => {
+      tab.type("Add people", "Flo")
+      tab.press("enter")
+    }
+    :name => tab.type("Name", "Adele")
+    :city => tab.type("City", "Recife")
+    :offset => tab.type("Clock offset", "UTC−5")
+    :required => tab.click(css("[role=switch]"))
+    :brush => tab.press_in(css(".cells"), "space")
+    :remove => tab.click(css(".details > button"))
+  }
+}

@@ -1,6 +1,7 @@
-import test_tabs { css, open_tab }
+import test_tabs { BrowserTab, becomes_true, css, open_tab }
 import ./helpers { someone }
-import ./page_helpers { open_with, point_at }
+import ./page_helpers { Edit, make, open_with, point_at }
+import ./person { Person }
 
 with test_tabs
 
@@ -59,6 +60,35 @@ test "a new plan replaces the example at once, but asks about real work" {
   tab.click("New plan")
   tab.click("Cancel")
   expect tab.texts(css(".roster li b")) == ["Ada"]
+}
+
+test "whatever has been done to the example, it's only replaced after a yes" {
+  tab = open_tab("/")
+  make(tab, each(Edit.all))
+  tab.press("tab")
+  expect_a_question(tab)
+}
+
+test "so is an empty plan with a length, and a saved one that can't be read" {
+  tab = open_tab("/")
+  tab.store(:local, "plan", each(`{"length":8}`, `{"people":7}`))
+  expect_a_question(tab)
+}
+
+fn expect_a_question(tab: BrowserTab) {
+  before = tab.stored(:local, "plan")
+  tab.click("New plan")
+  tab.click("Cancel")
+  tab.visit("/#{link.encode(Plan { people: [someone("Bo")] })}")
+  tab.click("Cancel")
+  expect tab.stored(:local, "plan") == before
+}
+
+test "there's no question if nothing would be lost" {
+  linked: List<Person> = [someone("Bo")]
+  tab = open_with(if each(true, false) { linked } else { [] })
+  tab.visit("/#{link.encode(Plan { people: linked })}")
+  expect becomes_true(1s, () => tab.address() == "/") and tab.texts(css(".roster li b")) == ["Bo"]
 }
 
 test "an invitation gives each person their session on their own clock" {
