@@ -55,7 +55,7 @@ task open_link {
 }
 
 fn offer_to_replace(next: Plan, question: Str) {
-  if not state.people.is_empty() and not state.is_example and next != state.meeting {
+  if state.has_work and next != state.meeting {
     detail = "This replaces the plan that’s kept in this browser."
     if not await dialog.confirm(question, detail: detail, accept: "Replace", is_destructive: true) {
       return

@@ -18,6 +18,7 @@ pub live people = @meeting.people
 pub live length = @meeting.length
 pub live is_unreadable = @saved_plan.is_unreadable
 pub live is_example = @people == example.team.people
+pub live has_work = @is_unreadable or (@meeting != example.team and @meeting != Plan {})
 
 // The clock that times are shown on. It's no part of the plan, so choosing one changes nobody.
 pub live offset: Offset = @saved_offset.found else @device_offset
