@@ -1,14 +1,15 @@
 import json
-import test_tabs { BrowserTab, css }
+import test_tabs { BrowserTab, css, role }
 import ./helpers { someone }
-import ./page_helpers { open_with }
+import ./link
+import ./page_helpers { Edit, make, open_with }
 
 with test_tabs
 
 // A tab that's frozen, or waiting behind the Back button, isn't told of another tab's save.
 fn miss_a_save(tab: BrowserTab, names: [Str]) {
-  saved = Plan { people: names.map(name => someone(name)) }
-  tab.store(:local, "plan", json.encode(saved), is_heard: false)
+  theirs = Plan { people: names.map(name => someone(name)) }
+  tab.store(:local, "plan", json.encode(theirs), is_heard: false)
 }
 
 test "a tab that missed a save doesn't write over it" {
@@ -16,4 +17,54 @@ test "a tab that missed a save doesn't write over it" {
   miss_a_save(tab, ["Ada", "Bo"])
   tab.type("Length", "2 hours")
   expect tab.texts(css(".roster li b")) == ["Ada", "Bo"] and tab.value("Length") == "8"
+}
+
+fn saved(tab: BrowserTab) -> Plan? { json.try_decode<Plan>(try tab.stored(:local, "plan")) }
+
+test "no change erases a save that was missed, or lands on the wrong person" {
+  tab = open_with([someone("Ada")])
+  miss_a_save(tab, ["Bo", "Ada"])
+  theirs = saved(tab) else panic("nothing was saved")
+  change = each(Edit.all)
+  make(tab, change)
+  tab.press("tab")
+  expect saved(tab) == match change {
+    :title => Plan { ..theirs, title: "Board" }
+    :length => Plan { ..theirs, length: 8 }
+    :add => Plan { people: theirs.people + [someone("Flo")] }
+    else => theirs
+  }
+
+  expect tab.texts(css(".roster li b"))[..2] == ["Bo", "Ada"]
+  expect tab.texts(css("[aria-current=true] b"))
+    == [if change == :add { "Flo" } else { "Everyone" }]
+}
+
+test "nor does Undo or Redo" {
+  tab = open_with([someone("Ada")])
+  for change in [Edit.length, Edit.required] { make(tab, change) }
+  tab.click("Undo")
+  miss_a_save(tab, ["Bo"])
+  tab.click(each("Undo", "Redo"))
+  expect saved(tab) == Plan { people: [someone("Bo")] }
+}
+
+test "a save that was missed is asked about before it's replaced" {
+  tab = open_with([])
+  miss_a_save(tab, ["Bo"])
+  if each(true, false) { tab.click("New plan") } else { tab.visit("/#{link.encode(example.team)}") }
+  tab.click("Replace")
+  tab.click("Undo")
+  expect saved(tab) == Plan { people: [someone("Bo")] }
+}
+
+test "changes that can't be saved stay on the page, and go in the next save that works" {
+  tab = open_with([someone("Ada")])
+  tab.set_storage_full(true)
+  for change in [Edit.add, Edit.length] { make(tab, change) }
+  expect tab.has_text(role(:alert), "couldn't be saved")
+  tab.set_storage_full(false)
+  make(tab, :required)
+  expect saved(tab)
+    == Plan { length: 8, people: [someone("Ada", is_required: true), someone("Flo")] }
 }
