@@ -55,6 +55,7 @@ task open_link {
 }
 
 fn offer_to_replace(next: Plan, question: Str) {
+  state.catch_up()
   if state.has_work and next != state.meeting {
     detail = "This replaces the plan that’s kept in this browser."
     if not await dialog.confirm(question, detail: detail, accept: "Replace", is_destructive: true) {

@@ -47,18 +47,27 @@ pub live can_redo = @history.can_redo()
 
 fn current_step() -> Step { Step { meeting: @meeting, selected: @selected } }
 
-fn save(changed: Plan) {
+// A tab that was frozen hasn't heard what others saved meanwhile.
+pub fn catch_up() { @saved_plan.read_again() }
+
+// Catching up may close the open week, so a change has to read `selected` in its closure.
+fn change_plan(change: fn(edit Plan)) {
+  catch_up()
+  var changed = copy @meeting
+  change(edit changed)
   if changed == @meeting { return }
   @history.record(current_step())
   @saved_plan.set(changed)
 }
 
 pub fn undo_step() {
+  catch_up()
   var step = current_step()
   if @history.undo(edit step) { restore(step) }
 }
 
 pub fn redo_step() {
+  catch_up()
   var step = current_step()
   if @history.redo(edit step) { restore(step) }
 }
@@ -75,42 +84,32 @@ fn follow_other_tab() {
 }
 
 pub fn replace_plan(next: Plan) {
-  save(next)
+  change_plan(it => it = next)
   @selected = none
   @list_limit = times_per_page
 }
 
-pub fn set_title(title: Str) { save(Plan { ..@meeting, title: title.trim() }) }
+pub fn set_title(title: Str) { change_plan(it => it.title = title.trim()) }
 
-pub fn set_length(chosen: Length) { save(Plan { ..@meeting, length: chosen }) }
+pub fn set_length(chosen: Length) { change_plan(it => it.length = chosen) }
 
 pub fn add_people(names: [Text]) {
-  first = @people.size
-  var changed = copy @meeting
-  for name in names { changed.add(name, @offset) }
-  save(changed)
-  @selected = first
+  change_plan(it => {
+    for name in names { it.add(name, @offset) }
+  })
+
+  @selected = @people.size - names.size
 }
 
 pub fn change_person(change: fn(edit Person)) {
-  index = @selected else return
-  var changed = copy @meeting
-  change(edit changed.people[index])
-  save(changed)
+  change_plan(it => change(edit it.people[@selected else return]))
 }
 
 pub fn rename(typed: Str) {
-  if not plan.is_name(typed) { return }
-  index = @selected else return
-  var changed = copy @meeting
-  changed.rename(index, typed)
-  save(changed)
+  if plan.is_name(typed) { change_plan(it => it.rename(@selected else return, typed)) }
 }
 
 pub fn remove_person() {
-  index = @selected else return
-  var changed = copy @meeting
-  _ = changed.people.remove(index)
-  save(changed)
+  change_plan(it => _ = it.people.remove(@selected else return))
   @selected = none
 }
