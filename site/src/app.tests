@@ -42,6 +42,13 @@ test "the title, the length and the clock are kept" {
     == ["Retro", "6", "8"]
 }
 
+test "the title is kept even if its field still has the focus" {
+  tab = open_with([])
+  tab.type("Meeting name", "Retro")
+  tab.reload()
+  expect tab.value("Meeting name") == "Retro"
+}
+
 test "the page fits a phone and a tablet, even with a long name" {
   tab = open_with([
     someone("Wolfeschlegelsteinhausen".repeat(4), is_required: true),
