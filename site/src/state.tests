@@ -1,5 +1,5 @@
 import json
-import test_tabs { BrowserTab, css, role }
+import test_tabs { BrowserTab, css, open_tab, role }
 import ./helpers { someone }
 import ./link
 import ./page_helpers { Edit, make, open_with }
@@ -67,4 +67,41 @@ test "changes that can't be saved stay on the page, and go in the next save that
   make(tab, :required)
   expect saved(tab)
     == Plan { length: 8, people: [someone("Ada", is_required: true), someone("Flo")] }
+}
+
+// A phone may close a hidden tab without telling it.
+type Exit = reload | close | hide
+
+test "every change is kept, however the page is left straight after it" {
+  set_time_limit(120s)
+  ada = someone("Ada")
+  tab = open_with([ada])
+  change = each(Edit.all)
+  make(tab, change)
+  match each(Exit.all) {
+    :reload => tab.reload()
+    :close => tab.close()
+    :hide => tab.hide()
+  }
+
+  expect saved(open_tab("/")) == match change {
+    :title => Plan { title: "Board", people: [ada] }
+    :length => Plan { length: 8, people: [ada] }
+    :add => Plan { people: [ada, someone("Flo")] }
+    :name => Plan { people: [someone("Adele")] }
+    :city => Plan { people: [Person { ..ada, city: "Recife" }] }
+    :offset => Plan { people: [someone("Ada", offset: -20)] }
+    :required => Plan { people: [someone("Ada", is_required: true)] }
+    :brush => Plan { people: [someone("Ada", free: [("Mon 09:00", 1)])] }
+    :remove => Plan {}
+  }
+}
+
+test "every change is one step to undo" {
+  tab = open_with([someone("Ada")])
+  make(tab, each(Edit.all))
+  tab.press("tab")
+  tab.click("Undo")
+  expect saved(tab) == Plan { people: [someone("Ada")] } and tab.is_disabled("Undo")
+  expect [tab.value("Meeting name"), tab.value("Name"), tab.value("City")] == ["", "Ada", ""]
 }
