@@ -3,15 +3,16 @@ import widgets/combobox { Combobox }
 import widgets/toasts
 import ./cities { City }
 import ./clock { Offset }
+import ./controls
 import ./state
 
 // Picking a city sets the offset that it has today. Any other words are kept as a label.
 pub view CityField(city: Str) {
-  var typed: Text? = none
-  live matches = cities.matching(@typed else "")
+  live typed = controls.typing(on.finish: keep(value.trim()))
+  live matches = cities.matching(@typed.text else "")
 
   fn pick(chosen: City) {
-    @typed = none
+    @typed.set(none)
     offset = offset_today(chosen) else {
       toasts.show("This browser doesn’t know that city’s clock. Choose its offset.", kind: :warning)
       return
@@ -24,8 +25,7 @@ pub view CityField(city: Str) {
   }
 
   // Someone who types a city's whole name expects its clock, whether or not they pick it.
-  fn finish_typing() {
-    label: Text = (@typed.take() else return).trim()
+  fn keep(label: Str) {
     known = cities.named(label)
     if known is some(chosen) { pick(chosen) } else { state.change_person(it => it.city = label) }
   }
@@ -33,13 +33,13 @@ pub view CityField(city: Str) {
   <Combobox
     id="city"
     placeholder="Look up a city"
-    text={@typed else city}
+    text={@typed.text else city}
     options={@matches}
-    mode={if @typed?.is_blank() == false { :auto_highlight } else { :suggest }}
+    mode={if @typed.text?.is_blank() == false { :auto_highlight } else { :suggest }}
     no_options="Not listed. Choose its clock offset."
-    on.input={@typed = value}
+    on.input={@typed.set(value)}
     on.pick={pick(value)}
-    on.blur={finish_typing()}
+    on.blur={@typed.finish()}
   >
     view row(option) { {option.name} }
   </Combobox>

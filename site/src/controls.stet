@@ -17,3 +17,32 @@ pub view OffsetSelect(offset: Offset, on.pick: Offset) {
 pub view IconButton(label: Str, children: view(), ...button) {
   <button class="ghost icon" aria-label={label} data-tip={label} ...>children()</button>
 }
+
+// What's being typed in a field, which becomes one change when it's finished. Leaving the page
+// finishes it too, since the field isn't told of that.
+pub helper typing(on.finish: Text) {
+  pub var text: Text? = none
+
+  pub fn set(typed: Text?) { @text = typed }
+
+  pub fn finish() { on.finish(@text.take() else return) }
+
+  task finish_on_leaving {
+    run while @text is not none
+
+    await Window.wait_for(["pagehide", "visibilitychange"])
+    await on.finish(@text.take() else return)
+  }
+}
+
+pub view TextField(text: Str, on.finish: Text, ...input) {
+  live typed = typing(on.finish: on.finish(value))
+
+  <input
+    value={@typed.text else text}
+    on.input={@typed.set(value)}
+    on.keydown.enter={@typed.finish()}
+    on.blur={@typed.finish()}
+    ...
+  />
+}

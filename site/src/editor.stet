@@ -1,7 +1,7 @@
 // One person's details and week.
 import icons { Icon }
 import ./city_field { CityField }
-import ./controls { IconButton, OffsetSelect }
+import ./controls { IconButton, OffsetSelect, TextField }
 import ./painter { Painter }
 import ./person { Person }
 import ./state
@@ -16,7 +16,7 @@ pub view Editor(guest: Person) {
 view Details(guest: Person) {
   <div class="details">
     <label class="grows">
-      "Name" <input value={guest.name} autocomplete="off" on.change={state.rename(value)}/>
+      "Name" <TextField text={guest.name} autocomplete="off" on.finish={state.rename(value)}/>
     </label>
     <div class="grows city"><label for="city">"City"</label> <CityField city={guest.city}/></div>
     <label>

@@ -1,7 +1,7 @@
 import icons { Icon }
 import ./clock
 import ./commands
-import ./controls { IconButton, OffsetSelect }
+import ./controls { IconButton, OffsetSelect, TextField }
 import ./sharing
 import ./state
 
@@ -10,12 +10,12 @@ const usual_lengths: List<Int> = [2, 3, 4, 6, 8, 12, 16]
 pub view TopBar() {
   <header>
     <h1><Icon name={icons.calendar_clock}/>"Find a Meeting Time"</h1>
-    <input
+    <TextField
       class="title"
       aria-label="Meeting name"
       placeholder="Name this meeting"
-      value={state.meeting.title}
-      on.change={state.set_title(value)}
+      text={state.meeting.title}
+      on.finish={state.set_title(value)}
     />
     <label>"Length" <LengthSelect/></label>
     <label>
