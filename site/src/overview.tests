@@ -1,6 +1,8 @@
 import test_tabs { BrowserTab, css }
 import ./helpers { someone }
-import ./page_helpers { drawn, open_long_meeting, open_with, point_at }
+import ./link
+import ./page_helpers { drawn, make, open_long_meeting, open_with, point_at }
+import ./plan { Plan }
 
 with test_tabs
 
@@ -57,6 +59,26 @@ test "a time isn't still hovered once its grid has gone" {
   point_at(tab, "Mon 15:00")
   tab.press_in(css(".entry", showing: "Bo"), "enter")
   expect tab.texts(css("li .detail"))[0] == "UTC · 2 free half hours"
+}
+
+test "nor once the plan has been emptied under the pointer" {
+  tab = open_with([someone("Ada")])
+  make(tab, :remove)
+  tab.click("Undo")
+  tab.press("e")
+  point_at(tab, "Sat 03:00")
+  tab.press("ctrl+shift+z")
+  tab.hover("Length")
+  tab.visit("/#{link.encode(Plan { people: [someone("Bo", free: [("Mon 09:00", 2)])] })}")
+  tab.hover(css("ol .choice"))
+  expect tab.has_text(css(".readout"), "Point at a time")
+}
+
+test "a suggestion that's picked with the keys is shown, though the pointer rests on the grid" {
+  tab = open_trio()
+  point_at(tab, "Sat 03:00")
+  tab.press_in(css("ol .choice"), "enter")
+  expect tab.texts(css(".readout b")) == ["Mon 14:00–15:00"]
 }
 
 test "an empty plan leads to the field for names" {
