@@ -81,6 +81,29 @@ test "a suggestion that's picked with the keys is shown, though the pointer rest
   expect tab.texts(css(".readout b")) == ["Mon 14:00–15:00"]
 }
 
+type Look = pointer | arrows
+type Pick = click_list | press_list | click_grid | press_grid
+
+test "whatever was looked at before, a pick shows the time that its invitation has" {
+  tab = open_trio()
+  match each(Look.all) {
+    :pointer => point_at(tab, "Sat 03:00")
+    :arrows => tab.press_in(css(".cells"), "right")
+  }
+
+  match each(Pick.all) {
+    :click_list => tab.click(css("ol .choice"))
+    :press_list => tab.press_in(css("ol .choice"), "enter")
+    :click_grid => tab.click(css(".cells"))
+    :press_grid => tab.press_in(css(".cells"), "enter")
+  }
+
+  shown = tab.texts(css(".readout > *"))
+  tab.press_in("Copy invitation", "enter")
+  copied = tab.copied() else panic("nothing was copied")
+  expect copied.lines()[2] == "{shown[0]} (UTC)" and copied.ends_with(shown[1])
+}
+
 test "an empty plan leads to the field for names" {
   tab = open_with([])
   tab.click("Add the first person")
