@@ -8,16 +8,18 @@ pub var hovered: Quarter? = none
 
 pub live starts: List<Quarter> = if @hovered is some(start) { [start] } else { @picked }
 
-// Picking the same thing again lets go of it.
+// Picking the same thing again lets go of it. A pointer that's resting on the grid mustn't hide
+// what was picked.
 pub fn pick(chosen: List<Quarter>) {
   @picked = if chosen == @picked { [] } else { chosen }
+  @hovered = none
 }
 
 pub fn hover(start: Quarter?) { @hovered = start }
 
 // A grid that's replaced while the pointer is on it never hears the pointer leave.
 task forget_hover {
-  restart on state.selected
+  restart on state.selected, state.people.is_empty()
 
   @hovered = none
 }
