@@ -1,6 +1,6 @@
 import test_tabs { css, role }
 import ./helpers { someone }
-import ./page_helpers { drawn, open_with }
+import ./page_helpers { drawn, open_with, point_at }
 
 with test_tabs
 
@@ -34,6 +34,23 @@ test "a time can be picked with the keys, which stop at the grid's edge" {
   tab.focus(css(".cells"))
   for key in ["left", "right", "up", "enter", "down", "shift+tab"] { tab.press(key) }
   expect tab.texts(css(".readout > *")) == ["Tue 08:30–09:30", "Everyone can come."]
+}
+
+test "everyone's week shows which time Enter would pick" {
+  tab = open_with([someone("Ada")])
+  tab.press_in("Add people", "tab")
+  expect tab.is_focused(css(".cells")) and drawn(tab, ".cursor") == ["Mon 09:00–09:30"]
+}
+
+test "Space in the middle of a drag brushes all of it" {
+  tab = open_with([someone("Ada")])
+  tab.click(css("li .entry"))
+  point_at(tab, "Mon 09:00")
+  tab.pointer_down()
+  point_at(tab, "Mon 12:00")
+  tab.press("space")
+  tab.pointer_up()
+  expect drawn(tab, ".marked") == ["Mon 09:00–12:30"]
 }
 
 test "shortcuts work outside the fields, and not in them" {
