@@ -1,4 +1,5 @@
-import test_tabs { css, role }
+import test_tabs { BrowserTab, css, role }
+import ./clock { Quarter }
 import ./helpers { someone }
 import ./page_helpers { drawn, open_with, point_at }
 
@@ -51,6 +52,51 @@ test "Space in the middle of a drag brushes all of it" {
   tab.press("space")
   tab.pointer_up()
   expect drawn(tab, ".marked") == ["Mon 09:00–12:30"]
+}
+
+type Arrow = left | right | up | down
+type Move = step(Arrow) | stretch(Arrow) | point(Quarter)
+type Moves = List<Move> where it.size <= 4
+
+fn wander(tab: BrowserTab, moves: Moves) {
+  for move in moves {
+    match move {
+      :step(arrow) => tab.press(arrow.name)
+      :stretch(arrow) => tab.press("shift+{arrow.name}")
+      :point(time) => point_at(tab, clock.day_and_time_text(time))
+    }
+  }
+}
+
+test "after any moves, Enter picks the time at the cursor" (moves: Moves) {
+  set_time_limit(120s)
+  tab = open_with([someone("Ada")])
+  tab.type("Length", "30 minutes")
+  tab.type("Show times in", "UTC+5:45")
+  tab.press_in("Add people", "tab")
+  wander(tab, moves)
+  shown = drawn(tab, ".cursor")
+  tab.press("enter")
+  expect shown.size == 1 and drawn(tab, ".outline-picked") == shown
+}
+
+test "after any moves, Space brushes the stroke that's showing, or else the cursor" (
+  held_at: Quarter?,
+  moves: Moves,
+) {
+  set_time_limit(120s)
+  tab = open_with([someone("Ada")])
+  tab.click(css("li .entry"))
+  tab.press_in("Clear", "tab")
+  if held_at is some(time) {
+    point_at(tab, clock.day_and_time_text(time))
+    tab.pointer_down()
+  }
+
+  wander(tab, moves)
+  shown = drawn(tab, if tab.count(css(".marked")) > 0 { ".marked" } else { ".cursor" })
+  for key in ["space", "escape"] { tab.press(key) }
+  expect drawn(tab, ".marked") == shown and tab.is_enabled("Undo")
 }
 
 test "shortcuts work outside the fields, and not in them" {
