@@ -48,3 +48,9 @@
   pointer-events: none;
   print-color-adjust: exact;
 }
+
+.cells:focus-visible .cursor {
+  z-index: 1;
+  border-radius: 3px;
+  outline: 2px dashed var(--foreground);
+}

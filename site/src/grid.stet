@@ -1,7 +1,7 @@
 // The frame of a week, with a column for each day.
 import ./clock { Quarter, quarters_per_day, quarters_per_hour }
 
-pub view WeekGrid(children: view(), ...div) {
+pub view WeekGrid(cursor: Quarter, children: view(), ...div) {
   <div class="week">
     <div class="days" aria-hidden="true">
       for day in clock.day_names { <span>{day}</span> }
@@ -11,7 +11,10 @@ pub view WeekGrid(children: view(), ...div) {
         <span>{clock.time_text(time)}</span>
       }
     </div>
-    <div class="cells" ...>children()</div>
+    <div class="cells" ...>
+      children()
+      <Placed start={cursor} length={2} class="cursor"/>
+    </div>
   </div>
 }
 

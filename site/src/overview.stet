@@ -63,6 +63,7 @@ view Overlay() {
     <div class="legend" aria-hidden="true">"0" <span></span> "{@peak} of {state.people.size}"</div>
   </header>
   <WeekGrid
+    cursor={@cursor}
     class="overlay"
     tabindex="0"
     role="application"

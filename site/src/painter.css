@@ -31,12 +31,6 @@ small, .link { font-size: 0.8rem }
   text-align: center;
 }
 
-.canvas:focus-visible .cursor {
-  z-index: 1;
-  border-radius: 3px;
-  outline: 2px dashed var(--foreground);
-}
-
 /* A phone's columns are too narrow for the times. */
 @media (width < 36rem) {
   .marked { color: transparent }

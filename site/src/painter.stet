@@ -83,12 +83,12 @@ view Canvas(guest: Person, offset: Offset) {
   }
 
   fn press(event: KeyEvent) {
-    from = @stroke?.area.from else @cursor
     if grid.moved(@cursor, event.key) is some(to) {
+      from = @stroke?.area.from else @cursor
       @stroke = if event.shift { Stroke { area: Area { from, to }, pointer: none } } else { none }
       @cursor = to
     } else if event.key is " " | "Enter" {
-      paint(Area { from, to: @cursor }, offset, @mark)
+      paint(@stroke?.area else Area { from: @cursor, to: @cursor }, offset, @mark)
       @stroke = none
     } else if event.key == "Escape" {
       @stroke = none
@@ -100,6 +100,7 @@ view Canvas(guest: Person, offset: Offset) {
   }
 
   <WeekGrid
+    cursor={@cursor}
     class="canvas"
     tabindex="0"
     role="application"
@@ -113,7 +114,6 @@ view Canvas(guest: Person, offset: Offset) {
   >
     <Marks guest={@shown} offset={offset}/>
     <Markers offset={offset}/>
-    <Placed start={@cursor} length={2} class="cursor"/>
   </WeekGrid>
   <p class="sr-only" role="status">
     "{clock.day_and_time_text(@cursor)}, {guest.mark_at(@cursor - offset).label}"
