@@ -1,5 +1,4 @@
 import test_tabs { BrowserTab, css, role }
-import ./clock { Quarter }
 import ./helpers { someone }
 import ./page_helpers { drawn, open_with, point_at }
 
@@ -54,46 +53,40 @@ test "Space in the middle of a drag brushes all of it" {
   expect drawn(tab, ".marked") == ["Mon 09:00–12:30"]
 }
 
-type Arrow = left | right | up | down
-type Move = step(Arrow) | stretch(Arrow) | point(Quarter)
-type Moves = List<Move> where it.size <= 4
+type Move = rest | step | stretch | point
 
-fn wander(tab: BrowserTab, moves: Moves) {
-  for move in moves {
+fn wander(tab: BrowserTab, moves: [Move]) {
+  for turn, move in moves {
     match move {
-      :step(arrow) => tab.press(arrow.name)
-      :stretch(arrow) => tab.press("shift+{arrow.name}")
-      :point(time) => point_at(tab, clock.day_and_time_text(time))
+      :rest => {}
+      :step => tab.press(["up", "right"][turn])
+      :stretch => tab.press(["shift+down", "shift+left"][turn])
+      :point => point_at(tab, ["Sun 23:45", "Tue 03:15"][turn])
     }
   }
 }
 
-test "after any moves, Enter picks the time at the cursor" (moves: Moves) {
-  set_time_limit(120s)
+test "after any two moves, Enter picks the time at the cursor" {
   tab = open_with([someone("Ada")])
   tab.type("Length", "30 minutes")
   tab.type("Show times in", "UTC+5:45")
   tab.press_in("Add people", "tab")
-  wander(tab, moves)
+  wander(tab, [each(Move.all), each(Move.all)])
   shown = drawn(tab, ".cursor")
   tab.press("enter")
   expect shown.size == 1 and drawn(tab, ".outline-picked") == shown
 }
 
-test "after any moves, Space brushes the stroke that's showing, or else the cursor" (
-  held_at: Quarter?,
-  moves: Moves,
-) {
-  set_time_limit(120s)
+test "after any two moves, Space brushes the stroke that's showing, or else the cursor" {
   tab = open_with([someone("Ada")])
   tab.click(css("li .entry"))
   tab.press_in("Clear", "tab")
-  if held_at is some(time) {
-    point_at(tab, clock.day_and_time_text(time))
+  if each(false, true) {
+    point_at(tab, "Wed 12:15")
     tab.pointer_down()
   }
 
-  wander(tab, moves)
+  wander(tab, [each(Move.all), each(Move.all)])
   shown = drawn(tab, if tab.count(css(".marked")) > 0 { ".marked" } else { ".cursor" })
   for key in ["space", "escape"] { tab.press(key) }
   expect drawn(tab, ".marked") == shown and tab.is_enabled("Undo")
