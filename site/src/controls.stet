@@ -31,7 +31,7 @@ pub helper typing(on.finish: Text) {
     run while @text is not none
 
     await Window.wait_for(["pagehide", "visibilitychange"])
-    await on.finish(@text.take() else return)
+    finish()
   }
 }
 
