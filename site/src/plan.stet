@@ -28,12 +28,17 @@ pub fn read_names(text: Str) -> List<Text> {
   names
 }
 
+spec fn is_unused(wanted: Str, others: [Person]) -> Bool {
+  every other in others { reading(other.name) != reading(tidy(wanted)) }
+}
+
 // Suggestions name people, so anyone who joins gets a name that doesn't read like another's.
 pub fn Plan.admit(edit self, guest: Person) {
   spec before = old @people
   claim identical(self, Plan { ..old self, people: @people })
   claim @people == before + [Person { ..guest, name: @people[before.size].name }]
   claim every other in before { reading(other.name) != reading(@people[before.size].name) }
+  claim if is_unused(guest.name, before) { @people[before.size].name == tidy(guest.name) }
 
   @people.push(Person { ..guest, name: unused_name(guest.name, @people) })
 }
@@ -43,12 +48,14 @@ pub fn Plan.add(edit self, name: Str, offset: Offset) {
   spec before = old @people
   claim @people.size == before.size + 1 and @people[..before.size] == before
   claim every guest in @people[before.size..] {
-    every mark in guest.week { mark == :busy }
+    guest.offset == offset and not guest.is_required and every mark in guest.week { mark == :busy }
   }
 
   claim every guest in @people[before.size..] {
     every other in before { reading(other.name) != reading(guest.name) }
   }
+
+  claim if is_unused(name, before) { @people[before.size].name == tidy(name) }
 
   @admit(Person { name, offset, week: person.busy_week() })
 }
@@ -63,14 +70,17 @@ pub fn Plan.rename(edit self, index: Int, wanted: Str) {
     seat == index or (other == before[seat] and reading(other.name) != reading(@people[index].name))
   }
 
+  claim if is_unused(wanted, before[..index] + before[index + 1..]) {
+    @people[index].name == tidy(wanted)
+  }
+
   @people[index].name = unused_name(wanted, @people[..index] + @people[index + 1..])
 }
 
 // A second Ada becomes "Ada 2".
 fn unused_name(wanted: Str, others: [Person]) -> Text {
   claim every other in others { reading(other.name) != reading(result) }
-  claim (result == tidy(wanted))
-    == every other in others { reading(other.name) != reading(tidy(wanted)) }
+  claim (result == tidy(wanted)) == is_unused(wanted, others)
 
   taken = others.map(other => reading(other.name))
   var name = tidy(wanted)
