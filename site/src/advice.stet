@@ -185,6 +185,7 @@ proof fn could_stand_alone(people: [Person], length: Length, pair: Pair, start: 
     has_all_required(people, start, length)
   }
 
+  // It reaches as many as the pair does, so it reaches the same people.
   prove every guest in people {
     if is_enough
         and (is_available(guest, pair.first, length) or is_available(guest, pair.second, length)) {

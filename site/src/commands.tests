@@ -36,6 +36,21 @@ test "a time can be picked with the keys, which stop at the grid's edge" {
   expect tab.texts(css(".readout > *")) == ["Tue 08:30–09:30", "Everyone can come."]
 }
 
+test "the keys reach both ends of the week, and go no further" {
+  tab = open_with([someone("Ada")])
+  tab.focus(css(".cells"))
+  for (keys, time) in [
+    (["down", "right"], "Sun 23:30–00:30"),
+    (["up", "left"], "Mon 00:00–01:00"),
+  ] {
+    for _ in 0..50 {
+      for key in keys { tab.press(key) }
+    }
+
+    expect tab.texts(css(".readout b")) == [time]
+  }
+}
+
 test "everyone's week shows which time Enter would pick" {
   tab = open_with([someone("Ada")])
   tab.press_in("Add people", "tab")

@@ -67,6 +67,8 @@ test "a new offset keeps the person's local hours, and being required narrows th
   tab.click(css("[role=switch]"))
   expect tab.texts(css("ol .when")) == ["Mon 14:00–15:00"]
   expect tab.texts(css(".who:has(.star) b")) == ["Bo"]
+  tab.click(css("[role=switch]"))
+  expect tab.count(css("ol .when")) == 2 and tab.count(css(".star")) == 0
 }
 
 test "a removal can be undone and redone" {

@@ -24,3 +24,16 @@ expect encode(example.team).size < 2000
 expect decode(each("", "top", encode(example.team)[..500])) is none
 expect unpack([63, 63, 63, 63, 63, 21]) == List.filled(336, Mark.free)
 expect unpack([63, 63, 63, 63, 63, each(20, 22, 213)]) is none
+
+test "a link that has already been sent still opens" {
+  sent = "eyJ0aXRsZSI6IlJldHJvIiwibGVuZ3RoIjo2LCJwZW9wbGUiOlt7Im5hbWUiOiJab8OrIiwiY2l0eSI6Ikth"
+    + "dGhtYW5kdSIsIm9mZnNldCI6MjMsImlzX3JlcXVpcmVkIjp0cnVlLCJydW5zIjoia2dLL3Y3Ky92MEU9In1dfQ"
+  guest = someone("Zoë", offset: 23, free: [("Mon 09:00", 2)], if_needed: [("Sun 23:30", 1)])
+  people: List<Person> = [Person { ..guest, city: "Kathmandu", is_required: true }]
+  expect decode(sent) == Plan { title: "Retro", length: 6, people }
+}
+
+test "any bytes make a week only if they hold marks for just seven days" (runs: List<u8>) {
+  is_whole = runs.all(run => run < 192) and runs.sum(run => Int(run % 64)) == 21
+  expect (unpack(List.filled(5, u8(63)) + runs) is not none) == is_whole
+}
