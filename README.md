@@ -4,6 +4,21 @@ A page that ranks meeting times for people in several time zones, and proposes t
 single time suits everyone. It has no server, and keeps the plan in your browser. It's written in
 Stet, whose pages are experimental. This one has only been tried in Chromium.
 
+## Questions for the owner
+
+1. **May the first pair leave out a required person, or overlap itself?** The brief asks only that it
+   reach the most, so it may, and the page says so. It also offers the best pair with neither catch,
+   if that beats the best single suggestion, or if there is none. That one could come first instead.
+2. **Must a required person be at both sessions?** Here one is enough. That's wrong for a host, but
+   asking for both would leave nothing to offer when the required people share no time.
+3. **Should there be a pair when a second session would add nobody?** There's none, and the page names
+   who has no time at all. The brief, read to the letter, asks for one.
+4. **Should a plan have a date?** A city gives the offset that it has today, so a meeting after a
+   change of the clocks can be an hour out. Only the help warns of that.
+5. **Should the plan outlast a crash of the browser?** Stet's guide says that one can lose the last
+   minute of saves. Its `:unsent` area wouldn't, but saved plans would have to move there, where an
+   older build wouldn't find them.
+
 ## Using it
 
 1. Look around the example, or press **Start your own** and add some names.
@@ -35,7 +50,8 @@ required person can come to neither.
 | The verdict says "Everyone can meet" exactly when they can, and "No times yet" exactly when nobody has time. Otherwise it names who has no time, says if the required people each have time but share none, and says what two sessions could do. | words.stet |
 | Under each session, an invitation lists just those who can stay throughout, with the day and time on their own clocks, and "if needed" unless they're wholly free. It counts who can come, and names just those who can come to no session. | words.stet, clock.stet |
 | The overlay counts who's free or possible in each quarter hour, and the blocks for a grid hold each quarter hour once, with its own value. | blocks.stet |
-| A person who's added is busy all week, and gets a name that nobody else has. | plan.stet |
+| A stroke marks just the half hours that lie under it, on whichever clock the grid has. | brush.stet |
+| A person who's added is busy all week. Adding or renaming someone gives them a name that isn't judged the same as another's, which is the one that was asked for if that's free. | plan.stet |
 
 **The proofs stop at the views.** That the page gives these functions the right people, length, clock
 and picked time, that the verdict gets the advice for the same plan, and that the answers are drawn
@@ -47,21 +63,21 @@ panic: an index or a range that the compiler can't prove safe is checked at run 
 - The further tie-breaks, which model.tests compares with a plain version on generated teams.
 - The sentences that a view puts together itself, such as a pair's warnings, and how a length is
   worded, as in "90 minutes".
-- Which half hours a stroke touches, renaming, cities, undo, saving and links.
+- Which names are judged the same or blank, and how their spaces are tidied.
+- Where the pointer or the keys put a stroke's corners, cities, undo, saving and links.
 
 ## Where the brief was silent
 
-- **Must a pair include the required people?** The brief asks only that it reach the most, so it
-  does. If it then leaves out a required person, or its sessions overlap, the page says so. It also
-  offers the best pair that has neither catch, if that beats the best single suggestion, or if there
-  is none.
-- **There's no pair if a second session would add nobody,** and the page names who has no time at all.
-- **The week repeats and has no dates,** so a meeting can run from Sunday into Monday. Offsets are
-  fixed: a city gives the one that it has today, and doesn't follow a later change of the clocks.
+- **The week repeats and has no dates,** so a meeting can run from Sunday into Monday.
 - **Marks are on the person's own clock.** Changing their offset keeps their nine o'clock at nine.
 - **Meetings start on any quarter hour,** so that clocks such as UTC+5:45 need no rounding.
 - **Ties go to the times nearest office hours,** and then to the earliest in the UTC week.
-- **A new person is busy all week,** and a name that's taken gets a number.
+- **A new person is busy all week,** and a name that's taken gets a number, in a link too. Case,
+  spacing and invisible characters don't make a name different. A link's blank name becomes "Someone".
+- **Typing is saved** when its field or the page is left, as one step to undo.
+- **A link or New plan asks first,** unless the plan is empty, the untouched example, or the same.
+- **Tabs share one plan.** Another tab's change closes the open week and clears Undo. A tab that was
+  frozen finds that out at its next change, which isn't made if it was to a person.
 
 ## Working on it
 
