@@ -6,18 +6,10 @@ Stet, whose pages are experimental. This one has only been tried in Chromium.
 
 ## Questions for the owner
 
-1. **May the first pair leave out a required person, or overlap itself?** The brief asks only that it
-   reach the most, so it may, and the page says so. It also offers the best pair with neither catch,
-   if that beats the best single suggestion, or if there is none. That one could come first instead.
-2. **Must a required person be at both sessions?** Here one is enough. That's wrong for a host, but
-   asking for both would leave nothing to offer when the required people share no time.
-3. **Should there be a pair when a second session would add nobody?** There's none, and the page names
-   who has no time at all. The brief, read to the letter, asks for one.
-4. **Should a plan have a date?** A city gives the offset that it has today, so a meeting after a
-   change of the clocks can be an hour out. Only the help warns of that.
-5. **Should the plan outlast a crash of the browser?** Stet's guide says that one can lose the last
-   minute of saves. Its `:unsent` area wouldn't, but saved plans would have to move there, where an
-   older build wouldn't find them.
+1. **How should the second pair's calendar events be lettered?** The ticket says A and B, "as the page
+   letters them", but the page letters that pair C and D. Its events say C and D too.
+2. **When is a week over?** Here it's once Sunday has ended on the viewing clock and on everyone's
+   own, so that it's never said while a suggested time is still to come.
 
 ## Using it
 
@@ -66,9 +58,38 @@ panic: an index or a range that the compiler can't prove safe is checked at run 
 - Which names are judged the same or blank, and how their spaces are tidied.
 - Where the pointer or the keys put a stroke's corners, cities, undo, saving and links.
 
+## Settled by the owner
+
+- **The first pair may have a catch,** and then it has a warning.
+- **One session is enough for a required person.**
+- **There's no pair when a second session adds nobody.**
+- **Saves stay in the browser's local storage.** A browser that crashes can lose the last minute of them.
+
+## With a week
+
+- **Any date from 2020 to 2099** gives the plan the Monday to Sunday that holds it. Anything else is
+  refused, with a reason. The week is saved and goes in links. Setting, changing or clearing it is one
+  step to undo, and changes nobody's marks, total or saved offset.
+- **Someone with a listed city follows its real clock,** and the list of people shows each offset that
+  it has on their seven dates. Anyone else keeps their fixed offset, with a warning if their city is
+  listed but the browser doesn't know it. With or without a week, choosing an offset by hand removes a
+  listed city's name.
+- **Show times in is a fixed offset.** Until one is chosen, it's the device's at noon UTC on that Monday.
+- **Marks are for those seven dates on the person's own clock,** and they're busy before and after. A
+  half hour that's skipped never happens, and one that's repeated has its mark both times. A total
+  counts each brushed half hour once.
+- **Lengths and overlaps are in real time.** Office hours go by the clock in force, and the last tie
+  goes to the earliest moment. Today's date changes no suggestion, but the page says when the week is
+  over.
+- **A grid adds the days that its free or possible time needs,** before Monday or after Sunday.
+- **Times have their dates,** and in an invitation their years, and the offset at the start. With or
+  without a week, a pair's invitation says that one session is enough.
+- **Add to calendar** downloads an iCalendar file with an event for each picked session. Without a
+  week, it asks for one.
+
 ## Where the brief was silent
 
-- **The week repeats and has no dates,** so a meeting can run from Sunday into Monday.
+- **A plan without a week repeats and has no dates,** so a meeting can run from Sunday into Monday.
 - **Marks are on the person's own clock.** Changing their offset keeps their nine o'clock at nine.
 - **Meetings start on any quarter hour,** so that clocks such as UTC+5:45 need no rounding.
 - **Ties go to the times nearest office hours,** and then to the earliest in the UTC week.
