@@ -104,6 +104,7 @@ test "an invitation gives each person their session on their own clock" {
   tab.click("Copy invitation")
   expect tab.copied() == """
     Retro
+    You only need to come to one session.
 
     Mon 15:00–16:00 (UTC+1)
     - Ada: Mon 14:00–15:00 (UTC)

@@ -81,15 +81,19 @@ spec fn written_session(meeting: Plan, start: Quarter, offset: Offset) -> [u8] {
 
 pub fn invitation(meeting: Plan, starts: [Quarter], offset: Offset) -> Text {
   spec title = if meeting.title.is_empty() { "Meeting" } else { meeting.title }
+  spec heading = title
+    + if starts.size > 1 { "\nYou only need to come to one session." } else { "" }
   claim result
-    == title
+    == heading
       + starts.flat_map(start => written_session(meeting, start, offset))
       + "\n\n"
       + written_turnout(meeting.people, starts, meeting.length)
 
   var text: Text = if meeting.title.is_empty() { "Meeting" } else { meeting.title }
+  if starts.size > 1 { text.add("\nYou only need to come to one session.") }
   for session, start in starts {
-    invariant text == title + starts[..session].flat_map(it => written_session(meeting, it, offset))
+    invariant text
+      == heading + starts[..session].flat_map(it => written_session(meeting, it, offset))
 
     text.add("\n\n{on_clock(start, meeting.length, offset)}")
     spec above = text
