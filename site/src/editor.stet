@@ -21,7 +21,7 @@ view Details(guest: Person) {
     <div class="grows city"><label for="city">"City"</label> <CityField city={guest.city}/></div>
     <label>
       "Clock offset"
-      <OffsetSelect offset={guest.offset} on.pick={state.change_person(it => it.offset = value)}/>
+      <OffsetSelect offset={guest.offset} on.pick={state.set_offset(value)}/>
     </label>
     <label class="required">
       <input

@@ -128,3 +128,13 @@ test "a city that's typed again as it was doesn't hide an undo" {
   tab.click("Undo")
   expect tab.value("City") == ""
 }
+
+test "choosing an offset removes a listed city in the same step, and keeps any other place" {
+  (city, left) = each(("Tokyo", ""), ("Recife", "Recife"))
+  tab = open_with([Person { ..someone("Ada", offset: 36), city }])
+  tab.click(css("li .entry"))
+  tab.type("Clock offset", "UTC+1")
+  expect tab.value("City") == left and tab.value("Clock offset") == "4"
+  tab.click("Undo")
+  expect tab.value("City") == city and tab.value("Clock offset") == "36"
+}

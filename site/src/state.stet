@@ -2,6 +2,7 @@
 import storage
 import extra/undo { History }
 import ./advice
+import ./cities
 import ./clock { Length, Offset }
 import ./example
 import ./person { Person }
@@ -103,6 +104,14 @@ pub fn add_people(names: [Text]) {
 
 pub fn change_person(change: fn(edit Person)) {
   change_plan(it => change(edit it.people[@selected else return]))
+}
+
+// A listed city stands for its clock, so it goes. Any other place is just a label.
+pub fn set_offset(chosen: Offset) {
+  change_person(it => {
+    it.offset = chosen
+    if cities.named(it.city) is not none { it.city = "" }
+  })
 }
 
 pub fn rename(typed: Str) {
