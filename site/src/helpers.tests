@@ -1,14 +1,17 @@
+import time { Date }
 import ./clock { Offset, Quarter }
 import ./pairs { Pair }
 import ./person { Mark, Person }
 
 // Reads a time such as "Tue 09:30".
-pub fn at(time: Str) -> Quarter {
-  day = ["Mon", "Tue", "Wed", "Thu", "Fri", "Sat", "Sun"].find(time[..3]) else panic("no such day")
-  hour = time[4..6].to_int() else panic("no hour")
-  minute = time[7..].to_int() else panic("no minute")
+pub fn at(text: Str) -> Quarter {
+  day = ["Mon", "Tue", "Wed", "Thu", "Fri", "Sat", "Sun"].find(text[..3]) else panic("no such day")
+  hour = text[4..6].to_int() else panic("no hour")
+  minute = text[7..].to_int() else panic("no minute")
   day * 96 + hour * 4 + minute / 15
 }
+
+pub fn date(text: Str) -> Date { Date.parse(text) else panic("no such date") }
 
 // Someone who's busy but for some spans, each given as a local time and a number of half hours.
 pub fn someone(

@@ -2,11 +2,12 @@
 import codec
 import json { Json }
 import ./clock { Length, Offset }
+import ./dates { Monday }
 import ./person { Mark, Person, Week, half_hours_per_week }
 import ./plan { Plan }
 
 data LinkedPerson { name: Text, city: Text, offset: Offset, is_required: Bool, runs: List<u8> }
-data LinkedPlan { title: Text, length: Length, people: List<LinkedPerson> }
+data LinkedPlan { title: Text, length: Length, people: List<LinkedPerson>, monday: Monday? }
 LinkedPlan is Json { is_saved = true }
 
 pub fn encode(meeting: Plan) -> Text {
@@ -15,12 +16,13 @@ pub fn encode(meeting: Plan) -> Text {
     LinkedPerson { name, city, offset, is_required, runs: pack(week) }
   })
 
-  codec.base64_url(json.encode(LinkedPlan { title: meeting.title, length: meeting.length, people }))
+  Plan { title, length, monday, .. } = meeting
+  codec.base64_url(json.encode(LinkedPlan { title, length, people, monday }))
 }
 
 pub fn decode(text: Str) -> Plan? {
   linked = json.decode<LinkedPlan>(try codec.from_base64(text)) catch _ { return none }
-  var meeting = Plan { title: linked.title, length: linked.length }
+  var meeting = Plan { title: linked.title, length: linked.length, monday: linked.monday }
   for guest in linked.people {
     LinkedPerson { city, offset, is_required, runs, .. } = guest
     name = if plan.is_name(guest.name) { guest.name } else { "Someone" }

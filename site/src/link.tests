@@ -1,6 +1,6 @@
 import ./brush { Area }
 import ./example
-import ./helpers { someone }
+import ./helpers { date, someone }
 
 test "a plan reads back from its link" (
   title: Text,
@@ -36,4 +36,15 @@ test "a link that has already been sent still opens" {
 test "any bytes make a week only if they hold marks for just seven days" (runs: List<u8>) {
   is_whole = runs.all(run => run < 192) and runs.sum(run => Int(run % 64)) == 21
   expect (unpack(List.filled(5, u8(63)) + runs) is not none) == is_whole
+}
+
+test "a link holds the plan's week" {
+  meeting = Plan { ..example.team, monday: date(each("2019-12-30", "2027-03-29", "2099-12-28")) }
+  expect decode(encode(meeting)) == meeting
+}
+
+test "a link is damaged if its week isn't one that could be picked" {
+  day = each("2027-03-29", "2027-03-30", "2019-12-23", "2100-01-04", "soon")
+  linked = codec.base64_url(`{"title":"","length":4,"people":[],"monday":"` + day + `"}`)
+  expect (decode(linked) is not none) == (day == "2027-03-29")
 }
