@@ -48,7 +48,7 @@ pub fn overlap(first: Quarter, second: Quarter, length: Length) -> Bool {
 }
 
 // What a clock shows so many minutes after its Monday began, or before it if they're negative.
-spec fn face(minute: Int) -> [u8] {
+pub spec fn face(minute: Int) -> [u8] {
   two_digits(minute.floor_mod(24 * 60) / 60) + ":" + two_digits(minute.floor_mod(60))
 }
 
@@ -56,7 +56,7 @@ spec fn two_digits(number: Int) -> [u8] {
   if number < 10 { "0" + signed_decimal(number) } else { signed_decimal(number) }
 }
 
-spec fn weekday(minute: Int) -> Str {
+pub spec fn weekday(minute: Int) -> Str {
   ["Mon", "Tue", "Wed", "Thu", "Fri", "Sat", "Sun"][minute.floor_mod(7 * 24 * 60) / (24 * 60)]
 }
 
@@ -73,10 +73,10 @@ pub spec fn written_offset(minutes_ahead: Int) -> [u8] {
     + if gap % 60 > 0 { ":" + two_digits(gap % 60) } else { "" }
 }
 
-pub fn time_text(time: Quarter) -> Text {
+pub fn time_text(time: Int) -> Text {
   claim result == face(time * 15)
 
-  minutes = time % quarters_per_day * minutes_per_quarter
+  minutes = time.floor_mod(quarters_per_day) * minutes_per_quarter
   "{(minutes / 60).zero_pad(2)}:{(minutes % 60).zero_pad(2)}"
 }
 

@@ -1,5 +1,6 @@
 // The real week that a plan may be for.
 import time { Date }
+import ./clock { Length, days_per_week, quarters_per_day, quarters_per_week }
 
 pub const earliest = Date { year: 2020, month: 1, day: 1 }
 pub const latest = Date { year: 2099, month: 12, day: 31 }
@@ -13,4 +14,73 @@ pub fn week_of(date: Date) -> Monday? {
   claim if result is some(monday) { 0 <= date.day_number() - monday.day_number() < 7 }
 
   if earliest.year <= date.year <= latest.year { date.monday() } else { none }
+}
+
+// A time in UTC, in quarter hours since Monday began there. Two clocks can be 26 hours apart, so a
+// grid can have two more days at each end, and part of a third in UTC.
+pub type Start = Int where first_start <= it <= last_start
+
+pub const first_start = -3 * quarters_per_day
+pub const last_start = quarters_per_week + 3 * quarters_per_day
+pub const last_end = last_start + quarters_per_day
+
+pub type Timeline = repeating | dated(Monday)
+
+// The starts that are worth trying. A real week begins at UTC+14, and ends at UTC−12.
+pub fn Timeline.begins(self) -> Start {
+  if self is :repeating { 0 } else { -56 }
+}
+
+pub fn Timeline.ends(self) -> Start {
+  if self is :repeating { quarters_per_week } else { quarters_per_week + 48 }
+}
+
+pub fn Timeline.has(self, start: Start) -> Bool { @begins() <= start < @ends() }
+
+pub spec fn Timeline.share_a_minute(self, first: Int, second: Int, length: Int) -> Bool {
+  if self is :repeating { return clock.share_a_minute(first, second, length) }
+  any minute in first * 15..(first + length) * 15 { second * 15 <= minute < (second + length) * 15 }
+}
+
+pub fn Timeline.overlap(self, first: Start, second: Start, length: Length) -> Bool {
+  claim result == @share_a_minute(first, second, length)
+
+  if self is :repeating {
+    return clock.overlap(clock.wrap(first), clock.wrap(second), length)
+  }
+
+  (first - second).abs() < length
+}
+
+// The day on which a clock is, so many minutes after its Monday began.
+pub spec fn Timeline.written_day(self, minute: Int, with_year: Bool) -> [u8] {
+  :dated(monday) = self else return clock.weekday(minute)
+  date = time.date_of_epoch_day(monday.day_number() + minute.floor_div(24 * 60))
+  months = ["Jan", "Feb", "Mar", "Apr", "May", "Jun", "Jul", "Aug", "Sep", "Oct", "Nov", "Dec"]
+  day = clock.weekday(minute) + " " + signed_decimal(date.day) + " " + months[date.month - 1]
+  if with_year { day + " " + signed_decimal(date.year) } else { day }
+}
+
+// "Wed", "Wed 17 Mar" or "Wed 17 Mar 2027", for a time on some clock.
+pub fn Timeline.day_text(self, local: Int, with_year: Bool = false) -> Text {
+  claim result == @written_day(local * 15, with_year)
+
+  day = local.floor_div(quarters_per_day)
+  weekday = clock.day_names[day.floor_mod(days_per_week)]
+  :dated(monday) = self else return weekday
+  date = Date.from_day_number(monday.day_number() + day)
+  text = "{weekday} {date.day} {time.month_names[date.month - 1][..3]}"
+  if with_year { "{text} {date.year}" } else { text }
+}
+
+pub fn Timeline.day_and_time_text(self, local: Int) -> Text {
+  "{@day_text(local)} {clock.time_text(local)}"
+}
+
+pub fn moment_at(monday: Monday, utc: Int) -> Moment {
+  require first_start <= utc <= last_end
+
+  claim result.micros() == (monday.day_number() * 24 * 60 + utc * 15) * 60_000_000
+
+  monday.start_of_day() + 15m * utc
 }

@@ -1,5 +1,6 @@
 import time { Date }
 import ./clock { Offset, Quarter }
+import ./dates { Timeline }
 import ./pairs { Pair }
 import ./person { Mark, Person }
 
@@ -12,6 +13,8 @@ pub fn at(text: Str) -> Quarter {
 }
 
 pub fn date(text: Str) -> Date { Date.parse(text) else panic("no such date") }
+
+pub fn dated(monday: Str) -> Timeline { :dated(date(monday)) }
 
 // Someone who's busy but for some spans, each given as a local time and a number of half hours.
 pub fn someone(
