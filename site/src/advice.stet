@@ -1,7 +1,7 @@
 // All that the page recommends for a plan.
 import ./clock { Length, Quarter, share_a_minute }
 import ./pairs { Pair }
-import ./person { Person, is_available }
+import ./person { Invitee, is_available }
 import ./ranking { has_all_required, head_count, is_as_good }
 
 pub data Advice {
@@ -11,20 +11,20 @@ pub data Advice {
   fallback: Pair?,
 }
 
-pub spec fn suits_everyone(people: [Person], start: Quarter, length: Length) -> Bool {
+pub spec fn suits_everyone(people: [Invitee], start: Quarter, length: Length) -> Bool {
   claim result == (people.size > 0 and head_count(people, start, length) == people.size)
 
   people.size > 0 and every guest in people { is_available(guest, start, length) }
 }
 
-pub spec fn beats_every_time(people: [Person], pair: Pair, length: Length) -> Bool {
+pub spec fn beats_every_time(people: [Invitee], pair: Pair, length: Length) -> Bool {
   every start: Quarter {
     head_count(people, start, length) < pair.reach(people, length)
   }
 }
 
 // It has no catch, and reaches somebody, and more people than any time that could be suggested.
-spec fn is_worth_offering(people: [Person], pair: Pair, length: Length) -> Bool {
+spec fn is_worth_offering(people: [Invitee], pair: Pair, length: Length) -> Bool {
   reach = pair.reach(people, length)
   beats_the_singles = every start: Quarter {
     if has_all_required(people, start, length) { head_count(people, start, length) < reach }
@@ -33,12 +33,12 @@ spec fn is_worth_offering(people: [Person], pair: Pair, length: Length) -> Bool 
   pair.is_workable(people, length) and reach > 0 and beats_the_singles
 }
 
-spec fn first_turnout(people: [Person], singles: [Quarter], length: Length) -> Int {
+spec fn first_turnout(people: [Invitee], singles: [Quarter], length: Length) -> Int {
   if singles.is_empty() { 0 } else { head_count(people, singles[0], length) }
 }
 
 // The page shows just what this returns, so each rule about suggestions is claimed here.
-pub fn advise(people: [Person], length: Length) -> Advice {
+pub fn advise(people: [Invitee], length: Length) -> Advice {
   // A required person isn't busy for even a minute of a suggested session.
   claim every start in result.singles {
     every guest in people { not guest.is_required or is_available(guest, start, length) }
@@ -141,7 +141,7 @@ pub fn advise(people: [Person], length: Length) -> Advice {
 
 // An organizer who can't accept a catch could never do better by finding a pair herself.
 pub proof fn no_workable_pair_does_better(
-  people: [Person],
+  people: [Invitee],
   length: Length,
   found: Advice,
   hers: Pair,
@@ -166,7 +166,7 @@ pub proof fn no_workable_pair_does_better(
 }
 
 // She's never asked to hold a session that adds nobody.
-pub proof fn each_session_adds_someone(people: [Person], length: Length, pair: Pair) {
+pub proof fn each_session_adds_someone(people: [Invitee], length: Length, pair: Pair) {
   require advise(people, length).pair == pair or advise(people, length).fallback == pair
 
   claim head_count(people, pair.first, length) < pair.reach(people, length)
@@ -177,7 +177,7 @@ pub proof fn each_session_adds_someone(people: [Person], length: Length, pair: P
 }
 
 // If one session of a workable pair were enough, it could be suggested alone.
-proof fn could_stand_alone(people: [Person], length: Length, pair: Pair, start: Quarter) {
+proof fn could_stand_alone(people: [Invitee], length: Length, pair: Pair, start: Quarter) {
   require start == pair.first or start == pair.second
 
   spec is_enough = head_count(people, start, length) >= pair.reach(people, length)
@@ -196,7 +196,7 @@ proof fn could_stand_alone(people: [Person], length: Length, pair: Pair, start: 
 
 // If anyone has time, something is suggested unless no time suits all the required people.
 pub proof fn only_the_required_rule_out_every_time(
-  people: [Person],
+  people: [Invitee],
   length: Length,
   found: Advice,
 ) {
@@ -219,18 +219,18 @@ pub proof fn only_the_required_rule_out_every_time(
   }
 }
 
-pub spec fn has_no_time(guest: Person, length: Length) -> Bool {
+pub spec fn has_no_time(guest: Invitee, length: Length) -> Bool {
   every start: Quarter { not is_available(guest, start, length) }
 }
 
 // Those who have no stretch of time that's long enough, anywhere in the week.
-pub fn unreachable(people: [Person], length: Length) -> List<Person> {
+pub fn unreachable(people: [Invitee], length: Length) -> List<Invitee> {
   claim result == people.filter(guest => has_no_time(guest, length))
 
   people.filter(guest => not has_any_time(guest, length))
 }
 
-fn has_any_time(guest: Person, length: Length) -> Bool {
+fn has_any_time(guest: Invitee, length: Length) -> Bool {
   claim result == not has_no_time(guest, length)
 
   for start in 0..clock.quarters_per_week {

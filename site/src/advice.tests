@@ -1,9 +1,9 @@
-import ./helpers { on, someone, times }
+import ./helpers { day_and_time, invitee, on, times }
 
 test "a pair is proposed even if it can't reach everyone" {
   found = advise([on(["Mon"]), on(["Tue"]), on(["Tue"]), on(["Wed"]), on(["Wed"])], 4)
   expect times(found.pair) == "Tue 09:00 + Wed 09:00" and found.fallback is none
-  expect found.singles.map(clock.day_and_time_text) == ["Tue 09:00", "Wed 09:00", "Mon 09:00"]
+  expect found.singles.map(day_and_time) == ["Tue 09:00", "Wed 09:00", "Mon 09:00"]
 }
 
 test "no pair is proposed for the sake of someone who has no time" {
@@ -12,8 +12,8 @@ test "no pair is proposed for the sake of someone who has no time" {
 }
 
 // Mon + Tue reaches four of these, but any required person who's added is free on another day.
-fn crowd_and(others: [Person]) -> List<Person> {
-  var people: List<Person> = [on(["Mon"]), on(["Mon"]), on(["Tue"]), on(["Tue"])]
+fn crowd_and(others: [Invitee]) -> List<Invitee> {
+  var people: List<Invitee> = [on(["Mon"]), on(["Mon"]), on(["Tue"]), on(["Tue"])]
   people.extend(others)
   people
 }
@@ -33,9 +33,9 @@ test "there's no second pair when the required people would need three sessions"
 
 test "a second pair has to beat the best single suggestion, and not just the worst" {
   people = [
-    someone("Ada", free: [("Mon 09:00", 2), ("Fri 09:00", 2)]),
-    someone("Bo", free: [("Mon 09:00", 2)]),
-    someone("Cy", free: [("Mon 09:30", 2)]),
+    invitee("Ada", free: [("Mon 09:00", 2), ("Fri 09:00", 2)]),
+    invitee("Bo", free: [("Mon 09:00", 2)]),
+    invitee("Cy", free: [("Mon 09:30", 2)]),
   ]
   found = advise(people, 4)
   expect times(found.pair) == "Mon 09:00 + Mon 09:30" and found.fallback is none
@@ -43,11 +43,11 @@ test "a second pair has to beat the best single suggestion, and not just the wor
 
 test "only those who have no whole stretch are unreachable" {
   people = [
-    someone("Busy"),
-    someone("First", free: [("Mon 00:00", 2)]),
-    someone("Scraps", free: [("Mon 09:00", 1), ("Mon 10:00", 1)]),
-    someone("Mixed", free: [("Mon 09:00", 1)], if_needed: [("Mon 09:30", 1)]),
-    someone("Last", offset: 23, free: [("Mon 05:30", 2)]),  // That's Sunday 23:45 in UTC.
+    invitee("Busy"),
+    invitee("First", free: [("Mon 00:00", 2)]),
+    invitee("Scraps", free: [("Mon 09:00", 1), ("Mon 10:00", 1)]),
+    invitee("Mixed", free: [("Mon 09:00", 1)], if_needed: [("Mon 09:30", 1)]),
+    invitee("Last", offset: 23, free: [("Mon 05:30", 2)]),  // That's Sunday 23:45 in UTC.
   ]
   expect unreachable(people, 4).map(it => it.name) == ["Busy", "Scraps"]
   expect unreachable(people, 2).map(it => it.name) == ["Busy"]

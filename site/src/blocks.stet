@@ -1,6 +1,6 @@
 // Turns a week of quarter hours into the rectangles that a grid draws.
 import ./clock { Offset, Quarter, quarters_per_day, quarters_per_week }
-import ./person { Person }
+import ./person { Invitee }
 
 // A stretch of one day, through which a value stays the same.
 pub data Block<T> { start: Quarter, length: Int, value: T }
@@ -41,7 +41,7 @@ pub fn of_week<T: Equal + Copy>(values: [T]) -> List<Block<T>> {
 }
 
 // How many people are free or possible in each quarter hour of the given clock.
-pub fn overlay(people: [Person], offset: Offset) -> List<Int> {
+pub fn overlay(people: [Invitee], offset: Offset) -> List<Int> {
   claim result.size == quarters_per_week
   claim every quarter, count in result {
     count == people.count(guest => person.mark_at_minute(guest, (quarter - offset) * 15) != :busy)

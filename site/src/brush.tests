@@ -1,4 +1,5 @@
 import ./helpers { at, someone }
+import ./wall_clock
 
 test "a stroke marks a rectangle, whichever way it's dragged" {
   (from, to) =
@@ -15,9 +16,9 @@ test "a stroke on another clock lands on the person's own half hours" {
 
 test "what's brushed shows under the brush" (own: Offset, area: Area, offset: Offset, mark: Mark) {
   guest = someone("Ada", offset: own, if_needed: [("Mon 00:00", 100)])
-  shown = painted(guest, area, offset, mark).seen_from(offset)
+  shown = painted(guest, area, offset, mark).on(wall_clock.fixed(:repeating, own)).seen_from(offset)
   expect shown[area.from] == mark and shown[area.to] == mark
 }
 
-expect painted(someone("Ada"), weekdays(9, 17), 0, :free).free_half_hours(0) == 80
-expect painted(someone("Ada"), whole_week, 0, :free).free_half_hours(0) == 336
+expect painted(someone("Ada"), weekdays(9, 17), 0, :free).week.count(it => it == :free) == 80
+expect painted(someone("Ada"), whole_week, 0, :free).week.count(it => it == :free) == 336

@@ -60,10 +60,6 @@ pub spec fn weekday(minute: Int) -> Str {
   ["Mon", "Tue", "Wed", "Thu", "Fri", "Sat", "Sun"][minute.floor_mod(7 * 24 * 60) / (24 * 60)]
 }
 
-pub spec fn written_span(from_minute: Int, minutes: Int) -> [u8] {
-  weekday(from_minute) + " " + face(from_minute) + "–" + face(from_minute + minutes)
-}
-
 pub spec fn written_offset(minutes_ahead: Int) -> [u8] {
   if minutes_ahead == 0 { return "UTC" }
   (sign, gap) = if minutes_ahead > 0 { ("+", minutes_ahead) } else { ("−", -minutes_ahead) }
@@ -78,29 +74,6 @@ pub fn time_text(time: Int) -> Text {
 
   minutes = time.floor_mod(quarters_per_day) * minutes_per_quarter
   "{(minutes / 60).zero_pad(2)}:{(minutes % 60).zero_pad(2)}"
-}
-
-pub fn day_and_time_text(time: Quarter) -> Text {
-  claim result == weekday(time * 15) + " " + face(time * 15)
-
-  "{day_names[time / quarters_per_day]} {time_text(time)}"
-}
-
-pub fn span_text(start: Quarter, length: Length) -> Text {
-  claim result == written_span(start * 15, length * 15)
-
-  "{day_and_time_text(start)}–{time_text(wrap(start + length))}"
-}
-
-// A meeting that starts at a time in UTC, as another clock tells it.
-pub fn span_on(start: Quarter, length: Length, offset: Offset) -> Text {
-  claim result == written_span((start + offset) * 15, length * 15)
-
-  spec minute = (start + offset) * 15
-  spec local = to_local(start, offset) * 15
-  prove face(local) == face(minute)
-  prove face(local + length * 15) == face(minute + length * 15)
-  span_text(to_local(start, offset), length)
 }
 
 pub fn offset_text(offset: Offset) -> Text {

@@ -1,8 +1,3 @@
-expect span_text(36, 4) == "Mon 09:00–10:00"
-expect span_text(670, 3) == "Sun 23:30–00:15"
-expect day_and_time_text(to_local(0, -32)) == "Sun 16:00"
-expect day_and_time_text(to_local(668, 23)) == "Mon 04:45"
-
 expect offset_text(0) == "UTC"
 expect offset_text(-14) == "UTC−3:30"
 expect offset_text(23) == "UTC+5:45"

@@ -2,7 +2,8 @@ import time { Date }
 import ./clock { Offset, Quarter }
 import ./dates { Timeline }
 import ./pairs { Pair }
-import ./person { Mark, Person }
+import ./person { Invitee, Mark, Person }
+import ./wall_clock
 
 // Reads a time such as "Tue 09:30".
 pub fn at(text: Str) -> Quarter {
@@ -36,9 +37,21 @@ pub fn someone(
   Person { name, offset, is_required, week }
 }
 
+// The same, as the rules see them in a plan that has no week.
+pub fn invitee(
+  name: Str,
+  offset: Offset = 0,
+  is_required: Bool = false,
+  free: [(Str, Int)] = [],
+  if_needed: [(Str, Int)] = [],
+) -> Invitee {
+  someone(name, is_required: is_required, free: free, if_needed: if_needed)
+    .on(wall_clock.fixed(:repeating, offset))
+}
+
 // Someone who's free from 9:00 to 10:00 on the given days.
-pub fn on(days: [Str], is_required: Bool = false) -> Person {
-  var guest = someone("Ada", is_required: is_required)
+pub fn on(days: [Str], is_required: Bool = false) -> Invitee {
+  var guest = invitee("Ada", is_required: is_required)
   for day in days {
     for step in 0..2 { guest.week[at("{day} 09:00") / 2 + step] = :free }
   }
@@ -46,7 +59,9 @@ pub fn on(days: [Str], is_required: Bool = false) -> Person {
   guest
 }
 
+pub fn day_and_time(start: Int) -> Text { Timeline.repeating.day_and_time_text(start) }
+
 pub fn times(found: Pair?) -> Text {
   pair = found else return "none"
-  "{clock.day_and_time_text(pair.first)} + {clock.day_and_time_text(pair.second)}"
+  "{day_and_time(pair.first)} + {day_and_time(pair.second)}"
 }

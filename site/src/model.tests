@@ -4,6 +4,7 @@ import ./advice { Advice }
 import ./clock { Length, Offset, Quarter }
 import ./pairs { Pair }
 import ./person { Mark, Person }
+import ./wall_clock
 
 const minutes_per_week = 7 * 24 * 60
 
@@ -123,5 +124,6 @@ fn as_person(guest: Guest) -> Person {
 
 test "the advice is the plain version's, down to its ties" (guests: Guests, extra: Few) {
   people = guests.map(as_person)
-  expect advice.advise(people, 1 + extra) == plain_advice(people, 1 + extra)
+  invitees = people.map(it => it.on(wall_clock.fixed(:repeating, it.offset)))
+  expect advice.advise(invitees, 1 + extra) == plain_advice(people, 1 + extra)
 }

@@ -106,7 +106,7 @@ view Readout() {
           "Point at a time to see it on everyone’s clock. Choose a person to brush their week."
         </span>
       } else {
-        <b>{words.sessions(spotlight.starts, state.length, state.offset)}</b>
+        <b>{words.sessions(spotlight.starts, state.length, state.viewer)}</b>
         <span>{words.turnout(state.people, spotlight.starts, state.length)}</span>
       }
     </p>

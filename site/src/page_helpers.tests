@@ -1,9 +1,9 @@
 import json
 import test_tabs { BrowserTab, css, open_blank_tab }
-import ./clock
 import ./helpers { at, someone }
 import ./person { Person }
 import ./plan { Plan }
+import ./wall_clock
 
 // Opens the page with these people already saved.
 pub fn open_with(people: List<Person>) -> BrowserTab {
@@ -28,7 +28,8 @@ pub fn drawn(tab: BrowserTab, selector: Str) -> List<Text> {
   tab.bounding_boxes(css(selector)).map(box => {
     day = nearest((box.x - grid.x) / grid.width * 7.0)
     time = nearest((box.y - grid.y) / grid.height * 96.0)
-    clock.span_text(day * 96 + time, nearest(box.height / grid.height * 96.0))
+    length = nearest(box.height / grid.height * 96.0)
+    wall_clock.fixed(:repeating, 0).span_text(day * 96 + time, length)
   })
 }
 

@@ -4,8 +4,9 @@ import ./brush { Area }
 import ./clock { Offset, Quarter }
 import ./grid { Placed, WeekGrid, time_under }
 import ./markers { Markers }
-import ./person { Mark, Person }
+import ./person { Invitee, Mark, Person }
 import ./state
+import ./wall_clock
 
 // These two carry over from one person to the next.
 var mark = Mark.free
@@ -60,6 +61,7 @@ data Stroke { area: Area, pointer: Int? }
 view Canvas(guest: Person, offset: Offset) {
   var stroke: Stroke? = none
   var cursor: Quarter = grid.first_cursor
+  live own = wall_clock.fixed(state.timeline, guest.offset)
   live shown = if @stroke is some(held) {
     brush.painted(guest, held.area, offset, @mark)
   } else {
@@ -112,15 +114,15 @@ view Canvas(guest: Person, offset: Offset) {
     on.keydown={press(event)}
     on.blur={@stroke = none}
   >
-    <Marks guest={@shown} offset={offset}/>
+    <Marks guest={@shown.on(@own)} offset={offset}/>
     <Markers offset={offset}/>
   </WeekGrid>
   <p class="sr-only" role="status">
-    "{clock.day_and_time_text(@cursor)}, {guest.mark_at(@cursor - offset).label}"
+    "{state.timeline.day_and_time_text(@cursor)}, {guest.on(@own).mark_at(@cursor - offset).label}"
   </p>
 }
 
-view Marks(guest: Person, offset: Offset) {
+view Marks(guest: Invitee, offset: Offset) {
   for block in blocks.of_week(guest.seen_from(offset)) key block.start {
     if block.value == :busy { continue }
     <Placed start={block.start} length={block.length} class="marked mark-{block.value.name}">

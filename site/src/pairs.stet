@@ -1,25 +1,25 @@
 // Finds two sessions that together reach more people than one can.
 import ./clock { Length, Quarter, quarters_per_week }
-import ./person { Mark, Person, is_available }
+import ./person { Mark, Invitee, is_available }
 import ./ranking { head_count }
 
 // The two starts, in UTC.
 pub data Pair { first: Quarter, second: Quarter } where first <= second
 
-fn Pair.reaches(self, guest: Person, length: Length) -> Bool {
+fn Pair.reaches(self, guest: Invitee, length: Length) -> Bool {
   claim result == (is_available(guest, @first, length) or is_available(guest, @second, length))
 
   guest.answer(@first, length) != :busy or guest.answer(@second, length) != :busy
 }
 
-pub fn Pair.reach(self, people: [Person], length: Length) -> Int {
+pub fn Pair.reach(self, people: [Invitee], length: Length) -> Int {
   claim result
     == people.count(it => is_available(it, @first, length) or is_available(it, @second, length))
 
   people.count(guest => @reaches(guest, length))
 }
 
-pub fn Pair.misses(self, people: [Person], length: Length) -> List<Person> {
+pub fn Pair.misses(self, people: [Invitee], length: Length) -> List<Invitee> {
   claim result == people.filter(
     it => not is_available(it, @first, length) and not is_available(it, @second, length)
   )
@@ -28,7 +28,7 @@ pub fn Pair.misses(self, people: [Person], length: Length) -> List<Person> {
 }
 
 // One organizer can run both sessions, and each required person can come to one of them.
-pub fn Pair.is_workable(self, people: [Person], length: Length) -> Bool {
+pub fn Pair.is_workable(self, people: [Invitee], length: Length) -> Bool {
   spec has_all_required = every guest in people {
     if guest.is_required {
       is_available(guest, @first, length) or is_available(guest, @second, length)
@@ -41,7 +41,7 @@ pub fn Pair.is_workable(self, people: [Person], length: Length) -> Bool {
     and people.all(guest => not guest.is_required or @reaches(guest, length))
 }
 
-pub spec fn suits_all_who_have_time(people: [Person], start: Quarter, length: Length) -> Bool {
+pub spec fn suits_all_who_have_time(people: [Invitee], start: Quarter, length: Length) -> Bool {
   every other: Quarter {
     every guest in people {
       if is_available(guest, other, length) { is_available(guest, start, length) }
@@ -50,7 +50,7 @@ pub spec fn suits_all_who_have_time(people: [Person], start: Quarter, length: Le
 }
 
 // The pair that reaches the most people, or none if a single session reaches as many.
-pub fn widest(people: [Person], length: Length) -> Pair? {
+pub fn widest(people: [Invitee], length: Length) -> Pair? {
   claim if result is some(best) {
     every pair: Pair { pair.reach(people, length) <= best.reach(people, length) }
   }
@@ -89,7 +89,7 @@ pub fn widest(people: [Person], length: Length) -> Pair? {
 }
 
 // Anyone who could only come at another time would be added by a second session at that time.
-proof fn no_second_session_helps(people: [Person], start: Quarter, length: Length) {
+proof fn no_second_session_helps(people: [Invitee], start: Quarter, length: Length) {
   spec turnout = head_count(people, start, length)
   claim if every pair: Pair { pair.reach(people, length) <= turnout } {
     suits_all_who_have_time(people, start, length)
@@ -106,7 +106,7 @@ proof fn no_second_session_helps(people: [Person], start: Quarter, length: Lengt
 }
 
 // The workable pair that reaches the most people, or none if that's no more than `to_beat`.
-pub fn widest_workable(people: [Person], length: Length, to_beat: Int) -> Pair? {
+pub fn widest_workable(people: [Invitee], length: Length, to_beat: Int) -> Pair? {
   claim if result is some(best) {
     best.is_workable(people, length) and best.reach(people, length) > to_beat
   }
@@ -120,7 +120,7 @@ pub fn widest_workable(people: [Person], length: Length, to_beat: Int) -> Pair? 
   Search { people, length, to_beat, must_be_workable: true }.best_pair()
 }
 
-fn fullest_start(people: [Person], length: Length) -> Quarter {
+fn fullest_start(people: [Invitee], length: Length) -> Quarter {
   claim every start: Quarter {
     head_count(people, start, length) <= head_count(people, result, length)
   }
@@ -133,7 +133,7 @@ fn fullest_start(people: [Person], length: Length) -> Quarter {
   fullest
 }
 
-type Search { people: [Person], length: Length, to_beat: Int, must_be_workable: Bool }
+type Search { people: [Invitee], length: Length, to_beat: Int, must_be_workable: Bool }
 
 spec fn Search.allows(self, pair: Pair) -> Bool {
   pair.reach(@people, @length) > @to_beat

@@ -1,4 +1,4 @@
-import ./helpers { at, on, someone, times }
+import ./helpers { at, invitee, on, times }
 
 test "the best pair needn't include the best single session" {
   people = [
@@ -27,20 +27,20 @@ test "the widest pair may miss a required person, but the workable one doesn't" 
 }
 
 test "sessions overlap only when that reaches more people" {
-  ada = someone("Ada", free: [("Mon 09:00", 2)])
-  brief = someone("Bo", free: [("Mon 09:30", 2)])
-  longer = someone("Bo", free: [("Mon 09:30", 3)])
+  ada = invitee("Ada", free: [("Mon 09:00", 2)])
+  brief = invitee("Bo", free: [("Mon 09:30", 2)])
+  longer = invitee("Bo", free: [("Mon 09:30", 3)])
   expect times(widest([ada, longer], 4)) == "Mon 09:00 + Mon 10:00"
   expect times(widest([ada, brief], 4)) == "Mon 09:00 + Mon 09:30"
   expect widest_workable([ada, brief], 4, 1) is none
 }
 
 test "a tie goes to free time, and then to kind hours" {
-  bo = someone("Bo", free: [("Wed 03:00", 2), ("Thu 08:00", 2)], if_needed: [("Tue 09:00", 2)])
+  bo = invitee("Bo", free: [("Wed 03:00", 2), ("Thu 08:00", 2)], if_needed: [("Tue 09:00", 2)])
   expect times(widest([on(["Mon"]), bo], 4)) == "Mon 09:00 + Thu 08:00"
 }
 
-fn is_workable(people: [Person], first: Str, second: Str) -> Bool {
+fn is_workable(people: [Invitee], first: Str, second: Str) -> Bool {
   Pair { first: at(first), second: at(second) }.is_workable(people, 4)
 }
 

@@ -1,5 +1,6 @@
 // One person's week, and what it means for a meeting.
 import ./clock { Length, Offset, Quarter, quarters_per_week }
+import ./wall_clock { WallClock }
 
 pub const half_hours_per_week = 336
 
@@ -22,28 +23,37 @@ pub data Person {
 
 pub fn busy_week() -> Week { List.filled(half_hours_per_week, Mark.busy) }
 
-// What the person marked for a minute of the UTC week. The claims are stated with this, in plain
-// minutes, so that they share none of the code's arithmetic.
-pub spec fn mark_at_minute(person: Person, minute: Int) -> Mark {
-  person.week[(minute + person.offset * 15).floor_mod(7 * 24 * 60) / 30]
+// A person, with the clock that they keep in the plan's week. This is never saved.
+pub data Invitee { name: Text, city: Text, is_required: Bool, week: Week, clock: WallClock }
+
+pub fn Person.on(self, own: WallClock) -> Invitee {
+  Invitee { name: @name, city: @city, is_required: @is_required, week: @week, clock: own }
 }
 
-pub spec fn is_available(person: Person, start: Int, length: Int) -> Bool {
+// What the person marked for a minute in UTC. The claims are stated with this, in plain minutes, so
+// that they share none of the code's arithmetic.
+pub spec fn mark_at_minute(person: Invitee, minute: Int) -> Mark {
+  shown = person.clock.reading(minute)
+  if person.clock.timeline is :repeating { return person.week[shown.floor_mod(7 * 24 * 60) / 30] }
+  if 0 <= shown < 7 * 24 * 60 { person.week[shown / 30] } else { :busy }
+}
+
+pub spec fn is_available(person: Invitee, start: Int, length: Int) -> Bool {
   every minute in start * 15..(start + length) * 15 { mark_at_minute(person, minute) != :busy }
 }
 
-pub spec fn is_wholly_free(person: Person, start: Int, length: Int) -> Bool {
+pub spec fn is_wholly_free(person: Invitee, start: Int, length: Int) -> Bool {
   every minute in start * 15..(start + length) * 15 { mark_at_minute(person, minute) == :free }
 }
 
-pub fn Person.mark_at(self, utc: Int) -> Mark {
+pub fn Invitee.mark_at(self, utc: Int) -> Mark {
   claim every minute in utc * 15..(utc + 1) * 15 { mark_at_minute(self, minute) == result }
 
-  @week[clock.wrap(utc + @offset) / 2]
+  @week[@clock.half_hour_at(utc) else return :busy]
 }
 
 // The worst that the person has marked for any part of a meeting.
-pub fn Person.answer(self, start: Quarter, length: Length) -> Mark {
+pub fn Invitee.answer(self, start: Quarter, length: Length) -> Mark {
   claim (result != :busy) == is_available(self, start, length)
   claim (result == :free) == is_wholly_free(self, start, length)
 
@@ -62,7 +72,7 @@ pub fn Person.answer(self, start: Quarter, length: Length) -> Mark {
 }
 
 // The session that suits the person best, or none if they can't come to any.
-pub fn Person.best_session(self, starts: [Quarter], length: Length) -> Quarter? {
+pub fn Invitee.best_session(self, starts: [Quarter], length: Length) -> Quarter? {
   claim (result is none) == every start in starts { not is_available(self, start, length) }
   claim if result is some(start) { starts.has(start) and is_available(self, start, length) }
   claim if any start in starts { is_wholly_free(self, start, length) } {
@@ -75,29 +85,21 @@ pub fn Person.best_session(self, starts: [Quarter], length: Length) -> Quarter? 
 }
 
 // The person's mark for each quarter hour of the week, as another clock tells it.
-pub fn Person.seen_from(self, offset: Offset) -> List<Mark> {
+pub fn Invitee.seen_from(self, offset: Offset) -> List<Mark> {
   claim result.size == quarters_per_week
   claim every quarter, mark in result { mark == mark_at_minute(self, (quarter - offset) * 15) }
 
   // No clock gains or loses the person any free time.
-  claim result.count(mark => mark == :free) == 2 * @week.count(mark => mark == :free)
-
-  var own = List<Mark>()
-  for done, mark in @week {
-    invariant own.size == 2 * done and every i in 0..own.size { own[i] == @week[i / 2] }
-    invariant own.count(it => it == :free) == 2 * @week[..done].count(it => it == :free)
-
-    own.push(mark)
-    own.push(mark)
+  claim if @clock.timeline is :repeating and @clock.before == @clock.after {
+    result.count(mark => mark == :free) == 2 * @free_half_hours()
   }
 
-  first = clock.wrap(@offset - offset)
-  own[first..] + own[..first]
+  List.filled_by(quarters_per_week, quarter => @mark_at(quarter - offset))
 }
 
-// This counts the week as it's drawn on the given clock.
-pub fn Person.free_half_hours(self, offset: Offset) -> Int {
+// Each brushed half hour counts once, even if the clock skips or repeats it.
+pub fn Invitee.free_half_hours(self) -> Int {
   claim result == @week.count(mark => mark == :free)
 
-  @seen_from(offset).count(mark => mark == :free) / 2
+  @week.count(mark => mark == :free)
 }

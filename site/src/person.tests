@@ -1,7 +1,7 @@
-import ./helpers { at, someone }
+import ./helpers { at, invitee }
 
 test "the worst half hour decides the answer" {
-  ada = someone("Ada", free: [("Mon 09:00", 2)], if_needed: [("Mon 10:00", 1)])
+  ada = invitee("Ada", free: [("Mon 09:00", 2)], if_needed: [("Mon 10:00", 1)])
   expect ada.answer(at("Mon 09:00"), 4) == :free
   expect ada.answer(at("Mon 09:30"), 4) == :if_needed
   expect ada.answer(at("Mon 09:45"), 4) == :busy
@@ -9,27 +9,28 @@ test "the worst half hour decides the answer" {
 }
 
 test "a busy half hour in the middle rules a meeting out" {
-  ada = someone("Ada", free: [("Mon 09:00", 1), ("Mon 10:00", 1)])
+  ada = invitee("Ada", free: [("Mon 09:00", 1), ("Mon 10:00", 1)])
   expect ada.answer(at("Mon 09:00"), 6) == :busy
 }
 
 test "Monday morning in Sydney is Sunday night in UTC" {
-  mia = someone("Mia", offset: 44, free: [("Mon 10:30", 2)])
+  mia = invitee("Mia", offset: 44, free: [("Mon 10:30", 2)])
   expect mia.answer(at("Sun 23:30"), 4) == :free
   expect mia.answer(at("Mon 10:30"), 4) == :busy
 }
 
 test "Kathmandu's half hours aren't rounded" {
-  sita = someone("Sita", offset: 23, free: [("Tue 09:00", 2)])
+  sita = invitee("Sita", offset: 23, free: [("Tue 09:00", 2)])
   expect sita.answer(at("Tue 03:15"), 4) == :free
   expect sita.answer(at(each("Tue 03:00", "Tue 03:30")), 4) == :busy
 }
 
 test "free time at the ends of the week is kept on every clock" (own: Offset, other: Offset) {
-  expect someone("Ada", offset: own, free: [("Sun 22:00", 9)]).free_half_hours(other) == 9
+  ada = invitee("Ada", offset: own, free: [("Sun 22:00", 9)])
+  expect ada.free_half_hours() == 9 and ada.seen_from(other).count(mark => mark == :free) == 18
 }
 
 test "someone who could come to either session gets the one for which they're free" {
-  ada = someone("Ada", free: [("Tue 09:00", 2)], if_needed: [("Mon 09:00", 2)])
+  ada = invitee("Ada", free: [("Tue 09:00", 2)], if_needed: [("Mon 09:00", 2)])
   expect ada.best_session([at("Mon 09:00"), at("Tue 09:00")], 4) == at("Tue 09:00")
 }

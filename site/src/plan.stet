@@ -5,7 +5,13 @@ import ./clock { Length, Offset }
 import ./dates { Monday }
 import ./person { Person }
 
-pub data Plan { title: Text = "", length: Length = 4, people: List<Person> = [], monday: Monday? = none }
+pub data Plan {
+  title: Text = "",
+  length: Length = 4,
+  people: List<Person> = [],
+  monday: Monday? = none,
+}
+
 pub Plan is Json
 
 // A page shows any run of spaces as one.

@@ -1,24 +1,29 @@
 // Ranks the times at which a single session could start.
 import ./clock { Length, Quarter, quarters_per_day, quarters_per_hour, quarters_per_week }
-import ./person { Mark, Person, is_available, is_wholly_free }
+import ./person { Mark, Invitee, is_available, is_wholly_free }
 
 const office_opens = 9 * quarters_per_hour
 const office_closes = 17 * quarters_per_hour
 
-pub fn head_count(people: [Person], start: Quarter, length: Length) -> Int {
+pub fn head_count(people: [Invitee], start: Quarter, length: Length) -> Int {
   claim result == people.count(it => is_available(it, start, length))
 
   people.count(it => it.answer(start, length) != :busy)
 }
 
-fn reluctant_count(people: [Person], start: Quarter, length: Length) -> Int {
+fn reluctant_count(people: [Invitee], start: Quarter, length: Length) -> Int {
   claim result
     == people.count(it => is_available(it, start, length) and not is_wholly_free(it, start, length))
 
   people.count(it => it.answer(start, length) == :if_needed)
 }
 
-pub fn who_answers(people: [Person], start: Quarter, length: Length, answer: Mark) -> List<Person> {
+pub fn who_answers(
+  people: [Invitee],
+  start: Quarter,
+  length: Length,
+  answer: Mark,
+) -> List<Invitee> {
   claim if answer == :busy {
     result == people.filter(it => not is_available(it, start, length))
   }
@@ -38,19 +43,19 @@ pub fn who_answers(people: [Person], start: Quarter, length: Length, answer: Mar
 
 // This only breaks ties. For each person who comes, it counts the quarter hours by which the
 // meeting strays from office hours, and one more if it starts at a quarter past or a quarter to.
-pub fn awkwardness(people: [Person], start: Quarter, length: Length) -> Int {
+pub fn awkwardness(people: [Invitee], start: Quarter, length: Length) -> Int {
   people.sum(guest => {
     if guest.answer(start, length) == :busy { return 0 }
-    time = clock.to_local(start, guest.offset) % quarters_per_day
+    time = guest.clock.local(start).floor_mod(quarters_per_day)
     max(office_opens - time, 0) + max(time + length - office_closes, 0) + time % 2
   })
 }
 
-pub spec fn has_all_required(people: [Person], start: Int, length: Int) -> Bool {
+pub spec fn has_all_required(people: [Invitee], start: Int, length: Int) -> Bool {
   every guest in people { not guest.is_required or is_available(guest, start, length) }
 }
 
-fn is_candidate(people: [Person], start: Quarter, length: Length) -> Bool {
+fn is_candidate(people: [Invitee], start: Quarter, length: Length) -> Bool {
   claim result
     == (has_all_required(people, start, length) and head_count(people, start, length) > 0)
 
@@ -59,13 +64,13 @@ fn is_candidate(people: [Person], start: Quarter, length: Length) -> Bool {
 }
 
 // A lower cost is better, and an earlier part of it outweighs a later one.
-fn cost(people: [Person], start: Quarter, length: Length) -> (Int, Int, Int) {
+fn cost(people: [Invitee], start: Quarter, length: Length) -> (Int, Int, Int) {
   awkward = awkwardness(people, start, length)
   (-head_count(people, start, length), reluctant_count(people, start, length), awkward)
 }
 
 // More people come, or as many come and no more of them would rather not.
-pub spec fn is_as_good(people: [Person], start: Quarter, other: Quarter, length: Length) -> Bool {
+pub spec fn is_as_good(people: [Invitee], start: Quarter, other: Quarter, length: Length) -> Bool {
   lead = head_count(people, start, length) - head_count(people, other, length)
   lead > 0
     or (lead == 0
@@ -73,7 +78,7 @@ pub spec fn is_as_good(people: [Person], start: Quarter, other: Quarter, length:
 }
 
 // Every start, in UTC, that suits somebody and all the required people, with the best first.
-fn ranked(people: [Person], length: Length) -> List<Quarter> {
+fn ranked(people: [Invitee], length: Length) -> List<Quarter> {
   claim every start: Quarter { result.has(start) == is_candidate(people, start, length) }
   claim every later in 0..result.size {
     every earlier in 0..later { is_as_good(people, result[earlier], result[later], length) }
@@ -90,7 +95,7 @@ fn ranked(people: [Person], length: Length) -> List<Quarter> {
 
 // The ranking without the times that overlap a better one, since 9:00, 9:15 and 9:30 on the same
 // morning aren't three choices.
-pub fn suggestions(people: [Person], length: Length) -> List<Quarter> {
+pub fn suggestions(people: [Invitee], length: Length) -> List<Quarter> {
   // No suggestion leaves out a required person.
   claim every start in result { has_all_required(people, start, length) }
   claim every later in 0..result.size {

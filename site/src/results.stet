@@ -1,7 +1,7 @@
 // The verdict, the pair of sessions and the ranked times.
 import ./clock { Quarter }
 import ./pairs { Pair }
-import ./person { Mark, Person }
+import ./person { Mark, Invitee }
 import ./ranking
 import ./spotlight
 import ./state
@@ -80,14 +80,14 @@ view Singles() {
 }
 
 view Session(tag: Str, start: Quarter) {
-  fn who(answer: Mark) -> List<Person> {
+  fn who(answer: Mark) -> List<Invitee> {
     ranking.who_answers(state.people, start, state.length, answer)
   }
 
   <span class="session">
     <span class="tag">{tag}</span>
     <span class="line">
-      <b class="when">{clock.span_on(start, state.length, state.offset)}</b>
+      <b class="when">{state.viewer.span_text(start, state.length)}</b>
       <span class="count">
         "{ranking.head_count(state.people, start, state.length)} of {state.people.size}"
       </span>
@@ -102,7 +102,7 @@ view Session(tag: Str, start: Quarter) {
   </span>
 }
 
-view Names(label: Str, people: [Person]) {
+view Names(label: Str, people: [Invitee]) {
   if not people.is_empty() {
     <span class="names"><span>"{label}: "</span>{words.names(people)}</span>
   }

@@ -1,8 +1,7 @@
 // The list of people.
 import avatar { Avatar }
 import icons { Icon }
-import ./clock
-import ./person { Person }
+import ./person { Invitee }
 import ./plan
 import ./sharing
 import ./spotlight
@@ -35,7 +34,7 @@ pub view Roster() {
   </section>
 }
 
-view Entry(index: Int, guest: Person) {
+view Entry(index: Int, guest: Invitee) {
   <button class="plain entry" aria-current={state.selected == index} on.click={state.select(index)}>
     <Avatar name={guest.name} aria-hidden="true"/>
     <span class="about">
@@ -53,16 +52,16 @@ view Entry(index: Int, guest: Person) {
   </button>
 }
 
-view Detail(guest: Person) {
+view Detail(guest: Invitee) {
   if spotlight.starts.first() is some(first) {
     start = guest.best_session(spotlight.starts, state.length) else first
     answer = guest.answer(start, state.length)
     <span class="answer mark-{answer.name}">
-      "{clock.day_and_time_text(clock.to_local(start, guest.offset))} · {answer.label}"
+      "{state.timeline.day_and_time_text(guest.clock.local(start))} · {answer.label}"
     </span>
   } else {
-    free = guest.free_half_hours(state.offset).with_noun("free half hour", "free half hours")
-    "{clock.offset_text(guest.offset)} · {free}"
+    free = guest.free_half_hours().with_noun("free half hour", "free half hours")
+    "{guest.clock.offsets_text()} · {free}"
   }
 }
 

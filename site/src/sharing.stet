@@ -17,9 +17,11 @@ pub fn copy_link() {
   )
 }
 
-pub fn copy_invitation() {
-  copy_text(words.invitation(state.meeting, spotlight.picked, state.offset), "Invitation copied.")
+fn invitation() -> Text {
+  words.invitation(state.meeting.title, state.people, spotlight.picked, state.length, state.viewer)
 }
+
+pub fn copy_invitation() { copy_text(invitation(), "Invitation copied.") }
 
 action copy_text(text: Text, success: Text) {
   queue if running

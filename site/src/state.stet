@@ -4,9 +4,11 @@ import extra/undo { History }
 import ./advice
 import ./cities
 import ./clock { Length, Offset }
+import ./dates { Timeline }
 import ./example
 import ./person { Person }
 import ./plan { Plan }
+import ./wall_clock
 
 const times_per_page = 5
 
@@ -15,14 +17,16 @@ live saved_offset = storage.slot<Offset>("offset", 0)
 var device_offset = Offset.of(Window.utc_offset_minutes() / clock.minutes_per_quarter) else 0
 
 pub live meeting = @saved_plan.value
-pub live people = @meeting.people
+pub live timeline = Timeline.repeating
+pub live people = @meeting.people.map(it => it.on(wall_clock.fixed(@timeline, it.offset)))
 pub live length = @meeting.length
 pub live is_unreadable = @saved_plan.is_unreadable
-pub live is_example = @people == example.team.people
+pub live is_example = @meeting.people == example.team.people
 pub live has_work = @is_unreadable or (@meeting != example.team and @meeting != Plan {})
 
 // The clock that times are shown on. It's no part of the plan, so choosing one changes nobody.
 pub live offset: Offset = @saved_offset.found else @device_offset
+pub live viewer = wall_clock.fixed(@timeline, @offset)
 
 pub live found = advice.advise(@people, @length)
 
@@ -35,7 +39,12 @@ pub fn show_times_in(chosen: Offset) { @saved_offset.set(chosen) }
 
 // The position of the person whose week is open, or none for everyone's.
 pub var selected: Int? = none
-pub live selected_person: Person? = if @selected is some(index) { @people.get(index) } else { none }
+
+pub live selected_person: Person? = if @selected is some(index) {
+  @meeting.people.get(index)
+} else {
+  none
+}
 
 pub fn select(index: Int?) { @selected = index }
 

@@ -40,6 +40,13 @@ pub fn WallClock.local(self, utc: Int) -> Int {
   utc + @offset_at(utc)
 }
 
+// Which half hour of its own week it's in, or none before or after a real week.
+pub fn WallClock.half_hour_at(self, utc: Int) -> Int? {
+  local = @local(utc)
+  if @timeline is :repeating { return clock.wrap(local) / 2 }
+  if 0 <= local < quarters_per_week { local / 2 } else { none }
+}
+
 // The offsets that it has from its own Monday to its own Sunday, in order.
 fn WallClock.offsets(self) -> List<Offset> {
   claim every utc: Start {

@@ -1,5 +1,8 @@
 import ./helpers { at, dated }
 
+expect fixed(:repeating, 0).span_text(36, 4) == "Mon 09:00–10:00"
+expect fixed(:repeating, 0).span_text(670, 3) == "Sun 23:30–00:15"
+
 fn changing(monday: Str, before: Offset, changes_at: Int, after: Offset) -> WallClock {
   WallClock { timeline: dated(monday), before, changes_at, after }
 }

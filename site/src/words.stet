@@ -1,10 +1,10 @@
 // The sentences that sum up a plan.
 import ./advice { Advice, has_no_time }
-import ./clock { Length, Offset, Quarter }
+import ./clock { Length, Quarter }
 import ./pairs { Pair }
-import ./person { Person, is_available, is_wholly_free }
-import ./plan { Plan }
+import ./person { Invitee, is_available, is_wholly_free }
 import ./ranking
+import ./wall_clock { WallClock }
 
 // "Ada", "Ada and Bo", or "Ada, Bo and Cy".
 spec fn in_a_row(all: [Text]) -> [u8] {
@@ -12,9 +12,9 @@ spec fn in_a_row(all: [Text]) -> [u8] {
   if all.size == 1 { last.bytes } else { all[..all.size - 1].join(", ") + " and " + last }
 }
 
-spec fn roll_call(people: [Person]) -> [u8] { in_a_row(people.map(guest => guest.name)) }
+spec fn roll_call(people: [Invitee]) -> [u8] { in_a_row(people.map(guest => guest.name)) }
 
-pub fn names(people: [Person]) -> Text {
+pub fn names(people: [Invitee]) -> Text {
   claim result == roll_call(people)
 
   listed(people.map(guest => guest.name))
@@ -27,18 +27,18 @@ fn listed(all: [Text]) -> Text {
   "{all[..all.size - 1].join(", ")} and {all[all.size - 1]}"
 }
 
-pub fn sessions(starts: [Quarter], length: Length, offset: Offset) -> Text {
-  listed(starts.map(start => clock.span_on(start, length, offset)))
+pub fn sessions(starts: [Quarter], length: Length, viewer: WallClock) -> Text {
+  listed(starts.map(start => viewer.span_text(start, length)))
 }
 
 // Those who can come to none of the sessions.
-spec fn absentees(people: [Person], starts: [Quarter], length: Length) -> [Text] {
+spec fn absentees(people: [Invitee], starts: [Quarter], length: Length) -> [Text] {
   people
     .filter(guest => every start in starts { not is_available(guest, start, length) })
     .map(guest => if guest.is_required { "{guest.name} (required)" } else { guest.name })
 }
 
-spec fn written_turnout(people: [Person], starts: [Quarter], length: Length) -> [u8] {
+spec fn written_turnout(people: [Invitee], starts: [Quarter], length: Length) -> [u8] {
   coming = people.count(guest => any start in starts { is_available(guest, start, length) })
   if coming == people.size { return "Everyone can come." }
   if coming == 0 { return "Nobody can come." }
@@ -46,7 +46,7 @@ spec fn written_turnout(people: [Person], starts: [Quarter], length: Length) -> 
   "{coming} of {people.size} can come. " + absent + " would miss it."
 }
 
-pub fn turnout(people: [Person], starts: [Quarter], length: Length) -> Text {
+pub fn turnout(people: [Invitee], starts: [Quarter], length: Length) -> Text {
   claim result == written_turnout(people, starts, length)
 
   missing = people
@@ -59,67 +59,77 @@ pub fn turnout(people: [Person], starts: [Quarter], length: Length) -> Text {
   "{people.size - missing.size} of {people.size} can come. {listed(missing)} would miss it."
 }
 
-spec fn written_time(start: Quarter, length: Length, offset: Offset) -> [u8] {
-  clock.written_span((start + offset) * 15, length * 15)
+spec fn written_time(start: Quarter, length: Length, viewer: WallClock) -> [u8] {
+  viewer.written_span(start * 15, length * 15, true)
     + " ("
-    + clock.written_offset(offset * 15)
+    + clock.written_offset(viewer.minutes_ahead(start * 15))
     + ")"
 }
 
 // A guest is only listed if they can stay throughout, and is told the time on their own clock.
-spec fn written_guest(guest: Person, start: Quarter, length: Length) -> [u8] {
+spec fn written_guest(guest: Invitee, start: Quarter, length: Length) -> [u8] {
   if not is_available(guest, start, length) { return [] }
-  line = "\n- " + guest.name + ": " + written_time(start, length, guest.offset)
+  line = "\n- " + guest.name + ": " + written_time(start, length, guest.clock)
   if is_wholly_free(guest, start, length) { line } else { line + ", if needed" }
 }
 
-spec fn written_session(meeting: Plan, start: Quarter, offset: Offset) -> [u8] {
+spec fn written_session(
+  people: [Invitee],
+  start: Quarter,
+  length: Length,
+  viewer: WallClock,
+) -> [u8] {
   "\n\n"
-    + written_time(start, meeting.length, offset)
-    + meeting.people.flat_map(guest => written_guest(guest, start, meeting.length))
+    + written_time(start, length, viewer)
+    + people.flat_map(guest => written_guest(guest, start, length))
 }
 
-pub fn invitation(meeting: Plan, starts: [Quarter], offset: Offset) -> Text {
-  spec title = if meeting.title.is_empty() { "Meeting" } else { meeting.title }
-  spec heading = title
-    + if starts.size > 1 { "\nYou only need to come to one session." } else { "" }
+pub fn invitation(
+  title: Str,
+  people: [Invitee],
+  starts: [Quarter],
+  length: Length,
+  viewer: WallClock,
+) -> Text {
+  spec name = if title.is_empty() { "Meeting" } else { title }
+  spec heading = name + if starts.size > 1 { "\nYou only need to come to one session." } else { "" }
   claim result
     == heading
-      + starts.flat_map(start => written_session(meeting, start, offset))
+      + starts.flat_map(start => written_session(people, start, length, viewer))
       + "\n\n"
-      + written_turnout(meeting.people, starts, meeting.length)
+      + written_turnout(people, starts, length)
 
-  var text: Text = if meeting.title.is_empty() { "Meeting" } else { meeting.title }
+  var text: Text = if title.is_empty() { "Meeting" } else { title }
   if starts.size > 1 { text.add("\nYou only need to come to one session.") }
   for session, start in starts {
     invariant text
-      == heading + starts[..session].flat_map(it => written_session(meeting, it, offset))
+      == heading + starts[..session].flat_map(it => written_session(people, it, length, viewer))
 
-    text.add("\n\n{on_clock(start, meeting.length, offset)}")
+    text.add("\n\n{on_clock(start, length, viewer)}")
     spec above = text
-    for seat, guest in meeting.people {
-      invariant text
-        == above + meeting.people[..seat].flat_map(it => written_guest(it, start, meeting.length))
+    for seat, guest in people {
+      invariant text == above + people[..seat].flat_map(it => written_guest(it, start, length))
 
-      answer = guest.answer(start, meeting.length)
+      answer = guest.answer(start, length)
       if answer == :busy { continue }
-      text.add("\n- {guest.name}: {on_clock(start, meeting.length, guest.offset)}")
+      text.add("\n- {guest.name}: {on_clock(start, length, guest.clock)}")
       if answer == :if_needed { text.add(", if needed") }
     }
   }
 
-  "{text}\n\n{turnout(meeting.people, starts, meeting.length)}"
+  "{text}\n\n{turnout(people, starts, length)}"
 }
 
-fn on_clock(start: Quarter, length: Length, offset: Offset) -> Text {
-  claim result == written_time(start, length, offset)
+fn on_clock(start: Quarter, length: Length, viewer: WallClock) -> Text {
+  claim result == written_time(start, length, viewer)
 
-  "{clock.span_on(start, length, offset)} ({clock.offset_text(offset)})"
+  span = viewer.span_text(start, length, with_year: true)
+  "{span} ({clock.offset_text(viewer.offset_at(start))})"
 }
 
 pub data Verdict { headline: Text, detail: Text }
 
-pub fn verdict(people: [Person], length: Length, found: Advice) -> Verdict {
+pub fn verdict(people: [Invitee], length: Length, found: Advice) -> Verdict {
   stuck = advice.unreachable(people, length)
   if stuck.size == people.size {
     return Verdict {
@@ -152,7 +162,7 @@ pub fn verdict(people: [Person], length: Length, found: Advice) -> Verdict {
 }
 
 // This and the next lemma judge a verdict by the people's weeks, and not by what was found.
-pub proof fn headline_is_true(people: [Person], length: Length, found: Advice, said: Verdict) {
+pub proof fn headline_is_true(people: [Invitee], length: Length, found: Advice, said: Verdict) {
   require found == advice.advise(people, length), said == verdict(people, length, found)
 
   spec is_blank = every guest in people { has_no_time(guest, length) }
@@ -168,7 +178,7 @@ pub proof fn headline_is_true(people: [Person], length: Length, found: Advice, s
 
 // Each reason is given exactly when it holds, and nothing else is said.
 pub proof fn reasons_are_true(
-  people: [Person],
+  people: [Invitee],
   length: Length,
   found: Advice,
   said: Verdict,
@@ -192,20 +202,20 @@ pub proof fn reasons_are_true(
   prove if found.pair is some(pair) { pair.reach(people, length) == best.reach(people, length) }
 }
 
-spec fn about_the_stuck(people: [Person], length: Length) -> [u8] {
+spec fn about_the_stuck(people: [Invitee], length: Length) -> [u8] {
   stuck = people.filter(guest => has_no_time(guest, length))
   if stuck.is_empty() { return [] }
   roll_call(stuck) + " can’t spare " + clock.length_text(length) + " at any time. "
 }
 
-spec fn about_the_required(people: [Person], length: Length) -> [u8] {
+spec fn about_the_required(people: [Invitee], length: Length) -> [u8] {
   share_a_time = any start: Quarter { ranking.has_all_required(people, start, length) }
   one_is_stuck = any guest in people { guest.is_required and has_no_time(guest, length) }
   if share_a_time or one_is_stuck { return [] }
   roll_call(people.filter(guest => guest.is_required)) + " are required, but share no time. "
 }
 
-spec fn about_two_sessions(people: [Person], length: Length, best: Pair) -> [u8] {
+spec fn about_two_sessions(people: [Invitee], length: Length, best: Pair) -> [u8] {
   most = best.reach(people, length)
   if not advice.beats_every_time(people, best, length) {
     return "A second session wouldn’t reach anyone more."

@@ -1,12 +1,12 @@
-import ./helpers { at, someone }
+import ./helpers { at, invitee }
 
-fn verdict_on(people: [Person], length: Length = 4) -> Text {
+fn verdict_on(people: [Invitee], length: Length = 4) -> Text {
   said = verdict(people, length, advice.advise(people, length))
   "{said.headline} / {said.detail}"
 }
 
 test "there are no times yet until someone has a whole stretch" {
-  people = [someone("Ada", if_needed: [("Mon 09:00", 2)])]
+  people = [invitee("Ada", if_needed: [("Mon 09:00", 2)])]
   expect verdict_on(people, length: 6)
     == "No times yet / Times appear once someone has 90 minutes to spare."
   expect verdict_on(people) == "Everyone can meet / One session is enough."
@@ -14,8 +14,8 @@ test "there are no times yet until someone has a whole stretch" {
 
 test "a required person who has no time isn't said to clash with the others" {
   people = [
-    someone("Ada", is_required: true),
-    someone("Bo", is_required: true, free: [("Mon 09:00", 2)]),
+    invitee("Ada", is_required: true),
+    invitee("Bo", is_required: true, free: [("Mon 09:00", 2)]),
   ]
   expect verdict_on(people)
     == "No time suits everyone / Ada can’t spare 1 hour at any time. "
@@ -24,11 +24,11 @@ test "a required person who has no time isn't said to clash with the others" {
 
 test "a verdict gives all the reasons that hold, and names only those whom each is about" {
   people = [
-    someone("Ada", is_required: true, free: [("Mon 09:00", 2)]),
-    someone("Bo"),
-    someone("Cy", is_required: true, free: [("Tue 09:00", 2)]),
-    someone("Di", free: [("Tue 09:00", 2)]),
-    someone("Ed", free: [("Tue 09:00", 1)]),
+    invitee("Ada", is_required: true, free: [("Mon 09:00", 2)]),
+    invitee("Bo"),
+    invitee("Cy", is_required: true, free: [("Tue 09:00", 2)]),
+    invitee("Di", free: [("Tue 09:00", 2)]),
+    invitee("Ed", free: [("Tue 09:00", 1)]),
   ]
   expect verdict_on(people)
     == "No time suits everyone / Bo and Ed can’t spare 1 hour at any time. "
@@ -36,16 +36,12 @@ test "a verdict gives all the reasons that hold, and names only those whom each 
 }
 
 test "an invitation gives each person their own day, on both sides of the end of the week" {
-  meeting = Plan {
-    length: 6,
-    people: [
-      someone("Kai", offset: -38, free: [("Sun 13:30", 3)]),
-      someone("Sita", offset: 23, free: [("Mon 04:30", 3)], if_needed: [("Mon 06:00", 1)]),
-      someone("Ada", is_required: true, free: [("Sun 23:00", 2)]),
-    ],
-  }
-
-  expect invitation(meeting, [at("Sun 23:00")], 0) == """
+  people = [
+    invitee("Kai", offset: -38, free: [("Sun 13:30", 3)]),
+    invitee("Sita", offset: 23, free: [("Mon 04:30", 3)], if_needed: [("Mon 06:00", 1)]),
+    invitee("Ada", is_required: true, free: [("Sun 23:00", 2)]),
+  ]
+  expect invitation("", people, [at("Sun 23:00")], 6, wall_clock.fixed(:repeating, 0)) == """
     Meeting
 
     Sun 23:00–00:30 (UTC)
@@ -57,7 +53,7 @@ test "an invitation gives each person their own day, on both sides of the end of
 }
 
 test "an invitation to a time that suits nobody says so" {
-  meeting = Plan { title: "Retro", people: [someone("Ada"), someone("Bo")] }
-  expect invitation(meeting, [at("Mon 00:00")], -4)
+  people = [invitee("Ada"), invitee("Bo")]
+  expect invitation("Retro", people, [at("Mon 00:00")], 4, wall_clock.fixed(:repeating, -4))
     == "Retro\n\nSun 23:00–00:00 (UTC−1)\n\nNobody can come."
 }
