@@ -1,13 +1,15 @@
-import ./helpers { day_and_time, invitee, on, times }
+import ./helpers { dated, day_and_time, invitee, on, times }
+import ./wall_clock
 
 test "a pair is proposed even if it can't reach everyone" {
-  found = advise([on(["Mon"]), on(["Tue"]), on(["Tue"]), on(["Wed"]), on(["Wed"])], 4)
+  found = advise([on(["Mon"]), on(["Tue"]), on(["Tue"]), on(["Wed"]), on(["Wed"])], 4, :repeating)
   expect times(found.pair) == "Tue 09:00 + Wed 09:00" and found.fallback is none
   expect found.singles.map(day_and_time) == ["Tue 09:00", "Wed 09:00", "Mon 09:00"]
 }
 
 test "no pair is proposed for the sake of someone who has no time" {
-  found = advise([on(["Mon", "Tue"]), on(["Tue"]), on([], is_required: each(false, true))], 4)
+  found =
+    advise([on(["Mon", "Tue"]), on(["Tue"]), on([], is_required: each(false, true))], 4, :repeating)
   expect found.pair is none and found.fallback is none
 }
 
@@ -19,14 +21,19 @@ fn crowd_and(others: [Invitee]) -> List<Invitee> {
 }
 
 test "a second pair is offered when there's no single suggestion" {
-  found = advise(crowd_and([on(["Wed"], is_required: true), on(["Thu"], is_required: true)]), 4)
+  found = advise(
+    crowd_and([on(["Wed"], is_required: true), on(["Thu"], is_required: true)]),
+    4,
+    :repeating,
+  )
   expect found.singles.is_empty()
   expect times(found.pair) == "Mon 09:00 + Tue 09:00"
   expect times(found.fallback) == "Wed 09:00 + Thu 09:00"
 }
 
 test "there's no second pair when the required people would need three sessions" {
-  found = advise(crowd_and(["Wed", "Thu", "Fri"].map(day => on([day], is_required: true))), 4)
+  found =
+    advise(crowd_and(["Wed", "Thu", "Fri"].map(day => on([day], is_required: true))), 4, :repeating)
   expect found.singles.is_empty() and found.fallback is none
   expect times(found.pair) == "Mon 09:00 + Tue 09:00"
 }
@@ -37,7 +44,7 @@ test "a second pair has to beat the best single suggestion, and not just the wor
     invitee("Bo", free: [("Mon 09:00", 2)]),
     invitee("Cy", free: [("Mon 09:30", 2)]),
   ]
-  found = advise(people, 4)
+  found = advise(people, 4, :repeating)
   expect times(found.pair) == "Mon 09:00 + Mon 09:30" and found.fallback is none
 }
 
@@ -49,7 +56,15 @@ test "only those who have no whole stretch are unreachable" {
     invitee("Mixed", free: [("Mon 09:00", 1)], if_needed: [("Mon 09:30", 1)]),
     invitee("Last", offset: 23, free: [("Mon 05:30", 2)]),  // That's Sunday 23:45 in UTC.
   ]
-  expect unreachable(people, 4).map(it => it.name) == ["Busy", "Scraps"]
-  expect unreachable(people, 2).map(it => it.name) == ["Busy"]
-  expect unreachable(people, 5) == people
+  expect unreachable(people, 4, :repeating).map(it => it.name) == ["Busy", "Scraps"]
+  expect unreachable(people, 2, :repeating).map(it => it.name) == ["Busy"]
+  expect unreachable(people, 5, :repeating) == people
+}
+
+test "the first and last moments of a real week are tried, and they aren't joined" {
+  week = dated("2027-01-18")
+  edges = invitee("Ada", free: [("Sun 23:30", 2)])
+  people = [56, -48].map(offset => Invitee { ..edges, clock: wall_clock.fixed(week, offset) })
+  expect advise(people, 1, week).singles.sorted() == [-56, -55, 48, 49, 614, 615, 718, 719]
+  expect unreachable(people, 3, week) == people
 }

@@ -1,26 +1,38 @@
 // A slow, plain version of the advice, which shares no code with the real one. The claims leave
 // ties open, so this is what checks how they're broken.
 import ./advice { Advice }
-import ./clock { Length, Offset, Quarter }
+import ./clock { Length, Offset }
+import ./dates { Start, Timeline }
+import ./helpers { dated }
 import ./pairs { Pair }
-import ./person { Mark, Person }
-import ./wall_clock
+import ./person { Mark, Invitee }
+import ./wall_clock { WallClock }
 
 const minutes_per_week = 7 * 24 * 60
 
 // Those who can come at a start, and those of them who are wholly free, by position.
-data Session { start: Quarter, coming: List<Int> = [], free: List<Int> = [], strain: Int = 0 }
+data Session { start: Start, coming: List<Int> = [], free: List<Int> = [], strain: Int = 0 }
 
-fn session_at(people: [Person], start: Quarter, length: Length) -> Session {
+fn shown_at(guest: Invitee, quarter: Int) -> Int {
+  own = guest.clock
+  15 * (quarter + if quarter >= own.changes_at { own.after } else { own.before })
+}
+
+fn mark_at(guest: Invitee, quarter: Int) -> Mark {
+  minute = shown_at(guest, quarter)
+  if guest.clock.timeline is :dated(_) and minute.floor_div(minutes_per_week) != 0 { return :busy }
+  guest.week[minute.floor_mod(minutes_per_week) / 30]
+}
+
+fn session_at(people: [Invitee], start: Start, length: Length) -> Session {
   var session = Session { start }
   for seat, guest in people {
-    from = ((start + guest.offset) * 15).floor_mod(minutes_per_week)
-    marks = List.filled_by(length, step => guest.week[(from + step * 15) % minutes_per_week / 30])
+    marks = List.filled_by(length, step => mark_at(guest, start + step))
     if marks.has(:busy) { continue }
     session.coming.push(seat)
     if not marks.has(:if_needed) { session.free.push(seat) }
 
-    begins = from % (24 * 60)
+    begins = shown_at(guest, start).floor_mod(24 * 60)
     ends = begins + length * 15
     if begins < 9 * 60 { session.strain += 9 * 60 - begins }
     if ends > 17 * 60 { session.strain += ends - 17 * 60 }
@@ -30,11 +42,12 @@ fn session_at(people: [Person], start: Quarter, length: Length) -> Session {
   session
 }
 
-fn clash(one: Quarter, other: Quarter, length: Length) -> Bool {
-  [-672, 0, 672].any(shift => one < other + shift + length and other + shift < one + length)
+fn clash(one: Start, other: Start, length: Length, repeats: Bool) -> Bool {
+  shifts: List<Int> = if repeats { [-672, 0, 672] } else { [0] }
+  shifts.any(shift => one < other + shift + length and other + shift < one + length)
 }
 
-fn includes_the_required(people: [Person], coming: [Int]) -> Bool {
+fn includes_the_required(people: [Invitee], coming: [Int]) -> Bool {
   for seat, guest in people {
     if guest.is_required and not coming.has(seat) { return false }
   }
@@ -45,7 +58,7 @@ fn includes_the_required(people: [Person], coming: [Int]) -> Bool {
 data Offer { pair: Pair, reach: Int, has_catch: Bool, discomfort: (Int, Int, Int) }
 
 // Every pair of the sessions, with the best first.
-fn offers(people: [Person], sessions: [Session], length: Length) -> List<Offer> {
+fn offers(people: [Invitee], sessions: [Session], length: Length, repeats: Bool) -> List<Offer> {
   var all = List<Offer>()
   for i, first in sessions {
     for second in sessions[i + 1..] {
@@ -53,7 +66,7 @@ fn offers(people: [Person], sessions: [Session], length: Length) -> List<Offer> 
       all.push(Offer {
         pair: Pair { first: first.start, second: second.start },
         reach: Set.of(seats).size,
-        has_catch: clash(first.start, second.start, length)
+        has_catch: clash(first.start, second.start, length, repeats)
           or not includes_the_required(people, seats),
         discomfort: (
           -Set.of(first.free + second.free).size,
@@ -67,18 +80,19 @@ fn offers(people: [Person], sessions: [Session], length: Length) -> List<Offer> 
   all.sorted_by(it => (-it.reach, it.has_catch, it.discomfort))
 }
 
-fn plain_advice(people: [Person], length: Length) -> Advice {
+fn plain_advice(people: [Invitee], length: Length, repeats: Bool) -> Advice {
+  spare = if repeats { 0 } else { 96 }
   sessions = List
-    .filled_by(672, start => session_at(people, start, length))
+    .filled_by(672 + 2 * spare, i => session_at(people, i - spare, length))
     .filter(it => not it.coming.is_empty())
 
   var singles = List<Session>()
   for session in sessions.sorted_by(it => (-it.coming.size, -it.free.size, it.strain)) {
-    is_new = singles.all(kept => not clash(kept.start, session.start, length))
+    is_new = singles.all(kept => not clash(kept.start, session.start, length, repeats))
     if is_new and includes_the_required(people, session.coming) { singles.push(session) }
   }
 
-  ranked = offers(people, sessions, length)
+  ranked = offers(people, sessions, length, repeats)
   widest = ranked.first_where(offer => sessions.all(it => it.coming.size < offer.reach))
   second = ranked.first_where(offer => {
     widest?.has_catch == true
@@ -110,7 +124,7 @@ data Span { anchor: Anchor, delay: Few, extra: Few, is_free: Bool }
 data Guest { zone: Zone, rank: Few, spans: (Span, Span) }
 type Guests = List<Guest> where it.size <= 7
 
-fn as_person(guest: Guest) -> Person {
+fn as_invitee(guest: Guest, own: WallClock) -> Invitee {
   var week = List.filled(336, Mark.busy)
   for span in [guest.spans.0, guest.spans.1] {
     first = (span.anchor.quarter + guest.zone.offset) / 2 + span.delay
@@ -119,11 +133,28 @@ fn as_person(guest: Guest) -> Person {
     }
   }
 
-  Person { name: "Ada", offset: guest.zone.offset, is_required: guest.rank == 3, week }
+  Invitee { name: "Ada", city: "", is_required: guest.rank == 3, week, clock: own }
 }
 
 test "the advice is the plain version's, down to its ties" (guests: Guests, extra: Few) {
-  people = guests.map(as_person)
-  invitees = people.map(it => it.on(wall_clock.fixed(:repeating, it.offset)))
-  expect advice.advise(invitees, 1 + extra) == plain_advice(people, 1 + extra)
+  people = guests.map(it => as_invitee(it, wall_clock.fixed(:repeating, it.zone.offset)))
+  expect advice.advise(people, 1 + extra, :repeating) == plain_advice(people, 1 + extra, true)
+}
+
+// Three of the clocks change, close to where the spans are.
+test "so is the advice for a real week" (
+  guests: Guests,
+  extra: Few,
+  change: Anchor,
+  delay: Few,
+  is_spring: Bool,
+) {
+  timeline = dated("2027-03-22")
+  people = guests.map(guest => {
+    before = guest.zone.offset
+    after = before + if guest.zone == :kathmandu { 0 } else if is_spring { 4 } else { -4 }
+    as_invitee(guest, WallClock { timeline, before, changes_at: change.quarter + 2 * delay, after })
+  })
+
+  expect advice.advise(people, 1 + extra, timeline) == plain_advice(people, 1 + extra, false)
 }

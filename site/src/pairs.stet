@@ -1,10 +1,15 @@
 // Finds two sessions that together reach more people than one can.
-import ./clock { Length, Quarter, quarters_per_week }
+import ./clock { Length }
+import ./dates { Start, Timeline }
 import ./person { Mark, Invitee, is_available }
 import ./ranking { head_count }
 
 // The two starts, in UTC.
-pub data Pair { first: Quarter, second: Quarter } where first <= second
+pub data Pair { first: Start, second: Start } where first <= second
+
+pub spec fn Pair.is_in(self, timeline: Timeline) -> Bool {
+  timeline.has(@first) and timeline.has(@second)
+}
 
 fn Pair.reaches(self, guest: Invitee, length: Length) -> Bool {
   claim result == (is_available(guest, @first, length) or is_available(guest, @second, length))
@@ -28,21 +33,26 @@ pub fn Pair.misses(self, people: [Invitee], length: Length) -> List<Invitee> {
 }
 
 // One organizer can run both sessions, and each required person can come to one of them.
-pub fn Pair.is_workable(self, people: [Invitee], length: Length) -> Bool {
+pub fn Pair.is_workable(self, people: [Invitee], length: Length, timeline: Timeline) -> Bool {
   spec has_all_required = every guest in people {
     if guest.is_required {
       is_available(guest, @first, length) or is_available(guest, @second, length)
     }
   }
 
-  claim result == (has_all_required and not clock.share_a_minute(@first, @second, length))
+  claim result == (has_all_required and not timeline.share_a_minute(@first, @second, length))
 
-  not clock.overlap(@first, @second, length)
+  not timeline.overlap(@first, @second, length)
     and people.all(guest => not guest.is_required or @reaches(guest, length))
 }
 
-pub spec fn suits_all_who_have_time(people: [Invitee], start: Quarter, length: Length) -> Bool {
-  every other: Quarter {
+pub spec fn suits_all_who_have_time(
+  people: [Invitee],
+  start: Start,
+  length: Length,
+  timeline: Timeline,
+) -> Bool {
+  every other in timeline.begins()..timeline.ends() {
     every guest in people {
       if is_available(guest, other, length) { is_available(guest, start, length) }
     }
@@ -50,52 +60,67 @@ pub spec fn suits_all_who_have_time(people: [Invitee], start: Quarter, length: L
 }
 
 // The pair that reaches the most people, or none if a single session reaches as many.
-pub fn widest(people: [Invitee], length: Length) -> Pair? {
+pub fn widest(people: [Invitee], length: Length, timeline: Timeline) -> Pair? {
+  claim if result is some(best) { best.is_in(timeline) }
   claim if result is some(best) {
-    every pair: Pair { pair.reach(people, length) <= best.reach(people, length) }
+    every pair: Pair {
+      if pair.is_in(timeline) { pair.reach(people, length) <= best.reach(people, length) }
+    }
   }
 
   claim if result is some(best) {
-    every start: Quarter {
+    every start in timeline.begins()..timeline.ends() {
       head_count(people, start, length) < best.reach(people, length)
     }
   }
 
   // A tie never goes to a pair that has a catch.
   claim every pair: Pair {
-    if result is some(best)
-        and not best.is_workable(people, length)
-        and pair.is_workable(people, length) {
+    if pair.is_in(timeline)
+        and result is some(best)
+        and not best.is_workable(people, length, timeline)
+        and pair.is_workable(people, length, timeline) {
       pair.reach(people, length) < best.reach(people, length)
     }
   }
 
   claim if result is none {
-    any start: Quarter {
+    any start in timeline.begins()..timeline.ends() {
       every pair: Pair {
-        pair.reach(people, length) <= head_count(people, start, length)
+        if pair.is_in(timeline) {
+          pair.reach(people, length) <= head_count(people, start, length)
+        }
       }
     }
   }
 
   claim if result is none {
-    any start: Quarter { suits_all_who_have_time(people, start, length) }
+    any start in timeline.begins()..timeline.ends() {
+      suits_all_who_have_time(people, start, length, timeline)
+    }
   }
 
-  fullest = fullest_start(people, length)
-  proof no_second_session_helps(people, fullest, length)
+  fullest = fullest_start(people, length, timeline)
+  proof no_second_session_helps(people, fullest, length, timeline)
   to_beat = head_count(people, fullest, length)
-  Search { people, length, to_beat, must_be_workable: false }.best_pair()
+  Search { people, length, timeline, to_beat, must_be_workable: false }.best_pair()
 }
 
 // Anyone who could only come at another time would be added by a second session at that time.
-proof fn no_second_session_helps(people: [Invitee], start: Quarter, length: Length) {
+proof fn no_second_session_helps(
+  people: [Invitee],
+  start: Start,
+  length: Length,
+  timeline: Timeline,
+) {
   spec turnout = head_count(people, start, length)
-  claim if every pair: Pair { pair.reach(people, length) <= turnout } {
-    suits_all_who_have_time(people, start, length)
+  claim if every pair: Pair {
+    if pair.is_in(timeline) { pair.reach(people, length) <= turnout }
+  } {
+    suits_all_who_have_time(people, start, length, timeline)
   }
 
-  prove every other: Quarter {
+  prove every other in timeline.begins()..timeline.ends() {
     both = Pair { first: min(start, other), second: max(start, other) }
     if both.reach(people, length) <= turnout {
       every guest in people {
@@ -106,38 +131,51 @@ proof fn no_second_session_helps(people: [Invitee], start: Quarter, length: Leng
 }
 
 // The workable pair that reaches the most people, or none if that's no more than `to_beat`.
-pub fn widest_workable(people: [Invitee], length: Length, to_beat: Int) -> Pair? {
+pub fn widest_workable(
+  people: [Invitee],
+  length: Length,
+  timeline: Timeline,
+  to_beat: Int,
+) -> Pair? {
+  claim if result is some(best) { best.is_in(timeline) }
   claim if result is some(best) {
-    best.is_workable(people, length) and best.reach(people, length) > to_beat
+    best.is_workable(people, length, timeline) and best.reach(people, length) > to_beat
   }
 
   claim every pair: Pair {
-    if pair.is_workable(people, length) {
+    if pair.is_in(timeline) and pair.is_workable(people, length, timeline) {
       pair.reach(people, length) <= (result?.reach(people, length) else to_beat)
     }
   }
 
-  Search { people, length, to_beat, must_be_workable: true }.best_pair()
+  Search { people, length, timeline, to_beat, must_be_workable: true }.best_pair()
 }
 
-fn fullest_start(people: [Invitee], length: Length) -> Quarter {
-  claim every start: Quarter {
+fn fullest_start(people: [Invitee], length: Length, timeline: Timeline) -> Start {
+  claim every start in timeline.begins()..timeline.ends() {
     head_count(people, start, length) <= head_count(people, result, length)
   }
 
-  var fullest: Quarter = 0
-  for start in 0..quarters_per_week {
+  var fullest: Start = 0
+  for start in timeline.begins()..timeline.ends() {
     if head_count(people, start, length) > head_count(people, fullest, length) { fullest = start }
   }
 
   fullest
 }
 
-type Search { people: [Invitee], length: Length, to_beat: Int, must_be_workable: Bool }
+type Search {
+  people: [Invitee],
+  length: Length,
+  timeline: Timeline,
+  to_beat: Int,
+  must_be_workable: Bool,
+}
 
 spec fn Search.allows(self, pair: Pair) -> Bool {
-  pair.reach(@people, @length) > @to_beat
-    and (not @must_be_workable or pair.is_workable(@people, @length))
+  pair.is_in(@timeline)
+    and pair.reach(@people, @length) > @to_beat
+    and (not @must_be_workable or pair.is_workable(@people, @length, @timeline))
 }
 
 fn Search.best_pair(self) -> Pair? {
@@ -149,39 +187,43 @@ fn Search.best_pair(self) -> Pair? {
   }
 
   claim every pair: Pair {
-    if result is some(best)
-        and not best.is_workable(@people, @length)
-        and pair.is_workable(@people, @length) {
+    if pair.is_in(@timeline)
+        and result is some(best)
+        and not best.is_workable(@people, @length, @timeline)
+        and pair.is_workable(@people, @length, @timeline) {
       pair.reach(@people, @length) < best.reach(@people, @length)
     }
   }
 
   if @to_beat >= @people.size { return none }
-  sessions = List.filled_by(quarters_per_week, start => @session_at(start))
+  (begins, ends) = (@timeline.begins(), @timeline.ends())
+  sessions = List.filled_by(ends - begins, i => @session_at(begins + i))
   var best: Pair? = none
   var best_score = (@to_beat, false, (0, 0, 0))
-  for first in 0..quarters_per_week {
+  for first in begins..ends {
     invariant best_score.0 == (best?.reach(@people, @length) else @to_beat)
     invariant if best is some(pair) {
-      @allows(pair) and best_score.1 == pair.is_workable(@people, @length)
+      @allows(pair) and best_score.1 == pair.is_workable(@people, @length, @timeline)
     }
 
-    for second in first..quarters_per_week {
+    for second in first..ends {
       // None of the pairs so far reaches more people than the best one, or as many without its
       // catch.
       invariant every tried: Pair {
         if (tried.first, tried.second) < (first, second) and @allows(tried) {
-          (tried.reach(@people, @length), tried.is_workable(@people, @length))
+          (tried.reach(@people, @length), tried.is_workable(@people, @length, @timeline))
             <= (best_score.0, best_score.1)
         }
       }
 
       pair = Pair { first, second }
-      reach = @quick_reach(pair, sessions[first].answers, sessions[second].answers)
+      early = sessions[first - begins]
+      late = sessions[second - begins]
+      reach = @quick_reach(pair, early.answers, late.answers)
       if reach <= @to_beat or reach < best_score.0 { continue }
-      is_workable = pair.is_workable(@people, @length)
+      is_workable = pair.is_workable(@people, @length, @timeline)
       if @must_be_workable and not is_workable { continue }
-      score = (reach, is_workable, comfort(sessions[first], sessions[second]))
+      score = (reach, is_workable, comfort(early, late))
       if score > best_score {
         best = pair
         best_score = score
@@ -195,7 +237,7 @@ fn Search.best_pair(self) -> Pair? {
 // There are over 200,000 pairs, so what's known about each start is worked out just once.
 type Session { answers: List<Mark>, head_count: Int, awkwardness: Int }
 
-fn Search.session_at(self, start: Quarter) -> Session {
+fn Search.session_at(self, start: Start) -> Session {
   Session {
     answers: @people.map(guest => guest.answer(start, @length)),
     head_count: head_count(@people, start, @length),

@@ -1,5 +1,6 @@
 // One person's week, and what it means for a meeting.
-import ./clock { Length, Offset, Quarter, quarters_per_week }
+import ./clock { Length, Offset, quarters_per_week }
+import ./dates { Start }
 import ./wall_clock { WallClock }
 
 pub const half_hours_per_week = 336
@@ -46,6 +47,15 @@ pub spec fn is_wholly_free(person: Invitee, start: Int, length: Int) -> Bool {
   every minute in start * 15..(start + length) * 15 { mark_at_minute(person, minute) == :free }
 }
 
+// The searches only try the timeline's own starts, and in a real week that misses nobody's time.
+pub proof fn no_time_is_left_untried(guest: Invitee, start: Int, length: Length) {
+  require guest.clock.timeline is :dated(_) and is_available(guest, start, length)
+
+  claim guest.clock.timeline.begins() <= start < guest.clock.timeline.ends()
+
+  prove mark_at_minute(guest, start * 15) != :busy
+}
+
 pub fn Invitee.mark_at(self, utc: Int) -> Mark {
   claim every minute in utc * 15..(utc + 1) * 15 { mark_at_minute(self, minute) == result }
 
@@ -53,7 +63,7 @@ pub fn Invitee.mark_at(self, utc: Int) -> Mark {
 }
 
 // The worst that the person has marked for any part of a meeting.
-pub fn Invitee.answer(self, start: Quarter, length: Length) -> Mark {
+pub fn Invitee.answer(self, start: Start, length: Length) -> Mark {
   claim (result != :busy) == is_available(self, start, length)
   claim (result == :free) == is_wholly_free(self, start, length)
 
@@ -72,7 +82,7 @@ pub fn Invitee.answer(self, start: Quarter, length: Length) -> Mark {
 }
 
 // The session that suits the person best, or none if they can't come to any.
-pub fn Invitee.best_session(self, starts: [Quarter], length: Length) -> Quarter? {
+pub fn Invitee.best_session(self, starts: [Start], length: Length) -> Start? {
   claim (result is none) == every start in starts { not is_available(self, start, length) }
   claim if result is some(start) { starts.has(start) and is_available(self, start, length) }
   claim if any start in starts { is_wholly_free(self, start, length) } {

@@ -1,29 +1,25 @@
 // Ranks the times at which a single session could start.
-import ./clock { Length, Quarter, quarters_per_day, quarters_per_hour, quarters_per_week }
+import ./clock { Length, quarters_per_day, quarters_per_hour }
+import ./dates { Start, Timeline }
 import ./person { Mark, Invitee, is_available, is_wholly_free }
 
 const office_opens = 9 * quarters_per_hour
 const office_closes = 17 * quarters_per_hour
 
-pub fn head_count(people: [Invitee], start: Quarter, length: Length) -> Int {
+pub fn head_count(people: [Invitee], start: Start, length: Length) -> Int {
   claim result == people.count(it => is_available(it, start, length))
 
   people.count(it => it.answer(start, length) != :busy)
 }
 
-fn reluctant_count(people: [Invitee], start: Quarter, length: Length) -> Int {
+fn reluctant_count(people: [Invitee], start: Start, length: Length) -> Int {
   claim result
     == people.count(it => is_available(it, start, length) and not is_wholly_free(it, start, length))
 
   people.count(it => it.answer(start, length) == :if_needed)
 }
 
-pub fn who_answers(
-  people: [Invitee],
-  start: Quarter,
-  length: Length,
-  answer: Mark,
-) -> List<Invitee> {
+pub fn who_answers(people: [Invitee], start: Start, length: Length, answer: Mark) -> List<Invitee> {
   claim if answer == :busy {
     result == people.filter(it => not is_available(it, start, length))
   }
@@ -43,7 +39,7 @@ pub fn who_answers(
 
 // This only breaks ties. For each person who comes, it counts the quarter hours by which the
 // meeting strays from office hours, and one more if it starts at a quarter past or a quarter to.
-pub fn awkwardness(people: [Invitee], start: Quarter, length: Length) -> Int {
+pub fn awkwardness(people: [Invitee], start: Start, length: Length) -> Int {
   people.sum(guest => {
     if guest.answer(start, length) == :busy { return 0 }
     time = guest.clock.local(start).floor_mod(quarters_per_day)
@@ -55,7 +51,7 @@ pub spec fn has_all_required(people: [Invitee], start: Int, length: Int) -> Bool
   every guest in people { not guest.is_required or is_available(guest, start, length) }
 }
 
-fn is_candidate(people: [Invitee], start: Quarter, length: Length) -> Bool {
+fn is_candidate(people: [Invitee], start: Start, length: Length) -> Bool {
   claim result
     == (has_all_required(people, start, length) and head_count(people, start, length) > 0)
 
@@ -64,13 +60,13 @@ fn is_candidate(people: [Invitee], start: Quarter, length: Length) -> Bool {
 }
 
 // A lower cost is better, and an earlier part of it outweighs a later one.
-fn cost(people: [Invitee], start: Quarter, length: Length) -> (Int, Int, Int) {
+fn cost(people: [Invitee], start: Start, length: Length) -> (Int, Int, Int) {
   awkward = awkwardness(people, start, length)
   (-head_count(people, start, length), reluctant_count(people, start, length), awkward)
 }
 
 // More people come, or as many come and no more of them would rather not.
-pub spec fn is_as_good(people: [Invitee], start: Quarter, other: Quarter, length: Length) -> Bool {
+pub spec fn is_as_good(people: [Invitee], start: Start, other: Start, length: Length) -> Bool {
   lead = head_count(people, start, length) - head_count(people, other, length)
   lead > 0
     or (lead == 0
@@ -78,47 +74,54 @@ pub spec fn is_as_good(people: [Invitee], start: Quarter, other: Quarter, length
 }
 
 // Every start, in UTC, that suits somebody and all the required people, with the best first.
-fn ranked(people: [Invitee], length: Length) -> List<Quarter> {
-  claim every start: Quarter { result.has(start) == is_candidate(people, start, length) }
+fn ranked(people: [Invitee], length: Length, timeline: Timeline) -> List<Start> {
+  claim every start: Start {
+    result.has(start) == (timeline.has(start) and is_candidate(people, start, length))
+  }
+
   claim every later in 0..result.size {
     every earlier in 0..later { is_as_good(people, result[earlier], result[later], length) }
   }
 
-  var starts = List<Quarter>()
-  for start in 0..quarters_per_week {
+  var starts = List<Start>()
+  for start in timeline.begins()..timeline.ends() {
     if is_candidate(people, start, length) { starts.push(start) }
   }
 
-  costs = List.filled_by(quarters_per_week, start => cost(people, start, length))
-  starts.sorted_by(start => costs[start])
+  first = timeline.begins()
+  costs = List.filled_by(timeline.ends() - first, i => cost(people, first + i, length))
+  starts.sorted_by(start => costs[start - first])
 }
 
 // The ranking without the times that overlap a better one, since 9:00, 9:15 and 9:30 on the same
 // morning aren't three choices.
-pub fn suggestions(people: [Invitee], length: Length) -> List<Quarter> {
+pub fn suggestions(people: [Invitee], length: Length, timeline: Timeline) -> List<Start> {
   // No suggestion leaves out a required person.
   claim every start in result { has_all_required(people, start, length) }
   claim every later in 0..result.size {
     every earlier in 0..later { is_as_good(people, result[earlier], result[later], length) }
   }
 
-  claim every start in result { head_count(people, start, length) > 0 }
+  claim every start in result {
+    timeline.has(start) and head_count(people, start, length) > 0
+  }
+
   claim every later in 0..result.size {
-    every earlier in 0..later { not clock.overlap(result[earlier], result[later], length) }
+    every earlier in 0..later { not timeline.overlap(result[earlier], result[later], length) }
   }
 
   // A time is only passed over for one that overlaps it, and is at least as good.
-  claim every start: Quarter {
+  claim every start in timeline.begins()..timeline.ends() {
     if is_candidate(people, start, length) {
       any kept in result {
-        clock.overlap(kept, start, length) and is_as_good(people, kept, start, length)
+        timeline.overlap(kept, start, length) and is_as_good(people, kept, start, length)
       }
     }
   }
 
-  var kept = List<Quarter>()
-  for start in ranked(people, length) {
-    if not kept.any(better => clock.overlap(better, start, length)) { kept.push(start) }
+  var kept = List<Start>()
+  for start in ranked(people, length, timeline) {
+    if not kept.any(better => timeline.overlap(better, start, length)) { kept.push(start) }
   }
 
   kept

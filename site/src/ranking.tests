@@ -1,7 +1,7 @@
 import ./helpers { at, day_and_time, invitee }
 
 fn times(people: [Invitee], length: Length = 4) -> List<Text> {
-  suggestions(people, length).map(day_and_time)
+  suggestions(people, length, :repeating).map(day_and_time)
 }
 
 test "more people outrank fewer, and free outranks if needed" {

@@ -1,5 +1,5 @@
 // The verdict, the pair of sessions and the ranked times.
-import ./clock { Quarter }
+import ./dates { Start }
 import ./pairs { Pair }
 import ./person { Mark, Invitee }
 import ./ranking
@@ -8,7 +8,7 @@ import ./state
 import ./words
 
 pub view Results() {
-  live verdict = words.verdict(state.people, state.length, state.found)
+  live verdict = words.verdict(state.people, state.length, state.timeline, state.found)
 
   <section class="results" aria-label="Suggestions">
     <hgroup role="status"><h2>{@verdict.headline}</h2> <p>{@verdict.detail}</p></hgroup>
@@ -39,13 +39,13 @@ view PairCard(title: Str, pair: Pair, letters: (Str, Str)) {
     if not @required.is_empty() {
       <span class="catch">"This leaves out someone who’s required: {words.names(@required)}."</span>
     }
-    if clock.overlap(pair.first, pair.second, state.length) {
+    if state.timeline.overlap(pair.first, pair.second, state.length) {
       <span class="catch">"These overlap, so they need two hosts."</span>
     }
   </Choice>
 }
 
-view Choice(starts: List<Quarter>, children: view(), ...button) {
+view Choice(starts: List<Start>, children: view(), ...button) {
   // The invitation is under everyone's week, which on a phone may be off the screen.
   fn pick() {
     spotlight.pick(starts)
@@ -79,7 +79,7 @@ view Singles() {
   }
 }
 
-view Session(tag: Str, start: Quarter) {
+view Session(tag: Str, start: Start) {
   fn who(answer: Mark) -> List<Invitee> {
     ranking.who_answers(state.people, start, state.length, answer)
   }

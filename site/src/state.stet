@@ -28,7 +28,7 @@ pub live has_work = @is_unreadable or (@meeting != example.team and @meeting != 
 pub live offset: Offset = @saved_offset.found else @device_offset
 pub live viewer = wall_clock.fixed(@timeline, @offset)
 
-pub live found = advice.advise(@people, @length)
+pub live found = advice.advise(@people, @length, @timeline)
 
 var list_limit = times_per_page
 pub live listed = @found.singles[..min(@list_limit, @found.singles.size)].list()

@@ -1,6 +1,7 @@
 // The sentences that sum up a plan.
 import ./advice { Advice, has_no_time }
-import ./clock { Length, Quarter }
+import ./clock { Length }
+import ./dates { Start, Timeline }
 import ./pairs { Pair }
 import ./person { Invitee, is_available, is_wholly_free }
 import ./ranking
@@ -27,18 +28,18 @@ fn listed(all: [Text]) -> Text {
   "{all[..all.size - 1].join(", ")} and {all[all.size - 1]}"
 }
 
-pub fn sessions(starts: [Quarter], length: Length, viewer: WallClock) -> Text {
+pub fn sessions(starts: [Start], length: Length, viewer: WallClock) -> Text {
   listed(starts.map(start => viewer.span_text(start, length)))
 }
 
 // Those who can come to none of the sessions.
-spec fn absentees(people: [Invitee], starts: [Quarter], length: Length) -> [Text] {
+spec fn absentees(people: [Invitee], starts: [Start], length: Length) -> [Text] {
   people
     .filter(guest => every start in starts { not is_available(guest, start, length) })
     .map(guest => if guest.is_required { "{guest.name} (required)" } else { guest.name })
 }
 
-spec fn written_turnout(people: [Invitee], starts: [Quarter], length: Length) -> [u8] {
+spec fn written_turnout(people: [Invitee], starts: [Start], length: Length) -> [u8] {
   coming = people.count(guest => any start in starts { is_available(guest, start, length) })
   if coming == people.size { return "Everyone can come." }
   if coming == 0 { return "Nobody can come." }
@@ -46,7 +47,7 @@ spec fn written_turnout(people: [Invitee], starts: [Quarter], length: Length) ->
   "{coming} of {people.size} can come. " + absent + " would miss it."
 }
 
-pub fn turnout(people: [Invitee], starts: [Quarter], length: Length) -> Text {
+pub fn turnout(people: [Invitee], starts: [Start], length: Length) -> Text {
   claim result == written_turnout(people, starts, length)
 
   missing = people
@@ -59,7 +60,7 @@ pub fn turnout(people: [Invitee], starts: [Quarter], length: Length) -> Text {
   "{people.size - missing.size} of {people.size} can come. {listed(missing)} would miss it."
 }
 
-spec fn written_time(start: Quarter, length: Length, viewer: WallClock) -> [u8] {
+spec fn written_time(start: Start, length: Length, viewer: WallClock) -> [u8] {
   viewer.written_span(start * 15, length * 15, true)
     + " ("
     + clock.written_offset(viewer.minutes_ahead(start * 15))
@@ -67,7 +68,7 @@ spec fn written_time(start: Quarter, length: Length, viewer: WallClock) -> [u8] 
 }
 
 // A guest is only listed if they can stay throughout, and is told the time on their own clock.
-spec fn written_guest(guest: Invitee, start: Quarter, length: Length) -> [u8] {
+spec fn written_guest(guest: Invitee, start: Start, length: Length) -> [u8] {
   if not is_available(guest, start, length) { return [] }
   line = "\n- " + guest.name + ": " + written_time(start, length, guest.clock)
   if is_wholly_free(guest, start, length) { line } else { line + ", if needed" }
@@ -75,7 +76,7 @@ spec fn written_guest(guest: Invitee, start: Quarter, length: Length) -> [u8] {
 
 spec fn written_session(
   people: [Invitee],
-  start: Quarter,
+  start: Start,
   length: Length,
   viewer: WallClock,
 ) -> [u8] {
@@ -87,7 +88,7 @@ spec fn written_session(
 pub fn invitation(
   title: Str,
   people: [Invitee],
-  starts: [Quarter],
+  starts: [Start],
   length: Length,
   viewer: WallClock,
 ) -> Text {
@@ -120,7 +121,7 @@ pub fn invitation(
   "{text}\n\n{turnout(people, starts, length)}"
 }
 
-fn on_clock(start: Quarter, length: Length, viewer: WallClock) -> Text {
+fn on_clock(start: Start, length: Length, viewer: WallClock) -> Text {
   claim result == written_time(start, length, viewer)
 
   span = viewer.span_text(start, length, with_year: true)
@@ -129,8 +130,8 @@ fn on_clock(start: Quarter, length: Length, viewer: WallClock) -> Text {
 
 pub data Verdict { headline: Text, detail: Text }
 
-pub fn verdict(people: [Invitee], length: Length, found: Advice) -> Verdict {
-  stuck = advice.unreachable(people, length)
+pub fn verdict(people: [Invitee], length: Length, timeline: Timeline, found: Advice) -> Verdict {
+  stuck = advice.unreachable(people, length, timeline)
   if stuck.size == people.size {
     return Verdict {
       headline: "No times yet",
@@ -162,11 +163,21 @@ pub fn verdict(people: [Invitee], length: Length, found: Advice) -> Verdict {
 }
 
 // This and the next lemma judge a verdict by the people's weeks, and not by what was found.
-pub proof fn headline_is_true(people: [Invitee], length: Length, found: Advice, said: Verdict) {
-  require found == advice.advise(people, length), said == verdict(people, length, found)
+pub proof fn headline_is_true(
+  people: [Invitee],
+  length: Length,
+  timeline: Timeline,
+  found: Advice,
+  said: Verdict,
+) {
+  require found == advice.advise(people, length, timeline),
+    said == verdict(people, length, timeline, found)
 
-  spec is_blank = every guest in people { has_no_time(guest, length) }
-  spec can_all_meet = any start: Quarter { advice.suits_everyone(people, start, length) }
+  spec is_blank = every guest in people { has_no_time(guest, length, timeline) }
+  spec can_all_meet = any start in timeline.begins()..timeline.ends() {
+    advice.suits_everyone(people, start, length)
+  }
+
   claim (said.headline == "No times yet") == is_blank
   claim (said.headline == "Everyone can meet") == can_all_meet
   claim (said.headline == "No time suits everyone") == not (is_blank or can_all_meet)
@@ -180,44 +191,56 @@ pub proof fn headline_is_true(people: [Invitee], length: Length, found: Advice, 
 pub proof fn reasons_are_true(
   people: [Invitee],
   length: Length,
+  timeline: Timeline,
   found: Advice,
   said: Verdict,
   best: Pair,
 ) {
-  require found == advice.advise(people, length), said == verdict(people, length, found)
+  require found == advice.advise(people, length, timeline),
+    said == verdict(people, length, timeline, found)
   require said.headline == "No time suits everyone"
-  require every pair: Pair { pair.reach(people, length) <= best.reach(people, length) }
+  require every pair: Pair {
+    if pair.is_in(timeline) { pair.reach(people, length) <= best.reach(people, length) }
+  }
 
   claim said.detail
-    == about_the_stuck(people, length)
-      + about_the_required(people, length)
-      + about_two_sessions(people, length, best)
+    == about_the_stuck(people, length, timeline)
+      + about_the_required(people, length, timeline)
+      + about_two_sessions(people, length, timeline, best)
 
-  spec stuck = people.filter(guest => has_no_time(guest, length))
+  spec stuck = people.filter(guest => has_no_time(guest, length, timeline))
   prove stuck.size < people.size
   prove stuck.any(guest => guest.is_required)
-    == any guest in people { guest.is_required and has_no_time(guest, length) }
-  proof advice.only_the_required_rule_out_every_time(people, length, found)
-  prove (found.pair is not none) == advice.beats_every_time(people, best, length)
+    == any guest in people { guest.is_required and has_no_time(guest, length, timeline) }
+  proof advice.only_the_required_rule_out_every_time(people, length, timeline, found)
+  prove (found.pair is not none) == advice.beats_every_time(people, best, length, timeline)
   prove if found.pair is some(pair) { pair.reach(people, length) == best.reach(people, length) }
 }
 
-spec fn about_the_stuck(people: [Invitee], length: Length) -> [u8] {
-  stuck = people.filter(guest => has_no_time(guest, length))
+spec fn about_the_stuck(people: [Invitee], length: Length, timeline: Timeline) -> [u8] {
+  stuck = people.filter(guest => has_no_time(guest, length, timeline))
   if stuck.is_empty() { return [] }
   roll_call(stuck) + " can’t spare " + clock.length_text(length) + " at any time. "
 }
 
-spec fn about_the_required(people: [Invitee], length: Length) -> [u8] {
-  share_a_time = any start: Quarter { ranking.has_all_required(people, start, length) }
-  one_is_stuck = any guest in people { guest.is_required and has_no_time(guest, length) }
+spec fn about_the_required(people: [Invitee], length: Length, timeline: Timeline) -> [u8] {
+  share_a_time = any start in timeline.begins()..timeline.ends() {
+    ranking.has_all_required(people, start, length)
+  }
+
+  one_is_stuck = any guest in people { guest.is_required and has_no_time(guest, length, timeline) }
   if share_a_time or one_is_stuck { return [] }
   roll_call(people.filter(guest => guest.is_required)) + " are required, but share no time. "
 }
 
-spec fn about_two_sessions(people: [Invitee], length: Length, best: Pair) -> [u8] {
+spec fn about_two_sessions(
+  people: [Invitee],
+  length: Length,
+  timeline: Timeline,
+  best: Pair,
+) -> [u8] {
   most = best.reach(people, length)
-  if not advice.beats_every_time(people, best, length) {
+  if not advice.beats_every_time(people, best, length, timeline) {
     return "A second session wouldn’t reach anyone more."
   }
 

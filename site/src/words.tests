@@ -1,7 +1,7 @@
 import ./helpers { at, invitee }
 
 fn verdict_on(people: [Invitee], length: Length = 4) -> Text {
-  said = verdict(people, length, advice.advise(people, length))
+  said = verdict(people, length, :repeating, advice.advise(people, length, :repeating))
   "{said.headline} / {said.detail}"
 }
 
