@@ -22,6 +22,11 @@ pub type Length = Int where 1 <= it <= quarters_per_day
 
 pub fn wrap(quarters: Int) -> Quarter { quarters.floor_mod(quarters_per_week) }
 
+// Monday is day 0, and the Sunday before it is day -1.
+pub fn day_of(time: Int) -> Int { time.floor_div(quarters_per_day) }
+
+pub fn time_of_day(time: Int) -> Int { time.floor_mod(quarters_per_day) }
+
 pub fn to_local(utc: Quarter, offset: Offset) -> Quarter { wrap(utc + offset) }
 
 pub fn to_utc(local: Quarter, offset: Offset) -> Quarter { wrap(local - offset) }
@@ -72,7 +77,7 @@ pub spec fn written_offset(minutes_ahead: Int) -> [u8] {
 pub fn time_text(time: Int) -> Text {
   claim result == face(time * 15)
 
-  minutes = time.floor_mod(quarters_per_day) * minutes_per_quarter
+  minutes = time_of_day(time) * minutes_per_quarter
   "{(minutes / 60).zero_pad(2)}:{(minutes % 60).zero_pad(2)}"
 }
 

@@ -16,8 +16,14 @@ pub fn week_of(date: Date) -> Monday? {
   if earliest.year <= date.year <= latest.year { date.monday() } else { none }
 }
 
-// A time in UTC, in quarter hours since Monday began there. Two clocks can be 26 hours apart, so a
-// grid can have two more days at each end, and part of a third in UTC.
+// A time on a grid, in quarter hours since Monday began on the grid's clock. Two clocks can be 26
+// hours apart, so a grid can have two more days at each end.
+pub type Cell = Int where first_cell <= it <= last_cell
+
+pub const first_cell = -2 * quarters_per_day
+pub const last_cell = quarters_per_week + 2 * quarters_per_day - 1
+
+// The same in UTC, which is less than a day from any grid's clock.
 pub type Start = Int where first_start <= it <= last_start
 
 pub const first_start = -3 * quarters_per_day
@@ -65,7 +71,7 @@ pub spec fn Timeline.written_day(self, minute: Int, with_year: Bool) -> [u8] {
 pub fn Timeline.day_text(self, local: Int, with_year: Bool = false) -> Text {
   claim result == @written_day(local * 15, with_year)
 
-  day = local.floor_div(quarters_per_day)
+  day = clock.day_of(local)
   weekday = clock.day_names[day.floor_mod(days_per_week)]
   :dated(monday) = self else return weekday
   date = Date.from_day_number(monday.day_number() + day)

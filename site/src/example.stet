@@ -38,8 +38,8 @@ fn colleague(
   appointments: [(Int, Int, Int)],
 ) -> Person {
   var guest = Person { name, city, offset, week: person.busy_week() }
-  guest = brush.painted(guest, brush.weekdays(stretch.0, stretch.1), offset, :if_needed)
-  guest = brush.painted(guest, brush.weekdays(9, 17), offset, :free)
+  guest = brush.painted_on_own_clock(guest, brush.weekdays(stretch.0, stretch.1), :if_needed)
+  guest = brush.painted_on_own_clock(guest, brush.weekdays(9, 17), :free)
   for (day, start, end) in appointments {
     midnight = day * quarters_per_day
     area = Area {
@@ -47,7 +47,7 @@ fn colleague(
       to: midnight + end * quarters_per_hour - 1,
     }
 
-    guest = brush.painted(guest, area, offset, :busy)
+    guest = brush.painted_on_own_clock(guest, area, :busy)
   }
 
   guest

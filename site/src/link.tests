@@ -12,7 +12,7 @@ test "a plan reads back from its link" (
   strokes: List<(Area, Mark)>,
 ) {
   var guest = Person { ..someone("{name}.", offset: offset, is_required: is_required), city }
-  for (area, mark) in strokes { guest = brush.painted(guest, area, 0, mark) }
+  for (area, mark) in strokes { guest = brush.painted_on_own_clock(guest, area, mark) }
   var meeting = Plan { title, length }
   for _ in 0..2 { meeting.admit(guest) }
   expect decode(encode(meeting)) == meeting

@@ -14,8 +14,8 @@ var is_on_own_clock = true
 
 pub fn choose_brush(chosen: Mark) { @mark = chosen }
 
-fn paint(area: Area, offset: Offset, with_mark: Mark) {
-  state.change_person(it => it = brush.painted(it, area, offset, with_mark))
+fn fill(area: Area, with_mark: Mark) {
+  state.change_person(it => it = brush.painted_on_own_clock(it, area, with_mark))
 }
 
 pub view Painter(guest: Person) {
@@ -23,10 +23,10 @@ pub view Painter(guest: Person) {
 
   <div class="tools">
     <Brushes/>
-    <button class="ghost end" on.click={paint(brush.weekdays(9, 17), guest.offset, :free)}>
+    <button class="ghost end" on.click={fill(brush.weekdays(9, 17), :free)}>
       "Free weekdays 9–17"
     </button>
-    <button class="ghost" on.click={paint(brush.whole_week, guest.offset, :busy)}>"Clear"</button>
+    <button class="ghost" on.click={fill(brush.whole_week, :busy)}>"Clear"</button>
   </div>
   <Canvas guest={guest} offset={@offset}/>
   <div class="tools">
@@ -63,9 +63,13 @@ view Canvas(guest: Person, offset: Offset) {
   var cursor: Quarter = grid.first_cursor
   live own = wall_clock.fixed(state.timeline, guest.offset)
   live shown = if @stroke is some(held) {
-    brush.painted(guest, held.area, offset, @mark)
+    brush.painted(guest, @own, held.area, offset, @mark)
   } else {
     guest
+  }
+
+  fn paint(area: Area) {
+    state.change_person(it => it = brush.painted(it, @own, area, offset, @mark))
   }
 
   fn begin(event: PointerEvent) {
@@ -81,7 +85,7 @@ view Canvas(guest: Person, offset: Offset) {
 
   fn finish(event: PointerEvent) {
     if @stroke?.pointer != event.id { return }
-    if @stroke.take() is some(held) { paint(held.area, offset, @mark) }
+    if @stroke.take() is some(held) { paint(held.area) }
   }
 
   fn press(event: KeyEvent) {
@@ -90,7 +94,7 @@ view Canvas(guest: Person, offset: Offset) {
       @stroke = if event.shift { Stroke { area: Area { from, to }, pointer: none } } else { none }
       @cursor = to
     } else if event.key is " " | "Enter" {
-      paint(@stroke?.area else Area { from: @cursor, to: @cursor }, offset, @mark)
+      paint(@stroke?.area else Area { from: @cursor, to: @cursor })
       @stroke = none
     } else if event.key == "Escape" {
       @stroke = none

@@ -1,5 +1,5 @@
 // Ranks the times at which a single session could start.
-import ./clock { Length, quarters_per_day, quarters_per_hour }
+import ./clock { Length, quarters_per_hour }
 import ./dates { Start, Timeline }
 import ./person { Mark, Invitee, is_available, is_wholly_free }
 
@@ -42,7 +42,7 @@ pub fn who_answers(people: [Invitee], start: Start, length: Length, answer: Mark
 pub fn awkwardness(people: [Invitee], start: Start, length: Length) -> Int {
   people.sum(guest => {
     if guest.answer(start, length) == :busy { return 0 }
-    time = guest.clock.local(start).floor_mod(quarters_per_day)
+    time = clock.time_of_day(guest.clock.local(start))
     max(office_opens - time, 0) + max(time + length - office_closes, 0) + time % 2
   })
 }
