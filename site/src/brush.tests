@@ -16,7 +16,7 @@ test "a stroke on another clock lands on the person's own half hours" {
 test "what's brushed shows under the brush" (own: Offset, area: Area, offset: Offset, mark: Mark) {
   guest = someone("Ada", offset: own, if_needed: [("Mon 00:00", 100)])
   theirs = wall_clock.fixed(:repeating, own)
-  shown = painted(guest, theirs, area, offset, mark).on(theirs).seen_from(offset)
+  shown = painted(guest, theirs, area, offset, mark).on(theirs).seen_from(offset, dates.seven_days)
   expect shown[clock.wrap(area.from)] == mark and shown[clock.wrap(area.to)] == mark
 }
 

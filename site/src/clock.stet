@@ -27,9 +27,7 @@ pub fn day_of(time: Int) -> Int { time.floor_div(quarters_per_day) }
 
 pub fn time_of_day(time: Int) -> Int { time.floor_mod(quarters_per_day) }
 
-pub fn to_local(utc: Quarter, offset: Offset) -> Quarter { wrap(utc + offset) }
-
-pub fn to_utc(local: Quarter, offset: Offset) -> Quarter { wrap(local - offset) }
+pub fn half_hour_start(time: Int) -> Int { time - time.floor_mod(2) }
 
 spec fn is_under_way(start: Int, length: Int, minute: Int) -> Bool {
   (minute - start * 15).floor_mod(7 * 24 * 60) < length * 15

@@ -6,10 +6,6 @@ expect offset_text(56) == "UTC+14"
 expect length_text(4) == "1 hour"
 expect length_text(6) == "90 minutes"
 
-test "a time comes back from any clock" (time: Quarter, offset: Offset) {
-  expect to_utc(to_local(time, offset), offset) == time
-}
-
 test "meetings overlap across the end of the week, but not when they only touch" {
   expect overlap(670, 1, 4) and overlap(1, 670, 4) and overlap(36, 39, 4)
   expect not overlap(670, 2, 4) and not overlap(36, 40, 4)

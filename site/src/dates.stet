@@ -23,7 +23,23 @@ pub type Cell = Int where first_cell <= it <= last_cell
 pub const first_cell = -2 * quarters_per_day
 pub const last_cell = quarters_per_week + 2 * quarters_per_day - 1
 
-// The same in UTC, which is less than a day from any grid's clock.
+// A grid's columns, where Monday is 0.
+pub data Days { first: Int, last: Int } where -2 <= first <= 0 and 6 <= last <= 8
+
+pub const seven_days = Days { first: 0, last: 6 }
+
+pub fn Days.count(self) -> Int { @last + 1 - @first }
+
+pub fn Days.begins(self) -> Cell { @first * quarters_per_day }
+
+pub fn Days.has(self, quarter: Int) -> Bool { @first <= clock.day_of(quarter) <= @last }
+
+// The same time of day, in the nearest column.
+pub fn Days.nearest(self, quarter: Int) -> Cell {
+  clock.day_of(quarter).clamp(@first, @last) * quarters_per_day + clock.time_of_day(quarter)
+}
+
+// A time in UTC, which is less than a day from any grid's clock.
 pub type Start = Int where first_start <= it <= last_start
 
 pub const first_start = -3 * quarters_per_day
@@ -42,6 +58,11 @@ pub fn Timeline.ends(self) -> Start {
 }
 
 pub fn Timeline.has(self, start: Start) -> Bool { @begins() <= start < @ends() }
+
+// A repeating week brings a time that's past one end round to the other.
+pub fn Timeline.place(self, quarter: Int) -> Int {
+  if self is :repeating { clock.wrap(quarter) } else { quarter }
+}
 
 pub spec fn Timeline.share_a_minute(self, first: Int, second: Int, length: Int) -> Bool {
   if self is :repeating { return clock.share_a_minute(first, second, length) }

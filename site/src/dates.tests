@@ -22,3 +22,8 @@ test "in a real week, only sessions that share real time overlap" {
   expect week.overlap(-2, 1, 4) and week.overlap(673, 670, 4)
   expect not week.overlap(-8, 664, 4) and not week.overlap(670, 1, 4) and not week.overlap(-4, 0, 4)
 }
+
+test "a time comes back from any clock" (utc: clock.Quarter, offset: clock.Offset) {
+  timeline = each(Timeline.repeating, dated("2027-01-18"))
+  expect timeline.place(timeline.place(utc + offset) - offset) == utc
+}

@@ -9,7 +9,7 @@ import ./state
 pub view Editor(guest: Person) {
   <section class="stage" aria-label="{guest.name}’s week">
     <Details guest={guest}/>
-    <Painter guest={guest}/>
+    <Painter guest={guest} own={state.clock_of(guest)}/>
   </section>
 }
 

@@ -10,7 +10,7 @@
 .days {
   grid-area: days;
   display: grid;
-  grid-template-columns: repeat(7, 1fr);
+  grid-template-columns: repeat(var(--days), minmax(0, 1fr));
   text-align: center;
   font-size: 0.8rem;
   font-weight: 600;
@@ -31,12 +31,12 @@
 .cells {
   grid-area: cells;
   display: grid;
-  grid-template: repeat(96, minmax(0, 1fr)) / repeat(7, minmax(0, 1fr));
+  grid-template: repeat(96, minmax(0, 1fr)) / repeat(var(--days), minmax(0, 1fr));
   contain: size;
   border-radius: 4px;
   box-shadow: 0 0 0 1px var(--border);
   background:
-    linear-gradient(to left, var(--border) 1px, transparent 0) 0 0 / calc(100% / 7) 100%,
+    linear-gradient(to left, var(--border) 1px, transparent 0) 0 0 / calc(100% / var(--days)) 100%,
     linear-gradient(to top, var(--secondary) 1px, transparent 0) 0 0 / 100% calc(100% / 24);
 }
 
@@ -53,4 +53,13 @@
   z-index: 1;
   border-radius: 3px;
   outline: 2px dashed var(--foreground);
+}
+
+/* A phone's columns only have room for one word of a date on each line. */
+@media (width < 36rem) {
+  .days {
+    font-size: calc(0.8rem * 7 / var(--days));
+    line-height: 1.2;
+    word-spacing: 100vw;
+  }
 }

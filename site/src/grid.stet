@@ -1,10 +1,14 @@
 // The frame of a week, with a column for each day.
-import ./clock { Quarter, quarters_per_day, quarters_per_hour }
+import ./clock { quarters_per_day, quarters_per_hour }
+import ./dates { Cell, Days }
+import ./state
 
-pub view WeekGrid(cursor: Quarter, children: view(), ...div) {
-  <div class="week">
+pub view WeekGrid(days: Days, cursor: Cell, children: view(), ...div) {
+  <div class="week" style.--days={days.count()}>
     <div class="days" aria-hidden="true">
-      for day in clock.day_names { <span>{day}</span> }
+      for day in days.first..=days.last {
+        <span>{state.timeline.day_text(day * quarters_per_day)}</span>
+      }
     </div>
     <div class="hours" aria-hidden="true">
       for time in 0..quarters_per_day by 2 * quarters_per_hour {
@@ -13,13 +17,13 @@ pub view WeekGrid(cursor: Quarter, children: view(), ...div) {
     </div>
     <div class="cells" ...>
       children()
-      <Placed start={cursor} length={2} class="cursor"/>
+      <Placed start={cursor - days.begins()} length={2} class="cursor"/>
     </div>
   </div>
 }
 
-// Something that's laid on the grid, within one day.
-pub view Placed(start: Quarter, length: Int, children: view(), ...div) {
+// Something that's laid on the grid, within one day. Its start is counted as a block's is.
+pub view Placed(start: Int, length: Int, children: view(), ...div) {
   <div
     class="placed"
     style.grid-column={start / quarters_per_day + 1}
@@ -31,8 +35,8 @@ pub view Placed(start: Quarter, length: Int, children: view(), ...div) {
 }
 
 // The quarter hour at the pointer, or the nearest one if it's been dragged off the grid.
-pub fn time_under(event: PointerEvent) -> Quarter {
-  day = part_at(event.x / event.width, clock.days_per_week)
+pub fn time_under(event: PointerEvent, days: Days) -> Cell {
+  day = days.first + part_at(event.x / event.width, days.count())
   day * quarters_per_day + part_at(event.y / event.height, quarters_per_day)
 }
 
@@ -41,10 +45,10 @@ fn part_at(fraction: F64, parts: Int) -> Int {
 }
 
 // The keyboard's cursor begins at nine on Monday.
-pub const first_cursor: Quarter = 9 * quarters_per_hour
+pub const first_cursor: Cell = 9 * quarters_per_hour
 
 // Where an arrow key takes a cursor that moves by half hours, or none for any other key.
-pub fn moved(cursor: Quarter, key: Str) -> Quarter? {
+pub fn moved(cursor: Cell, key: Str, days: Days) -> Cell? {
   (right, down) = match key {
     "ArrowLeft" => (-1, 0)
     "ArrowRight" => (1, 0)
@@ -53,6 +57,6 @@ pub fn moved(cursor: Quarter, key: Str) -> Quarter? {
     else => return none
   }
 
-  day = (cursor / quarters_per_day + right).clamp(0, clock.days_per_week - 1)
-  day * quarters_per_day + (cursor % quarters_per_day + down).clamp(0, quarters_per_day - 2)
+  row = (clock.time_of_day(cursor) + down).clamp(0, quarters_per_day - 2)
+  days.nearest((clock.day_of(cursor) + right) * quarters_per_day + row)
 }

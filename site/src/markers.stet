@@ -1,46 +1,44 @@
 // The suggested, picked and hovered sessions, outlined on a grid that has the given clock.
-import ./clock { Offset, Quarter, quarters_per_day }
+import ./blocks
+import ./dates { Days, Start }
 import ./grid { Placed }
 import ./spotlight
 import ./state
+import ./wall_clock { WallClock }
 
 type Kind = single | pair | picked | hovered
 
-pub view Markers(offset: Offset) {
+pub view Markers(shown: WallClock, days: Days) {
   for index, start in state.listed key start {
-    <Outline start={start} offset={offset} kind={:single} tag="{index + 1}"/>
+    <Outline start={start} shown={shown} days={days} kind={:single} tag="{index + 1}"/>
   }
   if state.found.pair is some(pair) {
-    <Outline start={pair.first} offset={offset} kind={:pair} tag="A"/>
-    <Outline start={pair.second} offset={offset} kind={:pair} tag="B"/>
+    <Outline start={pair.first} shown={shown} days={days} kind={:pair} tag="A"/>
+    <Outline start={pair.second} shown={shown} days={days} kind={:pair} tag="B"/>
   }
   if state.found.fallback is some(pair) {
-    <Outline start={pair.first} offset={offset} kind={:pair} tag="C"/>
-    <Outline start={pair.second} offset={offset} kind={:pair} tag="D"/>
+    <Outline start={pair.first} shown={shown} days={days} kind={:pair} tag="C"/>
+    <Outline start={pair.second} shown={shown} days={days} kind={:pair} tag="D"/>
   }
   for start in spotlight.picked {
-    <Outline start={start} offset={offset} kind={:picked}/>
+    <Outline start={start} shown={shown} days={days} kind={:picked}/>
   }
   if spotlight.hovered is some(start) {
-    <Outline start={start} offset={offset} kind={:hovered}/>
+    <Outline start={start} shown={shown} days={days} kind={:hovered}/>
   }
 }
 
-// A session that runs past midnight is drawn in two pieces.
-view Outline(start: Quarter, offset: Offset, kind: Kind, tag: Str = "") {
-  local = clock.to_local(start, offset)
-  before_midnight = min(state.length, quarters_per_day - local % quarters_per_day)
-
-  <Placed start={local} length={before_midnight} class="outline outline-{kind.name}" data-tag={tag}>
-    if not tag.is_empty() {
-      <span class="tag" class.lettered={kind == :pair}>{tag}</span>
-    }
-  </Placed>
-  if before_midnight < state.length {
+view Outline(start: Start, shown: WallClock, days: Days, kind: Kind, tag: Str = "") {
+  for i, block in blocks.of_session(start, state.length, shown, days) key i {
     <Placed
-      start={clock.wrap(local + before_midnight)}
-      length={state.length - before_midnight}
+      start={block.start}
+      length={block.length}
       class="outline outline-{kind.name}"
-    />
+      data-tag={tag}
+    >
+      if block.value and not tag.is_empty() {
+        <span class="tag" class.lettered={kind == :pair}>{tag}</span>
+      }
+    </Placed>
   }
 }

@@ -1,8 +1,9 @@
 // Everyone's weeks, laid over each other.
 import icons { Icon }
 import ./blocks
-import ./clock { Quarter }
+import ./clock
 import ./controls { IconButton }
+import ./dates { Cell, Start }
 import ./grid { Placed, WeekGrid, time_under }
 import ./markers { Markers }
 import ./sharing
@@ -29,19 +30,27 @@ pub view Overview() {
 }
 
 // A grid's half hour stands for the suggestion that starts in it, or else for its own start.
-fn start_for(time: Quarter) -> Quarter {
-  suggested = state.listed.first_where(start => clock.to_local(start, state.offset) / 2 == time / 2)
-  suggested else clock.to_utc(time - time % 2, state.offset)
+fn start_for(time: Cell) -> Start {
+  half_hour = clock.half_hour_start(time)
+  suggested = state.listed.first_where(start => {
+    clock.half_hour_start(state.timeline.place(start + state.offset)) == half_hour
+  })
+
+  suggested else state.timeline.place(half_hour - state.offset)
 }
 
 view Overlay() {
-  live counts = blocks.overlay(state.people, state.offset)
+  live days = blocks.days_for(state.people, state.offset, state.timeline)
+  live counts = blocks.overlay(state.people, state.offset, @days)
   live peak = @counts.max() else 0
-  var cursor: Quarter = grid.first_cursor
+
+  // The cursor's column may have gone since it was left there.
+  var left_at: Cell = grid.first_cursor
+  live cursor = @days.nearest(@left_at)
 
   fn press(event: KeyEvent) {
-    if grid.moved(@cursor, event.key) is some(next) {
-      @cursor = next
+    if grid.moved(@cursor, event.key, @days) is some(next) {
+      @left_at = next
       spotlight.hover(start_for(next))
       event.prevent_default()
     } else if event.key is " " | "Enter" {
@@ -50,8 +59,8 @@ view Overlay() {
     }
   }
 
-  fn click(time: Quarter) {
-    @cursor = time - time % 2
+  fn click(time: Cell) {
+    @left_at = clock.half_hour_start(time)
     spotlight.pick([start_for(time)])
   }
 
@@ -63,19 +72,20 @@ view Overlay() {
     <div class="legend" aria-hidden="true">"0" <span></span> "{@peak} of {state.people.size}"</div>
   </header>
   <WeekGrid
+    days={@days}
     cursor={@cursor}
     class="overlay"
     tabindex="0"
     role="application"
     aria-label="Starting times"
-    on.pointermove={if not event.touch { spotlight.hover(start_for(time_under(event))) }}
+    on.pointermove={if not event.touch { spotlight.hover(start_for(time_under(event, @days))) }}
     on.pointerleave={spotlight.hover(none)}
-    on.pointerup={if event.button == 0 { click(time_under(event)) }}
+    on.pointerup={if event.button == 0 { click(time_under(event, @days)) }}
     on.keydown={press(event)}
     on.blur={spotlight.hover(none)}
   >
     <Heat counts={@counts} peak={@peak}/>
-    <Markers offset={state.offset}/>
+    <Markers shown={state.viewer} days={@days}/>
   </WeekGrid>
 }
 

@@ -1,35 +1,47 @@
 import json
 import test_tabs { BrowserTab, css, open_blank_tab }
-import ./helpers { at, someone }
+import ./clock { time_text }
+import ./helpers { at, date, someone }
 import ./person { Person }
 import ./plan { Plan }
-import ./wall_clock
 
 // Opens the page with these people already saved.
-pub fn open_with(people: List<Person>) -> BrowserTab {
+pub fn open_with(people: List<Person>) -> BrowserTab { open_plan(Plan { people }) }
+
+pub fn open_in_week(monday: Str, people: List<Person>) -> BrowserTab {
+  open_plan(Plan { people, monday: date(monday) })
+}
+
+fn open_plan(meeting: Plan) -> BrowserTab {
   tab = open_blank_tab()
-  tab.store(:local, "plan", json.encode(Plan { people }))
+  tab.store(:local, "plan", json.encode(meeting))
   tab.visit("/")
   tab
 }
 
-// Moves the pointer to the middle of a quarter hour on the grid.
-pub fn point_at(tab: BrowserTab, time: Str) {
+pub fn columns(tab: BrowserTab) -> List<Text> { tab.texts(css(".days span")) }
+
+// Moves the pointer to the middle of a quarter hour on the grid, given its column's heading.
+pub fn point_at(tab: BrowserTab, when: Str) {
+  (day, some(time)) = when.cut_last(' ') else panic("no time")
+  days = columns(tab)
+  column = days.find_where(it => it == day) else panic("no such column")
   grid = tab.bounding_box(css(".cells"))
-  x = (F64(at(time) / 96) + 0.5) * grid.width / 7.0
-  y = (F64(at(time) % 96) + 0.5) * grid.height / 96.0
+  x = (F64(column) + 0.5) * grid.width / F64(days.size)
+  y = (F64(at("Mon {time}")) + 0.5) * grid.height / 96.0
   tab.point_at(css(".cells"), x, y)
 }
 
 // Reads back, from their pixels, the spans of time that some elements cover on the grid.
 pub fn drawn(tab: BrowserTab, selector: Str) -> List<Text> {
   if tab.count(css(selector)) == 0 { return [] }
+  days = columns(tab)
   grid = tab.bounding_box(css(".cells"))
   tab.bounding_boxes(css(selector)).map(box => {
-    day = nearest((box.x - grid.x) / grid.width * 7.0)
-    time = nearest((box.y - grid.y) / grid.height * 96.0)
-    length = nearest(box.height / grid.height * 96.0)
-    wall_clock.fixed(:repeating, 0).span_text(day * 96 + time, length)
+    column = nearest((box.x - grid.x) / grid.width * F64(days.size))
+    from = nearest((box.y - grid.y) / grid.height * 96.0)
+    to = from + nearest(box.height / grid.height * 96.0)
+    "{days[column]} {time_text(from)}–{time_text(to)}"
   })
 }
 
@@ -69,4 +81,12 @@ pub fn make(tab: BrowserTab, change: Edit) {
     :brush => tab.press_in(css(".cells"), "space")
     :remove => tab.click(css(".details > button"))
   }
+}
+
+// Kim's Monday morning is on the Sunday before in UTC.
+pub fn kim_and_lee() -> List<Person> {
+  [
+    Person { ..someone("Kim", offset: 44, free: [("Mon 09:00", 2)]), city: "Sydney" },
+    Person { ..someone("Lee", offset: -32, free: [("Sun 14:00", 2)]), city: "San Francisco" },
+  ]
 }

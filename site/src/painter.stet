@@ -1,12 +1,13 @@
 // The brushes, and the grid that they mark one person's week on.
 import ./blocks
 import ./brush { Area }
-import ./clock { Offset, Quarter }
+import ./clock { Offset }
+import ./dates { Cell }
 import ./grid { Placed, WeekGrid, time_under }
 import ./markers { Markers }
-import ./person { Invitee, Mark, Person }
+import ./person { Mark, Person }
 import ./state
-import ./wall_clock
+import ./wall_clock { WallClock }
 
 // These two carry over from one person to the next.
 var mark = Mark.free
@@ -18,8 +19,8 @@ fn fill(area: Area, with_mark: Mark) {
   state.change_person(it => it = brush.painted_on_own_clock(it, area, with_mark))
 }
 
-pub view Painter(guest: Person) {
-  live offset: Offset = if @is_on_own_clock { guest.offset } else { state.offset }
+pub view Painter(guest: Person, own: WallClock) {
+  live shown = if @is_on_own_clock { own } else { state.viewer }
 
   <div class="tools">
     <Brushes/>
@@ -28,10 +29,10 @@ pub view Painter(guest: Person) {
     </button>
     <button class="ghost" on.click={fill(brush.whole_week, :busy)}>"Clear"</button>
   </div>
-  <Canvas guest={guest} offset={@offset}/>
+  <Canvas guest={guest} own={own} shown={@shown}/>
   <div class="tools">
-    <small>"Drag to brush half hours. This grid is in {clock.offset_text(@offset)}."</small>
-    if guest.offset != state.offset {
+    <small>"Drag to brush half hours. This grid is in {@shown.offsets_text()}."</small>
+    if own.offsets() != [state.offset] {
       <button class="link end" on.click={@is_on_own_clock = not @is_on_own_clock}>
         if @is_on_own_clock {
           "See it in {clock.offset_text(state.offset)}"
@@ -58,29 +59,37 @@ view Brushes() {
 data Stroke { area: Area, pointer: Int? }
 
 // A stroke is only drawn until it's let go, so one that's interrupted changes nothing.
-view Canvas(guest: Person, offset: Offset) {
+view Canvas(guest: Person, own: WallClock, shown: WallClock) {
+  // On their own clock, each half hour is drawn where it's brushed, even if it's skipped or
+  // repeated.
+  live theirs = if @is_on_own_clock { wall_clock.fixed(state.timeline, 0) } else { own }
+  live offset: Offset = if @is_on_own_clock { 0 } else { state.offset }
+  live days = blocks.days_for([guest.on(@theirs)], @offset, state.timeline)
+
+  var left_at: Cell = grid.first_cursor
+  live cursor = @days.nearest(@left_at)
   var stroke: Stroke? = none
-  var cursor: Quarter = grid.first_cursor
-  live own = wall_clock.fixed(state.timeline, guest.offset)
-  live shown = if @stroke is some(held) {
-    brush.painted(guest, @own, held.area, offset, @mark)
+  live preview = if @stroke is some(held) {
+    brush.painted(guest, @theirs, held.area, @offset, @mark)
   } else {
     guest
   }
 
   fn paint(area: Area) {
-    state.change_person(it => it = brush.painted(it, @own, area, offset, @mark))
+    state.change_person(it => it = brush.painted(it, @theirs, area, @offset, @mark))
   }
 
   fn begin(event: PointerEvent) {
     if event.button != 0 { return }
-    time = time_under(event)
-    @cursor = time - time % 2
+    time = time_under(event, @days)
+    @left_at = clock.half_hour_start(time)
     @stroke = Stroke { area: Area { from: time, to: time }, pointer: event.id }
   }
 
   fn extend(event: PointerEvent) {
-    if edit @stroke is some(held) and held.pointer == event.id { held.area.to = time_under(event) }
+    if edit @stroke is some(held) and held.pointer == event.id {
+      held.area.to = time_under(event, @days)
+    }
   }
 
   fn finish(event: PointerEvent) {
@@ -89,10 +98,10 @@ view Canvas(guest: Person, offset: Offset) {
   }
 
   fn press(event: KeyEvent) {
-    if grid.moved(@cursor, event.key) is some(to) {
+    if grid.moved(@cursor, event.key, @days) is some(to) {
       from = @stroke?.area.from else @cursor
       @stroke = if event.shift { Stroke { area: Area { from, to }, pointer: none } } else { none }
-      @cursor = to
+      @left_at = to
     } else if event.key is " " | "Enter" {
       paint(@stroke?.area else Area { from: @cursor, to: @cursor })
       @stroke = none
@@ -106,6 +115,7 @@ view Canvas(guest: Person, offset: Offset) {
   }
 
   <WeekGrid
+    days={@days}
     cursor={@cursor}
     class="canvas"
     tabindex="0"
@@ -118,20 +128,20 @@ view Canvas(guest: Person, offset: Offset) {
     on.keydown={press(event)}
     on.blur={@stroke = none}
   >
-    <Marks guest={@shown.on(@own)} offset={offset}/>
-    <Markers offset={offset}/>
+    <Marks marks={@preview.on(@theirs).seen_from(@offset, @days)}/>
+    <Markers shown={shown} days={@days}/>
   </WeekGrid>
   <p class="sr-only" role="status">
-    "{state.timeline.day_and_time_text(@cursor)}, {guest.on(@own).mark_at(@cursor - offset).label}"
+    "{state.timeline.day_and_time_text(@cursor)}, {guest.on(@theirs).mark_at(@cursor - @offset).label}"
   </p>
 }
 
-view Marks(guest: Invitee, offset: Offset) {
-  for block in blocks.of_week(guest.seen_from(offset)) key block.start {
+view Marks(marks: [Mark]) {
+  for block in blocks.of_week(marks) key block.start {
     if block.value == :busy { continue }
     <Placed start={block.start} length={block.length} class="marked mark-{block.value.name}">
       if block.length > 1 {
-        "{clock.time_text(block.start)}–{clock.time_text(clock.wrap(block.start + block.length))}"
+        "{clock.time_text(block.start)}–{clock.time_text(block.start + block.length)}"
       }
     </Placed>
   }

@@ -1,6 +1,6 @@
 // One person's week, and what it means for a meeting.
-import ./clock { Length, Offset, quarters_per_week }
-import ./dates { Start }
+import ./clock { Length, Offset, quarters_per_day }
+import ./dates { Days, Start }
 import ./wall_clock { WallClock }
 
 pub const half_hours_per_week = 336
@@ -94,17 +94,21 @@ pub fn Invitee.best_session(self, starts: [Start], length: Length) -> Start? {
   starts.first_where(start => @answer(start, length) == :if_needed)
 }
 
-// The person's mark for each quarter hour of the week, as another clock tells it.
-pub fn Invitee.seen_from(self, offset: Offset) -> List<Mark> {
-  claim result.size == quarters_per_week
-  claim every quarter, mark in result { mark == mark_at_minute(self, (quarter - offset) * 15) }
+// The person's mark for each quarter hour of some days, as another clock tells it.
+pub fn Invitee.seen_from(self, offset: Offset, days: Days) -> List<Mark> {
+  claim result.size == days.count() * quarters_per_day
+  claim every i, mark in result {
+    mark == mark_at_minute(self, (days.begins() + i - offset) * 15)
+  }
 
   // No clock gains or loses the person any free time.
-  claim if @clock.timeline is :repeating and @clock.before == @clock.after {
+  claim if @clock.timeline is :repeating
+      and @clock.before == @clock.after
+      and days == dates.seven_days {
     result.count(mark => mark == :free) == 2 * @free_half_hours()
   }
 
-  List.filled_by(quarters_per_week, quarter => @mark_at(quarter - offset))
+  List.filled_by(days.count() * quarters_per_day, i => @mark_at(days.begins() + i - offset))
 }
 
 // Each brushed half hour counts once, even if the clock skips or repeats it.

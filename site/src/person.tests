@@ -27,7 +27,8 @@ test "Kathmandu's half hours aren't rounded" {
 
 test "free time at the ends of the week is kept on every clock" (own: Offset, other: Offset) {
   ada = invitee("Ada", offset: own, free: [("Sun 22:00", 9)])
-  expect ada.free_half_hours() == 9 and ada.seen_from(other).count(mark => mark == :free) == 18
+  expect ada.free_half_hours() == 9
+    and ada.seen_from(other, dates.seven_days).count(mark => mark == :free) == 18
 }
 
 test "someone who could come to either session gets the one for which they're free" {

@@ -8,7 +8,7 @@ import ./dates { Timeline }
 import ./example
 import ./person { Person }
 import ./plan { Plan }
-import ./wall_clock
+import ./wall_clock { WallClock }
 
 const times_per_page = 5
 
@@ -17,12 +17,14 @@ live saved_offset = storage.slot<Offset>("offset", 0)
 var device_offset = Offset.of(Window.utc_offset_minutes() / clock.minutes_per_quarter) else 0
 
 pub live meeting = @saved_plan.value
-pub live timeline = Timeline.repeating
-pub live people = @meeting.people.map(it => it.on(wall_clock.fixed(@timeline, it.offset)))
+pub live timeline: Timeline = if @meeting.monday is some(day) { :dated(day) } else { :repeating }
+pub live people = @meeting.people.map(it => it.on(clock_of(it)))
 pub live length = @meeting.length
 pub live is_unreadable = @saved_plan.is_unreadable
 pub live is_example = @meeting.people == example.team.people
 pub live has_work = @is_unreadable or (@meeting != example.team and @meeting != Plan {})
+
+pub fn clock_of(guest: Person) -> WallClock { wall_clock.fixed(@timeline, guest.offset) }
 
 // The clock that times are shown on. It's no part of the plan, so choosing one changes nobody.
 pub live offset: Offset = @saved_offset.found else @device_offset

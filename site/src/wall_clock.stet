@@ -48,7 +48,7 @@ pub fn WallClock.half_hour_at(self, utc: Int) -> Int? {
 }
 
 // The offsets that it has from its own Monday to its own Sunday, in order.
-fn WallClock.offsets(self) -> List<Offset> {
+pub fn WallClock.offsets(self) -> List<Offset> {
   claim every utc: Start {
     if 0 <= @local(utc) < quarters_per_week { result.has(@offset_at(utc)) }
   }

@@ -1,0 +1,64 @@
+import test_tabs { css }
+import ./helpers { someone }
+import ./page_helpers { columns, drawn, kim_and_lee, open_in_week, open_with, point_at }
+
+with test_tabs
+
+test "without a week, Sunday runs into Monday" {
+  tab = open_with(kim_and_lee())
+  expect tab.is_visible("Everyone can meet") and tab.texts(css(".when")) == ["Sun 22:00–23:00"]
+  expect columns(tab) == ["Mon", "Tue", "Wed", "Thu", "Fri", "Sat", "Sun"]
+}
+
+test "with a week, the grid adds the day that it needs" {
+  tab = open_in_week("2027-01-18", kim_and_lee())
+  hours: List<Text> = ["Sun 17 Jan 22:00–23:00", "Sun 24 Jan 22:00–23:00"]
+  expect tab.is_visible("No time suits everyone") and tab.count(css(".catch")) == 0
+  expect tab.texts(css(".pair .when")) == hours
+  expect columns(tab).join(",")
+    == "Sun 17 Jan,Mon 18 Jan,Tue 19 Jan,Wed 20 Jan,Thu 21 Jan,Fri 22 Jan,Sat 23 Jan,Sun 24 Jan"
+  expect drawn(tab, ".heat") == hours and drawn(tab, ".outline-pair") == hours
+
+  tab.type("Show times in", "UTC+11")
+  expect columns(tab).size == 8
+  expect drawn(tab, ".heat") == ["Mon 18 Jan 09:00–10:00", "Mon 25 Jan 09:00–10:00"]
+}
+
+test "an added day can be pointed at and reached by the keys, and the cursor outlasts it" {
+  tab = open_in_week("2027-01-18", kim_and_lee())
+  point_at(tab, "Sun 17 Jan 21:45")
+  expect tab.texts(css(".readout b")) == ["Sun 17 Jan 21:30–22:30"]
+  point_at(tab, "Sun 17 Jan 22:15")
+  expect tab.texts(css("li .detail")) == ["Mon 18 Jan 09:00 · Free", "Sun 17 Jan 14:00 · Busy"]
+  tab.hover("Length")
+  for key in ["left", "left", "down"] { tab.press_in(css(".cells"), key) }
+  expect tab.texts(css(".readout b")) == ["Sun 17 Jan 09:30–10:30"]
+  tab.type("Show times in", "UTC+11")
+  tab.press_in(css(".cells"), "enter")
+  expect drawn(tab, ".cursor") == ["Mon 18 Jan 09:30–10:00"]
+  expect drawn(tab, ".outline-picked") == ["Mon 18 Jan 09:30–10:30"]
+}
+
+test "a person's grid has their seven dates, and more on another clock" {
+  tab = open_in_week("2027-01-18", kim_and_lee())
+  tab.click(css(".entry", showing: "Kim"))
+  expect columns(tab).size == 7 and drawn(tab, ".outline-pair") == ["Mon 18 Jan 09:00–10:00"]
+  tab.click("See it in UTC")
+  expect columns(tab).size == 8 and drawn(tab, ".marked") == ["Sun 17 Jan 22:00–23:00"]
+  point_at(tab, "Sun 17 Jan 12:00")
+  tab.pointer_down()
+  point_at(tab, "Sun 17 Jan 13:30")
+  tab.pointer_up()
+  tab.click("See it on their clock")
+  expect drawn(tab, ".marked") == ["Mon 18 Jan 00:00–01:00", "Mon 18 Jan 09:00–10:00"]
+}
+
+test "nine columns fit a phone" {
+  tab = open_in_week("2027-05-24", [
+    someone("Ada", offset: 56, free: [("Mon 00:00", 2)]),
+    someone("Bo", offset: -48, free: [("Sun 23:00", 2)]),
+  ])
+  tab.resize(320, 800)
+  expect drawn(tab, ".heat") == ["Sun 23 May 10:00–11:00", "Mon 31 May 11:00–12:00"]
+  expect not tab.overflows_horizontally(css("html, .results, .week, .days span"))
+}
