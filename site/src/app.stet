@@ -8,6 +8,9 @@ import ./results { Results }
 import ./roster { Roster }
 import ./state
 import ./top_bar { TopBar }
+import ./zones { BrowserZones, Zones }
+
+with Zones = BrowserZones {}
 
 view Page() {
   <div class="app" on.keydown={commands.press(event)}>

@@ -1,19 +1,18 @@
-import locale
 import widgets/combobox { Combobox }
 import widgets/toasts
 import ./cities { City }
-import ./clock { Offset }
 import ./controls
 import ./state
+import ./zones { Zones }
 
-// Picking a city sets the offset that it has today. Any other words are kept as a label.
+// Picking a city saves the offset that it has today. Any other words are kept as a label.
 pub view CityField(city: Str) {
   live typed = controls.typing(on.finish: keep(value.trim()))
   live matches = cities.matching(@typed.text else "")
 
   fn pick(chosen: City) {
     @typed.set(none)
-    offset = offset_today(chosen) else {
+    offset = Zones.offset_at(Clock.now(), chosen.zone) else {
       toasts.show("This browser doesn’t know that city’s clock. Choose its offset.", kind: :warning)
       return
     }
@@ -43,9 +42,4 @@ pub view CityField(city: Str) {
   >
     view row(option) { {option.name} }
   </Combobox>
-}
-
-fn offset_today(city: City) -> Offset? {
-  ahead = try locale.utc_offset(Clock.now(), zone: city.zone)
-  Offset.of(ahead.ms() / 15m.ms())
 }

@@ -4,8 +4,10 @@ import ./clock { Offset }
 // Besides the whole hours, these are the offsets that some place keeps, in winter or in summer.
 const uneven_offsets: List<Int> = [-38, -14, -10, 14, 18, 22, 23, 26, 35, 38, 42, 51, 55]
 
-pub view OffsetSelect(offset: Offset, on.pick: Offset) {
-  <select value={offset} on.change={on.pick(value)}>
+// Someone who's following a city's clock has no offset of their own, so that any can be chosen.
+pub view OffsetSelect(offset: Offset?, on.pick: Offset) {
+  <select value={offset} on.change={on.pick(value else return)}>
+    if offset is none { <option value="">"City’s clock"</option> }
     for choice in -48..=56 {
       if choice % clock.quarters_per_hour == 0 or uneven_offsets.has(choice) or choice == offset {
         <option value={choice}>{clock.offset_text(choice)}</option>

@@ -1,6 +1,7 @@
 // One person's details and week.
 import icons { Icon }
 import ./city_field { CityField }
+import ./clock { Offset }
 import ./controls { IconButton, OffsetSelect, TextField }
 import ./painter { Painter }
 import ./person { Person }
@@ -14,6 +15,9 @@ pub view Editor(guest: Person) {
 }
 
 view Details(guest: Person) {
+  live follows_city = state.city_clock(guest.city) is some(:known(_))
+  live fixed: Offset? = if @follows_city { none } else { guest.offset }
+
   <div class="details">
     <label class="grows">
       "Name" <TextField text={guest.name} autocomplete="off" on.finish={state.rename(value)}/>
@@ -21,7 +25,7 @@ view Details(guest: Person) {
     <div class="grows city"><label for="city">"City"</label> <CityField city={guest.city}/></div>
     <label>
       "Clock offset"
-      <OffsetSelect offset={guest.offset} on.pick={state.set_offset(value)}/>
+      <OffsetSelect offset={@fixed} on.pick={state.set_offset(value)}/>
     </label>
     <label class="required">
       <input

@@ -20,6 +20,7 @@ pub fn dated(monday: Str) -> Timeline { :dated(date(monday)) }
 // Someone who's busy but for some spans, each given as a local time and a number of half hours.
 pub fn someone(
   name: Str,
+  city: Str = "",
   offset: Offset = 0,
   is_required: Bool = false,
   free: [(Str, Int)] = [],
@@ -34,7 +35,7 @@ pub fn someone(
     for step in 0..half_hours { week[(at(from) / 2 + step) % 336] = Mark.if_needed }
   }
 
-  Person { name, offset, is_required, week }
+  Person { name, city, offset, is_required, week }
 }
 
 // The same, as the rules see them in a plan that has no week.

@@ -86,7 +86,7 @@ pub fn make(tab: BrowserTab, change: Edit) {
 // Kim's Monday morning is on the Sunday before in UTC.
 pub fn kim_and_lee() -> List<Person> {
   [
-    Person { ..someone("Kim", offset: 44, free: [("Mon 09:00", 2)]), city: "Sydney" },
-    Person { ..someone("Lee", offset: -32, free: [("Sun 14:00", 2)]), city: "San Francisco" },
+    someone("Kim", city: "Sydney", offset: 44, free: [("Mon 09:00", 2)]),
+    someone("Lee", city: "San Francisco", offset: -32, free: [("Sun 14:00", 2)]),
   ]
 }

@@ -22,6 +22,14 @@ pub view Roster() {
       for index, guest in state.people key index { <li><Entry index={index} guest={guest}/></li> }
     </ul>
     <AddPeople/>
+    for index, guest in state.people key index {
+      if state.city_clock(guest.city) is some(:unknown) {
+        <p class="alert warning">
+          "This browser doesn’t know {guest.city}’s clock, so {guest.name} stays on "
+          "{guest.clock.offsets_text()}."
+        </p>
+      }
+    }
     if state.is_unreadable {
       <p class="alert warning">"The saved plan couldn’t be read."</p>
     }

@@ -9,25 +9,42 @@ import ./example
 import ./person { Person }
 import ./plan { Plan }
 import ./wall_clock { WallClock }
+import ./zones { CityClock, Zones }
 
 const times_per_page = 5
 
 live saved_plan = storage.slot("plan", example.team, on.outside_change: follow_other_tab())
 live saved_offset = storage.slot<Offset>("offset", 0)
-var device_offset = Offset.of(Window.utc_offset_minutes() / clock.minutes_per_quarter) else 0
+var offset_today = Offset.of(Window.utc_offset_minutes() / clock.minutes_per_quarter) else 0
 
 pub live meeting = @saved_plan.value
-pub live timeline: Timeline = if @meeting.monday is some(day) { :dated(day) } else { :repeating }
+pub live monday = @meeting.monday
+pub live timeline: Timeline = if @monday is some(day) { :dated(day) } else { :repeating }
 pub live people = @meeting.people.map(it => it.on(clock_of(it)))
 pub live length = @meeting.length
 pub live is_unreadable = @saved_plan.is_unreadable
 pub live is_example = @meeting.people == example.team.people
 pub live has_work = @is_unreadable or (@meeting != example.team and @meeting != Plan {})
 
-pub fn clock_of(guest: Person) -> WallClock { wall_clock.fixed(@timeline, guest.offset) }
+// The browser is only asked again when the week or the cities change.
+live places = Set.of(@meeting.people.map(it => it.city))
+live city_clocks = Map.of(@places.keys(), city => (city, zones.city_clock(city, @monday)))
+
+pub fn city_clock(city: Str) -> CityClock? { @city_clocks.get(city) }
+
+pub fn clock_of(guest: Person) -> WallClock {
+  if city_clock(guest.city) is some(:known(real)) { return real }
+  wall_clock.fixed(@timeline, guest.offset)
+}
+
+live offset_that_monday: Offset? = if @monday is some(day) {
+  Zones.offset_at(day.start_of_day() + 12h, "")
+} else {
+  none
+}
 
 // The clock that times are shown on. It's no part of the plan, so choosing one changes nobody.
-pub live offset: Offset = @saved_offset.found else @device_offset
+pub live offset: Offset = @saved_offset.found else @offset_that_monday else @offset_today
 pub live viewer = wall_clock.fixed(@timeline, @offset)
 
 pub live found = advice.advise(@people, @length, @timeline)
