@@ -8,6 +8,7 @@ import ./results { Results }
 import ./roster { Roster }
 import ./state
 import ./top_bar { TopBar }
+import ./week_picker { WeekDialog }
 import ./zones { BrowserZones, Zones }
 
 with Zones = BrowserZones {}
@@ -25,6 +26,7 @@ view Page() {
       <Results/>
     </main>
     <commands.Help/>
+    <WeekDialog/>
     <dialog.ConfirmDialog/>
     <toasts.ToastList/>
     <tooltips.Tooltips/>

@@ -44,8 +44,8 @@ pub view Help() {
         "few would rather not, and then by how close they are to office hours."
       </p>
       <p>
-        "The week has no dates. A city gives today’s offset, so check it if the clocks there "
-        "change before you meet."
+        "Pick a week to get dates, and to follow each listed city’s real clock. Without one, the "
+        "week repeats, and a city keeps the offset that it had on the day that it was chosen."
       </p>
       <p>
         "On a grid, the arrow keys move, and Space brushes or picks. Hold Shift as you move to "

@@ -61,8 +61,14 @@ pub fn open_long_meeting() -> BrowserTab {
   tab
 }
 
+pub fn pick_week(tab: BrowserTab, day: Str) {
+  tab.click(css("#week"))
+  tab.type("Any date in the week", day)
+  tab.click("Use this week")
+}
+
 // Each kind of change that can be made to a plan that has someone in it.
-pub type Edit = title | length | add | name | city | offset | required | brush | remove
+pub type Edit = title | length | week | add | name | city | offset | required | brush | remove
 
 // This leaves the focus where the change was made.
 pub fn make(tab: BrowserTab, change: Edit) {
@@ -70,6 +76,7 @@ pub fn make(tab: BrowserTab, change: Edit) {
   match change {
     :title => tab.type("Meeting name", "Board")
     :length => tab.type("Length", "2 hours")
+    :week => pick_week(tab, "2027-03-10")
     :add => {
       tab.type("Add people", "Flo")
       tab.press("enter")

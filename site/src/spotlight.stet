@@ -2,8 +2,11 @@
 import ./dates { Start }
 import ./state
 
-// This has one session, a pair of them, or nothing.
-pub var picked: List<Start> = []
+var last_pick: List<Start> = []
+
+// This has one session, a pair of them, or nothing. A time on a day that a real week added has no
+// place once that week is cleared.
+pub live picked: List<Start> = if @last_pick.all(it => state.timeline.place(it) == it) { @last_pick } else { [] }
 pub var hovered: Start? = none
 
 pub live starts: List<Start> = if @hovered is some(start) { [start] } else { @picked }
@@ -11,15 +14,16 @@ pub live starts: List<Start> = if @hovered is some(start) { [start] } else { @pi
 // Picking the same thing again lets go of it. A pointer that's resting on the grid mustn't hide
 // what was picked.
 pub fn pick(chosen: List<Start>) {
-  @picked = if chosen == @picked { [] } else { chosen }
+  @last_pick = if chosen == @picked { [] } else { chosen }
   @hovered = none
 }
 
 pub fn hover(start: Start?) { @hovered = start }
 
-// A grid that's replaced while the pointer is on it never hears the pointer leave.
+// A grid that's replaced while the pointer is on it never hears the pointer leave. Another week
+// may move its columns.
 task forget_hover {
-  restart on state.selected, state.people.is_empty()
+  restart on state.selected, state.people.is_empty(), state.monday
 
   @hovered = none
 }

@@ -4,7 +4,7 @@ import extra/undo { History }
 import ./advice
 import ./cities
 import ./clock { Length, Offset }
-import ./dates { Timeline }
+import ./dates { Monday, Timeline }
 import ./example
 import ./person { Person }
 import ./plan { Plan }
@@ -121,6 +121,8 @@ pub fn replace_plan(next: Plan) {
 pub fn set_title(title: Str) { change_plan(it => it.title = title.trim()) }
 
 pub fn set_length(chosen: Length) { change_plan(it => it.length = chosen) }
+
+pub fn set_week(chosen: Monday?) { change_plan(it => it.monday = chosen) }
 
 pub fn add_people(names: [Text]) {
   change_plan(it => {

@@ -1,6 +1,6 @@
 import json
 import test_tabs { BrowserTab, css, open_tab, role }
-import ./helpers { someone }
+import ./helpers { date, someone }
 import ./link
 import ./page_helpers { Edit, make, open_with }
 
@@ -31,6 +31,7 @@ test "no change erases a save that was missed, or lands on the wrong person" {
   expect saved(tab) == match change {
     :title => Plan { ..theirs, title: "Board" }
     :length => Plan { ..theirs, length: 8 }
+    :week => Plan { ..theirs, monday: date("2027-03-08") }
     :add => Plan { people: theirs.people + [someone("Flo")] }
     else => theirs
   }
@@ -87,6 +88,7 @@ test "every change is kept, however the page is left straight after it" {
   expect saved(open_tab("/")) == match change {
     :title => Plan { title: "Board", people: [ada] }
     :length => Plan { length: 8, people: [ada] }
+    :week => Plan { monday: date("2027-03-08"), people: [ada] }
     :add => Plan { people: [ada, someone("Flo")] }
     :name => Plan { people: [someone("Adele")] }
     :city => Plan { people: [Person { ..ada, city: "Recife" }] }

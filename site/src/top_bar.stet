@@ -4,6 +4,7 @@ import ./commands
 import ./controls { IconButton, OffsetSelect, TextField }
 import ./sharing
 import ./state
+import ./week_picker { WeekPicker }
 
 const usual_lengths: List<Int> = [2, 3, 4, 6, 8, 12, 16]
 
@@ -17,6 +18,7 @@ pub view TopBar() {
       text={state.meeting.title}
       on.finish={state.set_title(value)}
     />
+    <WeekPicker/>
     <label>"Length" <LengthSelect/></label>
     <label>
       "Show times in" <OffsetSelect offset={state.offset} on.pick={state.show_times_in(value)}/>

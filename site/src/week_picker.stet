@@ -1,0 +1,80 @@
+// Choosing the plan's week. A date field changes at each digit that's typed, so the date is only
+// taken when its form is sent.
+import icons { Icon }
+import time { Date }
+import widgets/dialog { Dialog }
+import ./clock
+import ./controls { IconButton }
+import ./dates
+import ./state
+
+var is_open = false
+
+pub view WeekPicker() {
+  fn clear() {
+    state.set_week(none)
+    Window.focus("week")
+  }
+
+  <div class="picker">
+    <button id="week" aria-haspopup="dialog" on.click={@is_open = true}>
+      <Icon name={icons.calendar_days}/>
+      if state.monday is none {
+        "Pick a week"
+      } else {
+        sunday = state.timeline.day_text(clock.quarters_per_week - 1, with_year: true)
+        <span><span class="sr-only">"Week: "</span>"{state.timeline.day_text(0)} – {sunday}"</span>
+      }
+    </button>
+    if state.monday is not none {
+      <IconButton label="Clear the week" on.click={clear()}><Icon name={icons.x}/></IconButton>
+    }
+  </div>
+}
+
+pub view WeekDialog() {
+  if @is_open {
+    <Dialog aria-label="Which week?" on.close={@is_open = false}><WeekForm/></Dialog>
+  }
+}
+
+view WeekForm() {
+  var typed = state.monday.map(day => "{max(day, dates.earliest)}") else ""
+  var problem = ""
+
+  fn send() {
+    date = Date.parse(@typed) else {
+      @problem = "That isn’t a whole date. Enter a day, a month and a year from 2020 to 2099."
+      return
+    }
+
+    monday = dates.week_of(date) else {
+      @problem = "The date has to be from 2020 to 2099."
+      return
+    }
+
+    state.set_week(monday)
+    @is_open = false
+  }
+
+  <form novalidate on.submit={send()}>
+    <h2>"Which week?"</h2>
+    <label>
+      "Any date in the week"
+      <input
+        type="date"
+        min="{dates.earliest}"
+        max="{dates.latest}"
+        autofocus
+        value={edit @typed}
+        on.input={@problem = ""}
+      />
+    </label>
+    <p class="muted">"The plan takes that Monday to Sunday, and each city’s real clock."</p>
+    if not @problem.is_empty() { <p class="alert danger" role="alert">{@problem}</p> }
+    <footer>
+      <button type="button" on.click={@is_open = false}>"Cancel"</button>
+      <button class="primary">"Use this week"</button>
+    </footer>
+  </form>
+}
