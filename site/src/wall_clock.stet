@@ -47,6 +47,11 @@ pub fn WallClock.half_hour_at(self, utc: Int) -> Int? {
   if 0 <= local < quarters_per_week { local / 2 } else { none }
 }
 
+pub fn WallClock.is_past_sunday(self, now: Moment) -> Bool {
+  :dated(monday) = @timeline else return false
+  @local((now - monday.start_of_day()).ms().floor_div(15m.ms())) >= quarters_per_week
+}
+
 // The offsets that it has from its own Monday to its own Sunday, in order.
 pub fn WallClock.offsets(self) -> List<Offset> {
   claim every utc: Start {

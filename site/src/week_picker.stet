@@ -28,8 +28,26 @@ pub view WeekPicker() {
     </button>
     if state.monday is not none {
       <IconButton label="Clear the week" on.click={clear()}><Icon name={icons.x}/></IconButton>
+      <OverNotice/>
     }
   </div>
+}
+
+view OverNotice() {
+  var now = Clock.now()
+  live is_over =
+    state.viewer.is_past_sunday(@now) and state.people.all(it => it.clock.is_past_sunday(@now))
+
+  task keep_time {
+    loop {
+      await sleep(1m)
+      @now = Clock.now()
+    }
+  }
+
+  <span role="status">
+    if @is_over { <span class="badge warning">"This week is over"</span> }
+  </span>
 }
 
 pub view WeekDialog() {

@@ -1,4 +1,4 @@
-import test_tabs { BrowserTab, css, open_tab, role }
+import test_tabs { BrowserTab, css, open_tab, role, wait }
 import ./helpers { someone }
 import ./page_helpers { kim_and_lee, open_in_week, open_with, pick_week }
 
@@ -90,4 +90,22 @@ test "a pick moves with the week, but isn't wrapped round when that's cleared" {
   expect tab.texts(css(".readout b")) == ["Sun 24 Jan 22:00–23:00 and Sun 31 Jan 22:00–23:00"]
   tab.click("Clear the week")
   expect tab.has_text(css(".readout"), "Point at a time")
+}
+
+// A test's clock starts on Monday 1 March 2027, just after 09:00 UTC.
+test "a week is over once everyone's Sunday is, and that changes no suggestion" {
+  tab = open_in_week("2027-02-22", [someone("Pat", offset: -40, free: [("Mon 09:00", 2)])])
+  wait(58m)
+  expect not tab.is_visible("This week is over") and times(tab) == ["Mon 22 Feb 19:00–20:00"]
+  wait(3m)
+  expect tab.is_visible("This week is over") and times(tab) == ["Mon 22 Feb 19:00–20:00"]
+  pick_week(tab, "2027-03-01")
+  expect not tab.is_visible("This week is over")
+}
+
+test "with nobody in the plan, that goes by the viewing clock" {
+  tab = open_in_week("2027-02-22", [])
+  expect tab.is_visible("This week is over")
+  tab.type("Show times in", "UTC−10")
+  expect not tab.is_visible("This week is over")
 }
