@@ -66,3 +66,34 @@ pub fn times(found: Pair?) -> Text {
   pair = found else return "none"
   "{day_and_time(pair.first)} + {day_and_time(pair.second)}"
 }
+
+// Reads the values of one property from an iCalendar file, and fails if any line breaks its rules.
+pub fn calendar_values(file: [u8], name: Str) -> List<Text> {
+  expect file.ends_with("\r\n")
+  for line in file[..file.size - 1].split('\n') {
+    content = line.strip_suffix("\r") else panic("a line doesn't end in CR LF")
+    expect 0 < content.size <= 75 and content.utf8() is not none
+    expect content.all(byte => byte == '\t' or (byte >= 32 and byte != 127))
+  }
+
+  lines = file.utf8_lossy().replace("\r\n ", "").split_text("\r\n").list().map(it => "{it}")
+  lines.filter_map(line => line.strip_prefix("{name}:").map(unescaped))
+}
+
+fn unescaped(value: Str) -> Text {
+  var text = "", is_escaped = false
+  for character in value.chars {
+    if is_escaped {
+      expect character is 'n' | '\\' | ';' | ','
+      text.push_char(if character == 'n' { '\n' } else { character })
+    } else if character != '\\' {
+      expect character is not ';' | ','
+      text.push_char(character)
+    }
+
+    is_escaped = not is_escaped and character == '\\'
+  }
+
+  expect not is_escaped
+  text
+}
