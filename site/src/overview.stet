@@ -122,6 +122,7 @@ view Readout() {
     </p>
     if not spotlight.picked.is_empty() {
       <button class="primary" on.click={sharing.copy_invitation()}>"Copy invitation"</button>
+      <button on.click={sharing.add_to_calendar()}>"Add to calendar"</button>
       <IconButton label="Clear the picked time" on.click={spotlight.pick([])}>
         <Icon name={icons.x}/>
       </IconButton>

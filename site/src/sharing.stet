@@ -1,12 +1,16 @@
 // Passing a plan on, and replacing it with another.
 import browser
 import router
+import uuid
 import widgets/dialog
 import widgets/toasts
+import ./events
+import ./ics
 import ./link
 import ./plan { Plan }
 import ./spotlight
 import ./state
+import ./week_picker
 import ./words
 
 pub fn copy_link() {
@@ -22,6 +26,18 @@ fn invitation() -> Text {
 }
 
 pub fn copy_invitation() { copy_text(invitation(), "Invitation copied.") }
+
+pub fn add_to_calendar() {
+  monday = state.monday else {
+    week_picker.open("A calendar needs dates. Pick a week, check the time, and then add it.")
+    return
+  }
+
+  titles = events.titles(state.meeting.title, spotlight.picked, state.found.fallback)
+  id = "{uuid.v4(Random.bytes(16))}"
+  sessions = events.of_sessions(monday, spotlight.picked, state.length, titles, invitation(), id)
+  Files.download(File([ics.file(sessions, Clock.now())], "meeting.ics", type: "text/calendar"))
+}
 
 action copy_text(text: Text, success: Text) {
   queue if running

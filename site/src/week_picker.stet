@@ -9,6 +9,12 @@ import ./dates
 import ./state
 
 var is_open = false
+var hint = ""
+
+pub fn open(why: Str) {
+  @hint = why
+  @is_open = true
+}
 
 pub view WeekPicker() {
   fn clear() {
@@ -17,7 +23,11 @@ pub view WeekPicker() {
   }
 
   <div class="picker">
-    <button id="week" aria-haspopup="dialog" on.click={@is_open = true}>
+    <button
+      id="week"
+      aria-haspopup="dialog"
+      on.click={open("The plan takes a Monday to Sunday, and each listed city’s real clock.")}
+    >
       <Icon name={icons.calendar_days}/>
       if state.monday is none {
         "Pick a week"
@@ -52,7 +62,7 @@ view OverNotice() {
 
 pub view WeekDialog() {
   if @is_open {
-    <Dialog aria-label="Which week?" on.close={@is_open = false}><WeekForm/></Dialog>
+    <Dialog aria-label="Pick a week" on.close={@is_open = false}><WeekForm/></Dialog>
   }
 }
 
@@ -76,7 +86,8 @@ view WeekForm() {
   }
 
   <form novalidate on.submit={send()}>
-    <h2>"Which week?"</h2>
+    <h2>"Pick a week"</h2>
+    <p class="muted">{@hint}</p>
     <label>
       "Any date in the week"
       <input
@@ -88,7 +99,6 @@ view WeekForm() {
         on.input={@problem = ""}
       />
     </label>
-    <p class="muted">"The plan takes that Monday to Sunday, and each city’s real clock."</p>
     if not @problem.is_empty() { <p class="alert danger" role="alert">{@problem}</p> }
     <footer>
       <button type="button" on.click={@is_open = false}>"Cancel"</button>

@@ -85,6 +85,8 @@ spec fn written_session(
     + people.flat_map(guest => written_guest(guest, start, length))
 }
 
+pub fn meeting_name(title: Str) -> Text { if title.is_empty() { "Meeting" } else { title } }
+
 pub fn invitation(
   title: Str,
   people: [Invitee],
@@ -100,7 +102,7 @@ pub fn invitation(
       + "\n\n"
       + written_turnout(people, starts, length)
 
-  var text: Text = if title.is_empty() { "Meeting" } else { title }
+  var text = meeting_name(title)
   if starts.size > 1 { text.add("\nYou only need to come to one session.") }
   for session, start in starts {
     invariant text
