@@ -88,6 +88,8 @@ pub spec fn Timeline.written_day(self, minute: Int, with_year: Bool) -> [u8] {
   if with_year { day + " " + signed_decimal(date.year) } else { day }
 }
 
+pub fn date_text(date: Date) -> Text { "{date.day} {time.month_names[date.month - 1][..3]}" }
+
 // "Wed", "Wed 17 Mar" or "Wed 17 Mar 2027", for a time on some clock.
 pub fn Timeline.day_text(self, local: Int, with_year: Bool = false) -> Text {
   claim result == @written_day(local * 15, with_year)
@@ -96,7 +98,7 @@ pub fn Timeline.day_text(self, local: Int, with_year: Bool = false) -> Text {
   weekday = clock.day_names[day.floor_mod(days_per_week)]
   :dated(monday) = self else return weekday
   date = Date.from_day_number(monday.day_number() + day)
-  text = "{weekday} {date.day} {time.month_names[date.month - 1][..3]}"
+  text = "{weekday} {date_text(date)}"
   if with_year { "{text} {date.year}" } else { text }
 }
 

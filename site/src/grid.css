@@ -16,6 +16,14 @@
   font-weight: 600;
 }
 
+.days small {
+  display: block;
+  color: var(--muted-foreground);
+  font-size: 0.95em;
+  font-weight: 400;
+  line-height: 1.2;
+}
+
 .hours {
   grid-area: hours;
   display: grid;
@@ -55,11 +63,9 @@
   outline: 2px dashed var(--foreground);
 }
 
-/* A phone's columns only have room for one word of a date on each line. */
+/* A phone's columns only have room for one word on each line. */
 @media (width < 36rem) {
-  .days {
-    font-size: calc(0.8rem * 7 / var(--days));
-    line-height: 1.2;
-    word-spacing: 100vw;
-  }
+  .days { font-size: calc(0.8rem * 7 / var(--days)) }
+
+  .days small { word-spacing: 100vw }
 }

@@ -7,7 +7,11 @@ pub view WeekGrid(days: Days, cursor: Cell, children: view(), ...div) {
   <div class="week" style.--days={days.count()}>
     <div class="days" aria-hidden="true">
       for day in days.first..=days.last {
-        <span>{state.timeline.day_text(day * quarters_per_day)}</span>
+        heading = state.timeline.day_text(day * quarters_per_day)
+        (weekday, date) = heading.cut(' ')
+        <span>
+          {weekday} if date is some(text) { " " <small>{text}</small> }
+        </span>
       }
     </div>
     <div class="hours" aria-hidden="true">

@@ -62,3 +62,18 @@ test "nine columns fit a phone" {
   expect drawn(tab, ".heat") == ["Sun 23 May 10:00–11:00", "Mon 31 May 11:00–12:00"]
   expect not tab.overflows_horizontally(css("html, .results, .week, .days span"))
 }
+
+test "both offsets, a total and a picked pair's words can be read at any width" {
+  tab = open_in_week("2027-03-29", [
+    someone("Ada", city: "Adelaide", free: [("Mon 00:00", 100)]),
+    someone("Bo", free: [("Fri 09:00", 2)]),
+  ])
+  tab.resize(each(320, 800, 1280), 800)
+  expect tab.texts(css("li .detail"))[0] == "UTC+10:30 → UTC+9:30 · 100 free half hours"
+  expect not tab.overflows_horizontally(css("html, li .detail"))
+  tab.click(css(".choice.pair"))
+  footer = tab.bounding_box(css("#readout"))
+  for part in tab.bounding_boxes(css(".readout span, #readout button")) {
+    expect part.y + part.height <= footer.y + footer.height
+  }
+}

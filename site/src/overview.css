@@ -49,7 +49,7 @@ footer {
   line-height: 1.35;
 }
 
-@media (width < 36rem) {
+@media (width < 78rem) {
   footer {
     flex-wrap: wrap;
     align-content: start;

@@ -5,12 +5,14 @@ import ./person { Mark, Invitee }
 import ./ranking
 import ./spotlight
 import ./state
+import ./week_picker { OverNotice }
 import ./words
 
 pub view Results() {
   live verdict = words.verdict(state.people, state.length, state.timeline, state.found)
 
   <section class="results" aria-label="Suggestions">
+    if state.monday is not none { <OverNotice/> }
     <hgroup role="status"><h2>{@verdict.headline}</h2> <p>{@verdict.detail}</p></hgroup>
     if state.found.pair is some(pair) {
       <PairCard title="Two sessions" pair={pair} letters={("A", "B")}/>

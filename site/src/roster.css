@@ -95,6 +95,11 @@ small {
   padding: 0.25rem 0.5rem;
 }
 
+/* Two offsets and a total don't fit on one line of the sidebar. */
+@media (width >= 70rem) {
+  .detail { white-space: normal }
+}
+
 @media (width < 70rem) {
   .roster {
     grid-column: 1 / -1;
@@ -111,7 +116,7 @@ small {
 
   li {
     flex: none;
-    max-width: 16rem;
+    max-width: 22rem;
   }
 
   .everyone small, .everyone :global(svg) { display: none }

@@ -28,7 +28,7 @@ label {
 }
 
 .title {
-  flex: 1 1 9rem;
+  flex: 1 1 7rem;
   width: auto;
   min-width: 0;
   font-weight: 600;
@@ -45,6 +45,8 @@ label {
   h1 { min-width: 0 }
 
   .title { flex-basis: 8rem }
+
+  header > :global(#week) { flex-basis: 100% }
 
   label {
     display: grid;

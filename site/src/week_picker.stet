@@ -3,9 +3,7 @@
 import icons { Icon }
 import time { Date }
 import widgets/dialog { Dialog }
-import ./clock
-import ./controls { IconButton }
-import ./dates
+import ./dates { Monday }
 import ./state
 
 var is_open = false
@@ -16,34 +14,27 @@ pub fn open(why: Str) {
   @is_open = true
 }
 
-pub view WeekPicker() {
-  fn clear() {
-    state.set_week(none)
-    Window.focus("week")
-  }
-
-  <div class="picker">
-    <button
-      id="week"
-      aria-haspopup="dialog"
-      on.click={open("The plan takes a Monday to Sunday, and each listed city’s real clock.")}
-    >
-      <Icon name={icons.calendar_days}/>
-      if state.monday is none {
-        "Pick a week"
-      } else {
-        sunday = state.timeline.day_text(clock.quarters_per_week - 1, with_year: true)
-        <span><span class="sr-only">"Week: "</span>"{state.timeline.day_text(0)} – {sunday}"</span>
-      }
-    </button>
-    if state.monday is not none {
-      <IconButton label="Clear the week" on.click={clear()}><Icon name={icons.x}/></IconButton>
-      <OverNotice/>
-    }
-  </div>
+fn choose(monday: Monday?) {
+  state.set_week(monday)
+  @is_open = false
 }
 
-view OverNotice() {
+pub view WeekPicker() {
+  <button
+    id="week"
+    aria-haspopup="dialog"
+    on.click={open("The plan takes a Monday to Sunday, and each listed city’s real clock.")}
+  >
+    <Icon name={icons.calendar_days}/>
+    if state.monday is some(monday) {
+      "Week of {dates.date_text(monday)} {monday.year}"
+    } else {
+      "Pick a week"
+    }
+  </button>
+}
+
+pub view OverNotice() {
   var now = Clock.now()
   live is_over =
     state.viewer.is_past_sunday(@now) and state.people.all(it => it.clock.is_past_sunday(@now))
@@ -55,9 +46,7 @@ view OverNotice() {
     }
   }
 
-  <span role="status">
-    if @is_over { <span class="badge warning">"This week is over"</span> }
-  </span>
+  if @is_over { <p class="alert warning">"This week is over."</p> }
 }
 
 pub view WeekDialog() {
@@ -81,8 +70,7 @@ view WeekForm() {
       return
     }
 
-    state.set_week(monday)
-    @is_open = false
+    choose(monday)
   }
 
   <form novalidate on.submit={send()}>
@@ -101,6 +89,9 @@ view WeekForm() {
     </label>
     if not @problem.is_empty() { <p class="alert danger" role="alert">{@problem}</p> }
     <footer>
+      if state.monday is not none {
+        <button type="button" class="ghost" on.click={choose(none)}>"Clear the week"</button>
+      }
       <button type="button" on.click={@is_open = false}>"Cancel"</button>
       <button class="primary">"Use this week"</button>
     </footer>

@@ -20,7 +20,7 @@ test "a week is picked, changed, cleared and brought back, and is kept by a relo
   expect times(tab) == ["Wed 17 Mar 13:00–14:00"]
   pick_week(tab, "2027-03-29")
   expect times(tab) == ["Wed 31 Mar 13:00–14:00"]
-  expect week(tab) == "Week: Mon 29 Mar – Sun 4 Apr 2027"
+  expect week(tab) == "Week of 29 Mar 2027"
   tab.click(css(".choice"))
   tab.click("Copy invitation")
   expect tab.copied() == """
@@ -33,6 +33,7 @@ test "a week is picked, changed, cleared and brought back, and is kept by a relo
     Everyone can come.
     """
 
+  tab.click(css("#week"))
   tab.click("Clear the week")
   expect times(tab) == ["Wed 14:00–15:00"] and tab.stored(:local, "plan") == saved
   tab.click("Undo")
@@ -65,19 +66,16 @@ test "any other entry is refused with a reason, and the week stays" {
   pick_week(tab, day)
   expect tab.has_text(css("dialog [role=alert]"), reason)
   tab.click("Cancel")
-  expect week(tab) == "Week: Mon 27 Dec – Sun 2 Jan 2028" and tab.is_disabled("Undo")
+  expect week(tab) == "Week of 27 Dec 2027" and tab.is_disabled("Undo")
 }
 
 test "the first and last weeks can be picked, and sent again as they are" {
   tab = open_with([someone("Ada", city: "Sydney")])
-  (day, shown) = each(
-    ("2020-01-01", "Mon 30 Dec – Sun 5 Jan 2020"),
-    ("2099-12-31", "Mon 28 Dec – Sun 3 Jan 2100"),
-  )
+  (day, shown) = each(("2020-01-01", "30 Dec 2019"), ("2099-12-31", "28 Dec 2099"))
   pick_week(tab, day)
   tab.click(css("#week"))
   tab.click("Use this week")
-  expect week(tab) == "Week: {shown}" and tab.count(role(:dialog)) == 0
+  expect week(tab) == "Week of {shown}" and tab.count(role(:dialog)) == 0
   expect tab.texts(css("li .detail")) == ["UTC+11 · 0 free half hours"]
   tab.click("Undo")
   expect week(tab) == "Pick a week"
@@ -88,6 +86,7 @@ test "a pick moves with the week, but isn't wrapped round when that's cleared" {
   tab.click(css(".choice.pair"))
   pick_week(tab, "2027-01-25")
   expect tab.texts(css(".readout b")) == ["Sun 24 Jan 22:00–23:00 and Sun 31 Jan 22:00–23:00"]
+  tab.click(css("#week"))
   tab.click("Clear the week")
   expect tab.has_text(css(".readout"), "Point at a time")
 }
@@ -96,16 +95,16 @@ test "a pick moves with the week, but isn't wrapped round when that's cleared" {
 test "a week is over once everyone's Sunday is, and that changes no suggestion" {
   tab = open_in_week("2027-02-22", [someone("Pat", offset: -40, free: [("Mon 09:00", 2)])])
   wait(58m)
-  expect not tab.is_visible("This week is over") and times(tab) == ["Mon 22 Feb 19:00–20:00"]
+  expect not tab.is_visible("This week is over.") and times(tab) == ["Mon 22 Feb 19:00–20:00"]
   wait(3m)
-  expect tab.is_visible("This week is over") and times(tab) == ["Mon 22 Feb 19:00–20:00"]
+  expect tab.is_visible("This week is over.") and times(tab) == ["Mon 22 Feb 19:00–20:00"]
   pick_week(tab, "2027-03-01")
-  expect not tab.is_visible("This week is over")
+  expect not tab.is_visible("This week is over.")
 }
 
 test "with nobody in the plan, that goes by the viewing clock" {
   tab = open_in_week("2027-02-22", [])
-  expect tab.is_visible("This week is over")
+  expect tab.is_visible("This week is over.")
   tab.type("Show times in", "UTC−10")
-  expect not tab.is_visible("This week is over")
+  expect not tab.is_visible("This week is over.")
 }

@@ -1,6 +1,0 @@
-.picker {
-  display: flex;
-  flex-wrap: wrap;
-  align-items: center;
-  gap: 0.25rem;
-}
