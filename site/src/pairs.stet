@@ -221,7 +221,7 @@ fn Search.best_pair(self) -> Pair? {
       late = sessions[second - begins]
       reach = @quick_reach(pair, early.answers, late.answers)
       if reach <= @to_beat or reach < best_score.0 { continue }
-      is_workable = pair.is_workable(@people, @length, @timeline)
+      is_workable = @quick_is_workable(pair, early.answers, late.answers)
       if @must_be_workable and not is_workable { continue }
       score = (reach, is_workable, comfort(early, late))
       if score > best_score {
@@ -238,9 +238,10 @@ fn Search.best_pair(self) -> Pair? {
 type Session { answers: List<Mark>, head_count: Int, awkwardness: Int }
 
 fn Search.session_at(self, start: Start) -> Session {
+  answers = @people.map(guest => guest.answer(start, @length))
   Session {
-    answers: @people.map(guest => guest.answer(start, @length)),
-    head_count: head_count(@people, start, @length),
+    answers,
+    head_count: answers.count(answer => answer != :busy),
     awkwardness: ranking.awkwardness(@people, start, @length),
   }
 }
@@ -256,6 +257,18 @@ fn Search.quick_reach(self, pair: Pair, first: [Mark], second: [Mark]) -> Int {
   }
 
   count
+}
+
+fn Search.quick_is_workable(self, pair: Pair, first: [Mark], second: [Mark]) -> Bool {
+  proved require first == @people.map(guest => guest.answer(pair.first, @length))
+  proved require second == @people.map(guest => guest.answer(pair.second, @length))
+  claim result == pair.is_workable(@people, @length, @timeline)
+
+  for i, guest in @people {
+    if guest.is_required and first[i] == :busy and second[i] == :busy { return false }
+  }
+
+  not @timeline.overlap(pair.first, pair.second, @length)
 }
 
 // Among pairs that reach as many, the better one has more people who are wholly free, then more who
