@@ -46,6 +46,9 @@ pub const first_start = -3 * quarters_per_day
 pub const last_start = quarters_per_week + 3 * quarters_per_day
 pub const last_end = last_start + quarters_per_day
 
+// Any time in UTC that a session could cover.
+pub type Instant = Int where first_start <= it <= last_end
+
 pub type Timeline = repeating | dated(Monday)
 
 // The starts that are worth trying. A real week begins at UTC+14, and ends at UTC−12.
@@ -106,9 +109,7 @@ pub fn Timeline.day_and_time_text(self, local: Int) -> Text {
   "{@day_text(local)} {clock.time_text(local)}"
 }
 
-pub fn moment_at(monday: Monday, utc: Int) -> Moment {
-  require first_start <= utc <= last_end
-
+pub fn moment_at(monday: Monday, utc: Instant) -> Moment {
   claim result.micros() == (monday.day_number() * 24 * 60 + utc * 15) * 60_000_000
 
   monday.start_of_day() + 15m * utc

@@ -113,6 +113,8 @@ proof fn no_second_session_helps(
   length: Length,
   timeline: Timeline,
 ) {
+  require timeline.has(start)
+
   spec turnout = head_count(people, start, length)
   claim if every pair: Pair {
     if pair.is_in(timeline) { pair.reach(people, length) <= turnout }
@@ -152,6 +154,7 @@ pub fn widest_workable(
 }
 
 fn fullest_start(people: [Invitee], length: Length, timeline: Timeline) -> Start {
+  claim timeline.has(result)
   claim every start in timeline.begins()..timeline.ends() {
     head_count(people, start, length) <= head_count(people, result, length)
   }

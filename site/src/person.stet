@@ -1,6 +1,6 @@
 // One person's week, and what it means for a meeting.
 import ./clock { Length, Offset, quarters_per_day }
-import ./dates { Days, Start }
+import ./dates { Days, Instant, Start }
 import ./wall_clock { WallClock }
 
 pub const half_hours_per_week = 336
@@ -28,6 +28,10 @@ pub fn busy_week() -> Week { List.filled(half_hours_per_week, Mark.busy) }
 pub data Invitee { name: Text, city: Text, is_required: Bool, week: Week, clock: WallClock }
 
 pub fn Person.on(self, own: WallClock) -> Invitee {
+  // No week or clock changes anyone's marks or total, or whether they're required.
+  claim result.week == @week and result.is_required == @is_required
+  claim result.free_half_hours() == @week.count(mark => mark == :free)
+
   Invitee { name: @name, city: @city, is_required: @is_required, week: @week, clock: own }
 }
 
@@ -56,7 +60,7 @@ pub proof fn no_time_is_left_untried(guest: Invitee, start: Int, length: Length)
   prove mark_at_minute(guest, start * 15) != :busy
 }
 
-pub fn Invitee.mark_at(self, utc: Int) -> Mark {
+pub fn Invitee.mark_at(self, utc: Instant) -> Mark {
   claim every minute in utc * 15..(utc + 1) * 15 { mark_at_minute(self, minute) == result }
 
   @week[@clock.half_hour_at(utc) else return :busy]
@@ -101,19 +105,30 @@ pub fn Invitee.seen_from(self, offset: Offset, days: Days) -> List<Mark> {
     mark == mark_at_minute(self, (days.begins() + i - offset) * 15)
   }
 
-  // No clock gains or loses the person any free time.
-  claim if @clock.timeline is :repeating
-      and @clock.before == @clock.after
-      and days == dates.seven_days {
-    result.count(mark => mark == :free) == 2 * @free_half_hours()
-  }
-
   List.filled_by(days.count() * quarters_per_day, i => @mark_at(days.begins() + i - offset))
 }
 
-// Each brushed half hour counts once, even if the clock skips or repeats it.
-pub fn Invitee.free_half_hours(self) -> Int {
-  claim result == @week.count(mark => mark == :free)
+// Each brushed half hour counts once, even if the clock skips or repeats it. Neither the week nor
+// the viewing clock has any part in this.
+pub fn Invitee.free_half_hours(self) -> Int { @week.count(mark => mark == :free) }
 
-  @week.count(mark => mark == :free)
+// No viewing clock gains or loses the person any free time on the grid of a repeating week.
+pub proof fn the_total_is_drawn(guest: Invitee, offset: Offset, drawn: List<Mark>) {
+  require guest.clock.timeline is :repeating and guest.clock.before == guest.clock.after
+  require drawn == guest.seen_from(offset, dates.seven_days)
+
+  claim drawn.count(mark => mark == :free) == 2 * guest.free_half_hours()
+
+  spec own = in_quarters(guest.week)
+  spec first = (guest.clock.before - offset).floor_mod(672)
+  prove every i in 0..672 { drawn[i] == own[(i + first).floor_mod(672)] }
+  prove drawn == own[first..] + own[..first]
+}
+
+spec fn in_quarters(marks: [Mark]) -> [Mark] {
+  claim result.size == 2 * marks.size and every i in 0..result.size { result[i] == marks[i / 2] }
+  claim result.count(it => it == :free) == 2 * marks.count(it => it == :free)
+
+  last = marks.last() else return []
+  in_quarters(marks[..marks.size - 1]) + [last, last]
 }

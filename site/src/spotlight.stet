@@ -6,7 +6,12 @@ var last_pick: List<Start> = []
 
 // This has one session, a pair of them, or nothing. A time on a day that a real week added has no
 // place once that week is cleared.
-pub live picked: List<Start> = if @last_pick.all(it => state.timeline.place(it) == it) { @last_pick } else { [] }
+pub live picked: List<Start> = if @last_pick.all(it => state.timeline.place(it) == it) {
+  @last_pick
+} else {
+  []
+}
+
 pub var hovered: Start? = none
 
 pub live starts: List<Start> = if @hovered is some(start) { [start] } else { @picked }

@@ -1,6 +1,6 @@
 // What a clock on some wall shows through the plan's week, in which it may be put forward or back.
 import ./clock { Length, Offset, quarters_per_week }
-import ./dates { Start, Timeline }
+import ./dates { Instant, Start, Timeline }
 
 // `changes_at` is in UTC. One change is enough, since no listed city's are under four weeks apart.
 pub data WallClock { timeline: Timeline, before: Offset, changes_at: Int, after: Offset }
@@ -11,7 +11,7 @@ pub fn fixed(timeline: Timeline, offset: Offset) -> WallClock {
 
 // The clock that has the given offset at each time that a session could cover, or none if that
 // isn't known. A browser is slow to answer, so this finds the change by halving.
-pub fn following(timeline: Timeline, offset_at: fn(Int) -> Offset?) -> WallClock? {
+pub fn following(timeline: Timeline, offset_at: fn(Instant) -> Offset?) -> WallClock? {
   var early = dates.first_start, late = dates.last_end
   (before, after) = (try offset_at(early), try offset_at(late))
   if before == after { return fixed(timeline, before) }
@@ -34,14 +34,16 @@ pub fn WallClock.offset_at(self, utc: Int) -> Offset {
   if utc < @changes_at { @before } else { @after }
 }
 
-pub fn WallClock.local(self, utc: Int) -> Int {
+pub fn WallClock.local(self, utc: Instant) -> Int {
   claim result * 15 == @reading(utc * 15)
 
   utc + @offset_at(utc)
 }
 
+type HalfHour = Int where 0 <= it < quarters_per_week / 2
+
 // Which half hour of its own week it's in, or none before or after a real week.
-pub fn WallClock.half_hour_at(self, utc: Int) -> Int? {
+pub fn WallClock.half_hour_at(self, utc: Instant) -> HalfHour? {
   local = @local(utc)
   if @timeline is :repeating { return clock.wrap(local) / 2 }
   if 0 <= local < quarters_per_week { local / 2 } else { none }
@@ -49,12 +51,13 @@ pub fn WallClock.half_hour_at(self, utc: Int) -> Int? {
 
 pub fn WallClock.is_past_sunday(self, now: Moment) -> Bool {
   :dated(monday) = @timeline else return false
-  @local((now - monday.start_of_day()).ms().floor_div(15m.ms())) >= quarters_per_week
+  utc = (now - monday.start_of_day()).ms().floor_div(15m.ms())
+  utc + @offset_at(utc) >= quarters_per_week
 }
 
 // The offsets that it has from its own Monday to its own Sunday, in order.
 pub fn WallClock.offsets(self) -> List<Offset> {
-  claim every utc: Start {
+  claim every utc: Instant {
     if 0 <= @local(utc) < quarters_per_week { result.has(@offset_at(utc)) }
   }
 

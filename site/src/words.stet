@@ -85,7 +85,9 @@ spec fn written_session(
     + people.flat_map(guest => written_guest(guest, start, length))
 }
 
-pub fn meeting_name(title: Str) -> Text { if title.is_empty() { "Meeting" } else { title } }
+pub fn meeting_name(title: Str) -> Text {
+  if title.is_empty() { "Meeting" } else { title }
+}
 
 pub fn invitation(
   title: Str,
@@ -201,6 +203,7 @@ pub proof fn reasons_are_true(
   require found == advice.advise(people, length, timeline),
     said == verdict(people, length, timeline, found)
   require said.headline == "No time suits everyone"
+  require best.is_in(timeline)
   require every pair: Pair {
     if pair.is_in(timeline) { pair.reach(people, length) <= best.reach(people, length) }
   }
