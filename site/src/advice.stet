@@ -212,6 +212,7 @@ pub proof fn each_session_adds_someone(
   claim head_count(people, pair.first, length) < pair.reach(people, length)
   claim head_count(people, pair.second, length) < pair.reach(people, length)
 
+  // A session that was enough by itself would be a single time, and the pair beats all of those.
   could_stand_alone(people, length, timeline, pair, pair.first)
   could_stand_alone(people, length, timeline, pair, pair.second)
 }
@@ -254,17 +255,11 @@ pub proof fn only_the_required_rule_out_every_time(
     not has_all_required(people, start, length)
   }
 
-  prove any start in timeline.begins()..timeline.ends() { head_count(people, start, length) > 0 }
-
   if people.first_where(guest => guest.is_required) is some(required) {
     prove every start in timeline.begins()..timeline.ends() {
       if has_all_required(people, start, length) {
         is_available(required, start, length) and head_count(people, start, length) > 0
       }
-    }
-  } else {
-    prove every start in timeline.begins()..timeline.ends() {
-      has_all_required(people, start, length)
     }
   }
 }

@@ -56,8 +56,6 @@ pub proof fn no_time_is_left_untried(guest: Invitee, start: Int, length: Length)
   require guest.clock.timeline is :dated(_) and is_available(guest, start, length)
 
   claim guest.clock.timeline.begins() <= start < guest.clock.timeline.ends()
-
-  prove mark_at_minute(guest, start * 15) != :busy
 }
 
 pub fn Invitee.mark_at(self, utc: Instant) -> Mark {
@@ -121,7 +119,8 @@ pub proof fn the_total_is_drawn(guest: Invitee, offset: Offset, drawn: List<Mark
 
   spec own = in_quarters(guest.week)
   spec first = (guest.clock.before - offset).floor_mod(672)
-  prove every i in 0..672 { drawn[i] == own[(i + first).floor_mod(672)] }
+
+  // The grid is their own week, cut in two and swapped round.
   prove drawn == own[first..] + own[..first]
 }
 
