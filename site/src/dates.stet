@@ -1,4 +1,4 @@
-// The real week that a plan may be for.
+// The real week that a plan may be for, and the times in and around it.
 import time { Date }
 import ./clock { Length, days_per_week, quarters_per_day, quarters_per_week }
 
@@ -60,7 +60,11 @@ pub fn Timeline.ends(self) -> Start {
   if self is :repeating { quarters_per_week } else { quarters_per_week + 48 }
 }
 
-pub fn Timeline.has(self, start: Start) -> Bool { @begins() <= start < @ends() }
+pub fn Timeline.has(self, start: Start) -> Bool {
+  claim if self is :repeating { result == (0 <= start * 15 < 7 * 24 * 60) }
+
+  @begins() <= start < @ends()
+}
 
 // A repeating week brings a time that's past one end round to the other.
 pub fn Timeline.place(self, quarter: Int) -> Int {
@@ -106,6 +110,8 @@ pub fn Timeline.day_text(self, local: Int, with_year: Bool = false) -> Text {
 }
 
 pub fn Timeline.day_and_time_text(self, local: Int) -> Text {
+  claim result == @written_day(local * 15, false) + " " + clock.face(local * 15)
+
   "{@day_text(local)} {clock.time_text(local)}"
 }
 

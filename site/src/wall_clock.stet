@@ -6,6 +6,9 @@ import ./dates { Instant, Start, Timeline }
 pub data WallClock { timeline: Timeline, before: Offset, changes_at: Int, after: Offset }
 
 pub fn fixed(timeline: Timeline, offset: Offset) -> WallClock {
+  claim result.timeline == timeline
+  claim every minute: Int { result.reading(minute) == minute + offset * 15 }
+
   WallClock { timeline, before: offset, changes_at: 0, after: offset }
 }
 
