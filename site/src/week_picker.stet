@@ -56,6 +56,7 @@ pub view WeekDialog() {
 }
 
 view WeekForm() {
+  // The earliest week's Monday is a date that would be refused.
   var typed = state.monday.map(day => "{max(day, dates.earliest)}") else ""
   var problem = ""
 

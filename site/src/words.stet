@@ -60,10 +60,10 @@ pub fn turnout(people: [Invitee], starts: [Start], length: Length) -> Text {
   "{people.size - missing.size} of {people.size} can come. {listed(missing)} would miss it."
 }
 
-spec fn written_time(start: Start, length: Length, viewer: WallClock) -> [u8] {
-  viewer.written_span(start * 15, length * 15, true)
+spec fn written_time(start: Start, length: Length, shown: WallClock) -> [u8] {
+  shown.written_span(start * 15, length * 15, true)
     + " ("
-    + clock.written_offset(viewer.minutes_ahead(start * 15))
+    + clock.written_offset(shown.minutes_ahead(start * 15))
     + ")"
 }
 
@@ -125,11 +125,11 @@ pub fn invitation(
   "{text}\n\n{turnout(people, starts, length)}"
 }
 
-fn on_clock(start: Start, length: Length, viewer: WallClock) -> Text {
-  claim result == written_time(start, length, viewer)
+fn on_clock(start: Start, length: Length, shown: WallClock) -> Text {
+  claim result == written_time(start, length, shown)
 
-  span = viewer.span_text(start, length, with_year: true)
-  "{span} ({clock.offset_text(viewer.offset_at(start))})"
+  span = shown.span_text(start, length, with_year: true)
+  "{span} ({clock.offset_text(shown.offset_at(start))})"
 }
 
 pub data Verdict { headline: Text, detail: Text }
