@@ -10,28 +10,34 @@ Stet, whose pages are experimental. This one has only been tried in Chromium.
    letters them", but the page letters that pair C and D. Its events say C and D too.
 2. **When is a week over?** Here it's once Sunday has ended on the viewing clock and on everyone's
    own, so that it's never said while a suggested time is still to come.
+3. **Should a picked time outlast a change of week?** It does, at the same time in UTC, and the page
+   says who would miss it then. After a change of the clocks, that may no longer be a suggestion.
 
 ## Using it
 
-1. Look around the example, or press **Start your own** and add some names.
+1. Look around the example, or press **Start your own** and add some names. Press **Pick a week** to
+   plan for real dates. The same button changes or clears the week.
 2. For each person, pick a city or a clock offset, and say whether they're required. Drag over their
    week to brush half hours as free, possible if needed, or busy.
 3. Read the suggestions, which name who would miss each. **Everyone** overlays the weeks, and
    pointing at a time there shows it on each person's clock.
-4. Pick a time or the pair, and press **Copy invitation**. **Copy link** shares a copy of the plan.
+4. Pick a time or the pair, and press **Copy invitation** or **Add to calendar**. **Copy link** shares
+   a copy of the plan.
 
 Press `?` for the keys.
 
 ## Its rules
 
-These are proved, for any people, offsets and length of meeting. Those in advice.stet are claimed of
-`advise`, which is what the page calls. A pair has a *catch* if its sessions share a minute, or a
-required person can come to neither.
+These are proved for any people and length of meeting, with or without a week, and for any clocks that
+change at most once around it. Those in advice.stet are claimed of `advise`, which is what the page
+calls. A pair has a *catch* if its sessions share a minute, or a required person can come to neither.
 
 | Rule | In site/src |
 |-|-|
-| A person counts as available exactly when they're free or possible for every minute of the meeting. | person.stet |
-| Seeing a week on another clock only moves its marks, and never changes its total of free half hours. | person.stet |
+| A person counts as available exactly when they're free or possible for every minute of the meeting, by what their clock shows at that minute. With a week, they're busy outside their seven dates. | person.stet |
+| A person's total is their count of free half hours, whatever the week or their clock, and the viewing clock has no part in it. Seeing a week on another clock only moves its marks. | person.stet |
+| A date gives a week exactly when it's from 2020 to 2099, and that's the Monday to Sunday that holds it. | dates.stet |
+| Every start at which anyone could come is tried. With a week, sessions overlap only if they share a real minute. | person.stet, dates.stet |
 | No suggested single session leaves out a required person. | advice.stet |
 | Single times don't overlap, and are in order of how many can come, and then of how few are only possible. A time that suits someone, and everyone required, is only left off for one that overlaps it and is as good. | advice.stet |
 | If a time suits everyone, the first suggestion does, and no pair is proposed. | advice.stet |
@@ -40,21 +46,27 @@ required person can come to neither.
 | No pair without a catch reaches more people than the best offer without one, and each session of an offered pair adds someone. | advice.stet |
 | The lists of who's free, only possible or busy at a time, who'd miss both sessions, and who has no time at all, hold just those people. | ranking.stet, pairs.stet, advice.stet |
 | The verdict says "Everyone can meet" exactly when they can, and "No times yet" exactly when nobody has time. Otherwise it names who has no time, says if the required people each have time but share none, and says what two sessions could do. | words.stet |
-| Under each session, an invitation lists just those who can stay throughout, with the day and time on their own clocks, and "if needed" unless they're wholly free. It counts who can come, and names just those who can come to no session. | words.stet, clock.stet |
+| Under each session, an invitation lists just those who can stay throughout, with the day or date, start, end and starting offset on their own clocks, and "if needed" unless they're wholly free. It counts who can come, and names just those who can come to no session. A pair's says that one session is enough. | words.stet, wall_clock.stet, dates.stet, clock.stet |
+| Each session has one calendar event, which starts and ends at the moments that the session does. | events.stet |
+| With a week, a grid has every day on which its people have free or possible time, and adds a day only to reach one. Without a week, it has seven. | blocks.stet |
 | The overlay counts who's free or possible in each quarter hour, and the blocks for a grid hold each quarter hour once, with its own value. | blocks.stet |
 | A stroke marks just the half hours that lie under it, on whichever clock the grid has. | brush.stet |
 | A person who's added is busy all week. Adding or renaming someone gives them a name that isn't judged the same as another's, which is the one that was asked for if that's free. | plan.stet |
 
-**The proofs stop at the views.** That the page gives these functions the right people, length, clock
-and picked time, that the verdict gets the advice for the same plan, and that the answers are drawn
-and copied as they are, is only tested. The proofs cover calls that return, and don't rule out a
-panic: an index or a range that the compiler can't prove safe is checked at run time.
+**The proofs stop at the views.** That the page gives these functions the right people, length, week,
+clocks and picked time, that the verdict gets the advice for the same plan, and that the answers are
+drawn, copied and downloaded as they are, is only tested. The proofs cover calls that return, and don't
+rule out a panic: an index or a range that the compiler can't prove safe is checked at run time.
 
 **These are only tested too:**
 
 - The further tie-breaks, which model.tests compares with a plain version on generated teams.
 - The sentences that a view puts together itself, such as a pair's warnings, and how a length is
   worded, as in "90 minutes".
+- Finding a city's clock, which is as right as the browser's time zones are. It looks for one change,
+  since no listed city has two within four weeks. Which offsets the list shows, and the device's.
+- Writing the events as an iCalendar file, with their titles, descriptions and identifiers.
+- Where a session is outlined on a grid, and when a week is over.
 - Which names are judged the same or blank, and how their spaces are tidied.
 - Where the pointer or the keys put a stroke's corners, cities, undo, saving and links.
 
@@ -91,6 +103,13 @@ panic: an index or a range that the compiler can't prove safe is checked at run 
 
 - **A plan without a week repeats and has no dates,** so a meeting can run from Sunday into Monday.
 - **Marks are on the person's own clock.** Changing their offset keeps their nine o'clock at nine.
+- **Picking a city saves the offset that it has today,** which is the one that's used without a week.
+- **A pick or an outline adds no day to a grid.** So only the part of a session that's on the grid's
+  days is outlined. A suggestion always fits on everyone's week. A pick that's before Monday or after
+  Sunday in UTC is let go while there's no week.
+- **Each download has new identifiers,** so a calendar that's given two has the meeting twice. A picked
+  pair that's no longer offered is lettered A and B. Control characters, which the format can't hold,
+  are left out.
 - **Meetings start on any quarter hour,** so that clocks such as UTC+5:45 need no rounding.
 - **Ties go to the times nearest office hours,** and then to the earliest in the UTC week.
 - **A new person is busy all week,** and a name that's taken gets a number, in a link too. Case,
@@ -107,9 +126,9 @@ panic: an index or a range that the compiler can't prove safe is checked at run 
     stet prove
     stet release        # writes the site to site/dist
 
-In site/src, the rules are clock, person, brush, blocks, plan, ranking, pairs, advice and words, which
-have no vars or views. state and spotlight hold what the page knows, and app.stet puts the views
-together.
+In site/src, the rules are clock, dates, wall_clock, person, brush, blocks, plan, ranking, pairs,
+advice, words, events and ics, which have no vars or views. zones asks the browser for a city's clock,
+state and spotlight hold what the page knows, and app.stet puts the views together.
 
 It uses Stet's look, icons, avatar, combobox, dialog, shortcuts, toasts, tooltips and undo. It leaves
 out these parts:
