@@ -4,14 +4,12 @@ A page that ranks meeting times for people in several time zones, and proposes t
 single time suits everyone. It has no server, and keeps the plan in your browser. It's written in
 Stet, whose pages are experimental. This one has only been tried in Chromium.
 
-## Questions for the owner
+## A question for the owner
 
-1. **How should the second pair's calendar events be lettered?** The ticket says A and B, "as the page
-   letters them", but the page letters that pair C and D. Its events say C and D too.
-2. **When is a week over?** Here it's once Sunday has ended on the viewing clock and on everyone's
-   own, so that it's never said while a suggested time is still to come.
-3. **Should a picked time outlast a change of week?** It does, at the same time in UTC, and the page
-   says who would miss it then. After a change of the clocks, that may no longer be a suggestion.
+**What should happen to a pinned time that a required person would miss?** The ticket puts a pin first
+among the suggestions, but the brief says that no suggested single session leaves out a required
+person. Here the brief wins. The pin is kept, but is set aside above the list, with no number and with
+the reason. The list is as it would be without it, until everyone who's required can come.
 
 ## Using it
 
@@ -22,7 +20,7 @@ Stet, whose pages are experimental. This one has only been tried in Chromium.
 3. Read the suggestions, which name who would miss each. **Everyone** overlays the weeks, and
    pointing at a time there shows it on each person's clock.
 4. Pick a time or the pair, and press **Copy invitation** or **Add to calendar**. **Copy link** shares
-   a copy of the plan.
+   a copy of the plan. **Pin this time** keeps a single time at the top of the suggestions.
 
 Press `?` for the keys.
 
@@ -76,6 +74,11 @@ rule out a panic: an index or a range that the compiler can't prove safe is chec
 - **One session is enough for a required person.**
 - **There's no pair when a second session adds nobody.**
 - **Saves stay in the browser's local storage.** A browser that crashes can lose the last minute of them.
+- **The second pair's calendar events are lettered C and D,** as the page letters that pair.
+- **A week is over once Sunday has ended on the viewing clock and on everyone's own,** so that it's
+  never said while a time that someone could come to is still ahead.
+- **A picked time outlasts a change of week,** at the same time in UTC, and the page says who would
+  miss it then. After a change of the clocks, that may no longer be a suggestion.
 
 ## With a week
 
@@ -99,6 +102,19 @@ rule out a panic: an index or a range that the compiler can't prove safe is chec
 - **Add to calendar** downloads an iCalendar file with an event for each picked session. Without a
   week, it asks for one.
 
+## With a pin
+
+- **Any single time that's picked can be pinned,** but not a pair. A plan has one pin at most, so a new
+  one replaces the old. Pinning and unpinning are each one step to undo, and change nobody's marks.
+- **The pinned time is number 1,** however few can come, unless a required person would miss it. The
+  others follow, ranked as ever, from the starts that don't overlap it. It's one of the five that the
+  list opens with.
+- **The verdict and the pairs take no notice of it.**
+- **It's the same moment on every viewing clock,** and keeps its start as people or the length change.
+  Setting, changing or clearing the week removes it, in the same step to undo. Picking the week that
+  the plan already has changes nothing.
+- **It's saved, and goes in links.** Older plans and links have none.
+
 ## Where the brief was silent
 
 - **A plan without a week repeats and has no dates,** so a meeting can run from Sunday into Monday.
@@ -107,6 +123,8 @@ rule out a panic: an index or a range that the compiler can't prove safe is chec
 - **A pick or an outline adds no day to a grid.** So only the part of a session that's on the grid's
   days is outlined. A suggestion always fits on everyone's week. A pick that's before Monday or after
   Sunday in UTC is let go while there's no week.
+- **Clicking the picked suggestion unpicks it,** except from a person's week, where it opens
+  everyone's and stays picked.
 - **Each download has new identifiers,** so a calendar that's given two has the meeting twice. A picked
   pair that's no longer offered is lettered A and B. Control characters, which the format can't hold,
   are left out.
