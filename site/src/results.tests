@@ -1,4 +1,4 @@
-import test_tabs { BrowserTab, css }
+import test_tabs { BrowserTab, css, open_tab }
 import ./helpers { someone }
 import ./page_helpers { drawn, open_long_meeting, open_with }
 
@@ -138,4 +138,20 @@ test "a pair's counts, names and catches go by the whole of a long meeting" {
   ]
   expect tab.texts(css(".catch"))
     == ["This leaves out someone who’s required: Ed.", "These overlap, so they need two hosts."]
+}
+
+test "the picked suggestion stays picked when it's clicked from a person's week" {
+  tab = open_tab("/")
+  (choice, times) = each(
+    (css(".choice.pair"), "Wed 07:00–08:00 and Thu 15:00–16:00"),
+    (css("ol li:first-child .choice"), "Wed 08:00–09:00"),
+  )
+  tab.click(choice)
+  tab.click(css(".entry", showing: "Maya"))
+  tab.click(choice)
+  expect tab.is_visible("Everyone’s week") and tab.texts(css(".readout b")) == [times]
+  expect tab.attribute(choice, "aria-pressed") == "true"
+
+  tab.click(choice)
+  expect tab.attribute(choice, "aria-pressed") == "false" and not tab.is_visible("Copy invitation")
 }
