@@ -2,12 +2,20 @@
 import codec
 import json { Json }
 import ./clock { Length, Offset }
-import ./dates { Monday }
+import ./dates { Monday, Start }
 import ./person { Mark, Person, Week, half_hours_per_week }
 import ./plan { Plan }
 
 data LinkedPerson { name: Text, city: Text, offset: Offset, is_required: Bool, runs: List<u8> }
-data LinkedPlan { title: Text, length: Length, people: List<LinkedPerson>, monday: Monday? }
+
+data LinkedPlan {
+  title: Text,
+  length: Length,
+  people: List<LinkedPerson>,
+  monday: Monday?,
+  pin: Start?,
+}
+
 LinkedPlan is Json { is_saved = true }
 
 pub fn encode(meeting: Plan) -> Text {
@@ -16,13 +24,15 @@ pub fn encode(meeting: Plan) -> Text {
     LinkedPerson { name, city, offset, is_required, runs: pack(week) }
   })
 
-  Plan { title, length, monday, .. } = meeting
-  codec.base64_url(json.encode(LinkedPlan { title, length, people, monday }))
+  Plan { title, length, monday, pin, .. } = meeting
+  codec.base64_url(json.encode(LinkedPlan { title, length, people, monday, pin }))
 }
 
 pub fn decode(text: Str) -> Plan? {
   linked = json.decode<LinkedPlan>(try codec.from_base64(text)) catch _ { return none }
-  var meeting = Plan { title: linked.title, length: linked.length, monday: linked.monday }
+  LinkedPlan { title, length, monday, pin, .. } = linked
+  if not plan.can_hold(monday, pin) { return none }
+  var meeting = Plan { title, length, monday, pin }
   for guest in linked.people {
     LinkedPerson { city, offset, is_required, runs, .. } = guest
     name = if plan.is_name(guest.name) { guest.name } else { "Someone" }

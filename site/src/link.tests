@@ -48,3 +48,14 @@ test "a link is damaged if its week isn't one that could be picked" {
   linked = codec.base64_url(`{"title":"","length":4,"people":[],"monday":"` + day + `"}`)
   expect (decode(linked) is not none) == (day == "2027-03-29")
 }
+
+test "a link holds the plan's pin" (start: Start) {
+  meeting = Plan { ..example.team, monday: date("2027-03-29"), pin: start }
+  expect decode(encode(meeting)) == meeting
+}
+
+test "a link is damaged if its pin isn't a time that could be picked" {
+  start = each(-1000, -1, 0, 671, 672, 1000)
+  linked = codec.base64_url(`{"title":"","length":4,"people":[],"pin":` + "{start}}")
+  expect decode(linked) == if start is 0 | 671 { Plan { pin: start } } else { none }
+}

@@ -2,7 +2,7 @@
 import json { Json }
 import unicode
 import ./clock { Length, Offset }
-import ./dates { Monday }
+import ./dates { Monday, Start }
 import ./person { Person }
 
 pub data Plan {
@@ -10,9 +10,35 @@ pub data Plan {
   length: Length = 4,
   people: List<Person> = [],
   monday: Monday? = none,
-}
+  pin: Start? = none,
+} where can_hold(monday, pin)
 
 pub Plan is Json
+
+// Only a real week has times before its Monday or after its Sunday.
+pub fn can_hold(monday: Monday?, pin: Start?) -> Bool {
+  start = pin else return true
+  monday is not none or 0 <= start < clock.quarters_per_week
+}
+
+pub fn Plan.set_pin(edit self, start: Start?) {
+  require can_hold(@monday, start)
+
+  // Nobody's marks change, and nor does anything else that the verdict and the pairs depend on.
+  claim @pin == start and @people == old @people and @length == old @length
+  claim @monday == old @monday and @title == old @title
+
+  @pin = start
+}
+
+pub fn Plan.set_week(edit self, monday: Monday?) {
+  claim @monday == monday and @pin == if monday == old @monday { old @pin } else { none }
+  claim @people == old @people and @length == old @length and @title == old @title
+
+  if monday == @monday { return }
+  @pin = none
+  @monday = monday
+}
 
 // A page shows any run of spaces as one.
 fn tidy(name: Str) -> Text { unicode.words(name).join(" ") }

@@ -122,7 +122,7 @@ pub fn set_title(title: Str) { change_plan(it => it.title = title.trim()) }
 
 pub fn set_length(chosen: Length) { change_plan(it => it.length = chosen) }
 
-pub fn set_week(chosen: Monday?) { change_plan(it => it.monday = chosen) }
+pub fn set_week(chosen: Monday?) { change_plan(it => it.set_week(chosen)) }
 
 pub fn add_people(names: [Text]) {
   change_plan(it => {
