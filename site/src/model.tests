@@ -6,6 +6,7 @@ import ./dates { Start, Timeline }
 import ./helpers { dated }
 import ./pairs { Pair }
 import ./person { Mark, Invitee }
+import ./pinning
 import ./wall_clock { WallClock }
 
 const minutes_per_week = 7 * 24 * 60
@@ -80,18 +81,37 @@ fn offers(people: [Invitee], sessions: [Session], length: Length, repeats: Bool)
   all.sorted_by(it => (-it.reach, it.has_catch, it.discomfort))
 }
 
-fn plain_advice(people: [Invitee], length: Length, repeats: Bool) -> Advice {
+fn all_sessions(people: [Invitee], length: Length, repeats: Bool) -> List<Session> {
   spare = if repeats { 0 } else { 96 }
-  sessions = List
+  List
     .filled_by(672 + 2 * spare, i => session_at(people, i - spare, length))
     .filter(it => not it.coming.is_empty())
+}
 
+fn plain_singles(
+  people: [Invitee],
+  sessions: [Session],
+  length: Length,
+  repeats: Bool,
+  pin: Start?,
+) -> List<Session> {
   var singles = List<Session>()
+  if pin is some(start) {
+    pinned = session_at(people, start, length)
+    if includes_the_required(people, pinned.coming) { singles.push(pinned) }
+  }
+
   for session in sessions.sorted_by(it => (-it.coming.size, -it.free.size, it.strain)) {
     is_new = singles.all(kept => not clash(kept.start, session.start, length, repeats))
     if is_new and includes_the_required(people, session.coming) { singles.push(session) }
   }
 
+  singles
+}
+
+fn plain_advice(people: [Invitee], length: Length, repeats: Bool) -> Advice {
+  sessions = all_sessions(people, length, repeats)
+  singles = plain_singles(people, sessions, length, repeats, none)
   ranked = offers(people, sessions, length, repeats)
   widest = ranked.first_where(offer => sessions.all(it => it.coming.size < offer.reach))
   second = ranked.first_where(offer => {
@@ -157,4 +177,21 @@ test "so is the advice for a real week" (
   })
 
   expect advice.advise(people, 1 + extra, timeline) == plain_advice(people, 1 + extra, false)
+}
+
+test "so is the list with a pin, with or without a week" (
+  guests: Guests,
+  extra: Few,
+  anchor: Anchor,
+  hours: Few,
+  quarters: Few,
+  repeats: Bool,
+) {
+  timeline: Timeline = if repeats { :repeating } else { dated("2027-03-22") }
+  people = guests.map(it => as_invitee(it, wall_clock.fixed(timeline, it.zone.offset)))
+  length = 1 + extra
+  pin = timeline.place(anchor.quarter + 4 * hours + quarters)
+  found = advice.advise(people, length, timeline)
+  plain = plain_singles(people, all_sessions(people, length, repeats), length, repeats, pin)
+  expect pinning.single_times(people, length, timeline, found, pin) == plain.map(it => it.start)
 }

@@ -51,12 +51,17 @@ pub spec fn has_all_required(people: [Invitee], start: Int, length: Int) -> Bool
   every guest in people { not guest.is_required or is_available(guest, start, length) }
 }
 
+pub fn suits_the_required(people: [Invitee], start: Start, length: Length) -> Bool {
+  claim result == has_all_required(people, start, length)
+
+  people.all(it => not it.is_required or it.answer(start, length) != :busy)
+}
+
 fn is_candidate(people: [Invitee], start: Start, length: Length) -> Bool {
   claim result
     == (has_all_required(people, start, length) and head_count(people, start, length) > 0)
 
-  people.all(it => not it.is_required or it.answer(start, length) != :busy)
-    and head_count(people, start, length) > 0
+  suits_the_required(people, start, length) and head_count(people, start, length) > 0
 }
 
 // A lower cost is better, and an earlier part of it outweighs a later one.
@@ -93,9 +98,18 @@ fn ranked(people: [Invitee], length: Length, timeline: Timeline) -> List<Start> 
   starts.sorted_by(start => costs[start - first])
 }
 
+fn overlaps_pin(start: Start, pin: Start?, length: Length, timeline: Timeline) -> Bool {
+  pin is some(pinned) and timeline.overlap(pinned, start, length)
+}
+
 // The ranking without the times that overlap a better one, since 9:00, 9:15 and 9:30 on the same
-// morning aren't three choices.
-pub fn suggestions(people: [Invitee], length: Length, timeline: Timeline) -> List<Start> {
+// morning aren't three choices. Those that overlap a pin are left out first.
+pub fn suggestions(
+  people: [Invitee],
+  length: Length,
+  timeline: Timeline,
+  pin: Start? = none,
+) -> List<Start> {
   // No suggestion leaves out a required person.
   claim every start in result { has_all_required(people, start, length) }
   claim every later in 0..result.size {
@@ -110,9 +124,11 @@ pub fn suggestions(people: [Invitee], length: Length, timeline: Timeline) -> Lis
     every earlier in 0..later { not timeline.overlap(result[earlier], result[later], length) }
   }
 
-  // A time is only passed over for one that overlaps it, and is at least as good.
+  claim every start in result { not overlaps_pin(start, pin, length, timeline) }
+
+  // A time is only passed over for the pin, or for one that overlaps it and is at least as good.
   claim every start in timeline.begins()..timeline.ends() {
-    if is_candidate(people, start, length) {
+    if is_candidate(people, start, length) and not overlaps_pin(start, pin, length, timeline) {
       any kept in result {
         timeline.overlap(kept, start, length) and is_as_good(people, kept, start, length)
       }
@@ -121,6 +137,7 @@ pub fn suggestions(people: [Invitee], length: Length, timeline: Timeline) -> Lis
 
   var kept = List<Start>()
   for start in ranked(people, length, timeline) {
+    if overlaps_pin(start, pin, length, timeline) { continue }
     if not kept.any(better => timeline.overlap(better, start, length)) { kept.push(start) }
   }
 
