@@ -41,7 +41,8 @@ pub view Help() {
       <p>
         "A person counts for a time only if they’re free, or could be, for the whole meeting. "
         "Times that include every required person are ranked by how many can come, then by how "
-        "few would rather not, and then by how close they are to office hours."
+        "few would rather not, and then by how close they are to office hours. A time that "
+        "you pin comes first, as long as every required person can come to it."
       </p>
       <p>
         "Pick a week to get dates, and to follow each listed city’s real clock. Without one, the "

@@ -49,6 +49,10 @@ footer {
   line-height: 1.35;
 }
 
+@media (width < 85rem) {
+  footer { height: 4.4rem }
+}
+
 @media (width < 78rem) {
   footer {
     flex-wrap: wrap;
@@ -60,4 +64,9 @@ footer {
     flex-basis: 100%;
     max-height: 4.4rem;
   }
+}
+
+/* The buttons take two rows. */
+@media (width < 30rem) {
+  footer { height: 11rem }
 }

@@ -123,6 +123,11 @@ view Readout() {
     if not spotlight.picked.is_empty() {
       <button class="primary" on.click={sharing.copy_invitation()}>"Copy invitation"</button>
       <button on.click={sharing.add_to_calendar()}>"Add to calendar"</button>
+      if spotlight.picked is [start] {
+        <button disabled={start == state.pin} on.click={state.set_pin(start)}>
+          "Pin this time"
+        </button>
+      }
       <IconButton label="Clear the picked time" on.click={spotlight.pick([])}>
         <Icon name={icons.x}/>
       </IconButton>

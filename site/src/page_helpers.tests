@@ -68,7 +68,7 @@ pub fn pick_week(tab: BrowserTab, day: Str) {
 }
 
 // Each kind of change that can be made to a plan that has someone in it.
-pub type Edit = title | length | week | add | name | city | offset | required | brush | remove
+pub type Edit = title | length | week | add | name | city | offset | required | brush | remove | pin
 
 // This leaves the focus where the change was made.
 pub fn make(tab: BrowserTab, change: Edit) {
@@ -87,6 +87,11 @@ pub fn make(tab: BrowserTab, change: Edit) {
     :required => tab.click(css("[role=switch]"))
     :brush => tab.press_in(css(".cells"), "space")
     :remove => tab.click(css(".details > button"))
+    :pin => {
+      tab.click(css(".entry", showing: "Everyone"))
+      tab.press_in(css(".cells"), "enter")
+      tab.click("Pin this time")
+    }
   }
 }
 

@@ -49,6 +49,15 @@ ol {
   box-shadow: 0 0 0 1px var(--foreground);
 }
 
+.pin-bar {
+  display: flex;
+  justify-content: space-between;
+  align-items: center;
+  margin-bottom: 0.2rem;
+}
+
+.set-aside .tag { background: var(--destructive) }
+
 .session {
   display: grid;
   grid-template-columns: auto minmax(0, 1fr);

@@ -1,4 +1,5 @@
 // The verdict, the pair of sessions and the ranked times.
+import icons { Icon }
 import ./dates { Start }
 import ./pairs { Pair }
 import ./person { Mark, Invitee }
@@ -11,7 +12,7 @@ import ./words
 pub view Results() {
   live verdict = words.verdict(state.people, state.length, state.timeline, state.found)
 
-  <section class="results" aria-label="Suggestions">
+  <section class="results" aria-label="Suggestions" tabindex="-1">
     if state.monday is not none { <OverNotice/> }
     <hgroup role="status"><h2>{@verdict.headline}</h2> <p>{@verdict.detail}</p></hgroup>
     if state.found.pair is some(pair) {
@@ -20,6 +21,7 @@ pub view Results() {
     if state.found.fallback is some(pair) {
       <PairCard title="Or, without that catch" pair={pair} letters={("C", "D")}/>
     }
+    if state.pin is some(start) and not state.singles.has(start) { <PinSetAside start={start}/> }
     <Singles/>
   </section>
 }
@@ -61,6 +63,29 @@ view Choice(starts: List<Start>, children: view(), ...button) {
   </button>
 }
 
+view PinBar() {
+  <div class="pin-bar">
+    <span class="badge primary"><Icon name={icons.pin}/>"Pinned"</span>
+    <button class="ghost small" on.click={state.set_pin(none)}>"Unpin"</button>
+  </div>
+}
+
+// A pin that a required person would miss is kept, but can't be among the suggestions.
+view PinSetAside(start: Start) {
+  live missed = ranking.who_answers(state.people, start, state.length, :busy)
+  live required = @missed.filter(guest => guest.is_required)
+
+  <div class="set-aside">
+    <PinBar/>
+    <Choice starts={[start]}>
+      <Session tag="!" start={start}/>
+      <span class="catch">
+        "This isn’t suggested, since it leaves out someone who’s required: {words.names(@required)}."
+      </span>
+    </Choice>
+  </div>
+}
+
 view Singles() {
   live required = state.people.filter(guest => guest.is_required)
 
@@ -74,10 +99,13 @@ view Singles() {
   </hgroup>
   <ol>
     for index, start in state.listed key start {
-      <li><Choice starts={[start]}><Session tag="{index + 1}" start={start}/></Choice></li>
+      <li>
+        if start == state.pin { <PinBar/> }
+        <Choice starts={[start]}><Session tag="{index + 1}" start={start}/></Choice>
+      </li>
     }
   </ol>
-  if state.listed.size < state.found.singles.size {
+  if state.listed.size < state.singles.size {
     <button class="ghost" on.click={state.list_more()}>"Show more times"</button>
   }
 }

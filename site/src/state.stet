@@ -4,9 +4,10 @@ import extra/undo { History }
 import ./advice
 import ./cities
 import ./clock { Length, Offset }
-import ./dates { Monday, Timeline }
+import ./dates { Monday, Start, Timeline }
 import ./example
 import ./person { Person }
+import ./pinning
 import ./plan { Plan }
 import ./wall_clock { WallClock }
 import ./zones { CityClock, Zones }
@@ -22,6 +23,7 @@ pub live monday = @meeting.monday
 pub live timeline: Timeline = if @monday is some(day) { :dated(day) } else { :repeating }
 pub live people = @meeting.people.map(it => it.on(clock_of(it)))
 pub live length = @meeting.length
+pub live pin = @meeting.pin
 pub live is_unreadable = @saved_plan.is_unreadable
 pub live is_example = @meeting.people == example.team.people
 pub live has_work = @is_unreadable or (@meeting != example.team and @meeting != Plan {})
@@ -48,9 +50,10 @@ pub live offset: Offset = @saved_offset.found else @offset_that_monday else @off
 pub live viewer = wall_clock.fixed(@timeline, @offset)
 
 pub live found = advice.advise(@people, @length, @timeline)
+pub live singles = pinning.single_times(@people, @length, @timeline, @found, @pin)
 
 var list_limit = times_per_page
-pub live listed = @found.singles[..min(@list_limit, @found.singles.size)].list()
+pub live listed = @singles[..min(@list_limit, @singles.size)].list()
 
 pub fn list_more() { @list_limit += times_per_page }
 
@@ -123,6 +126,12 @@ pub fn set_title(title: Str) { change_plan(it => it.title = title.trim()) }
 pub fn set_length(chosen: Length) { change_plan(it => it.length = chosen) }
 
 pub fn set_week(chosen: Monday?) { change_plan(it => it.set_week(chosen)) }
+
+// If catching up brings another week, the time that she saw isn't in it.
+pub fn set_pin(chosen: Start?) {
+  week_seen = @monday
+  change_plan(it => if it.monday == week_seen { it.set_pin(chosen) })
+}
 
 pub fn add_people(names: [Text]) {
   change_plan(it => {

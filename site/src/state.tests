@@ -1,6 +1,6 @@
 import json
 import test_tabs { BrowserTab, css, open_tab, role }
-import ./helpers { date, someone }
+import ./helpers { at, date, someone }
 import ./link
 import ./page_helpers { Edit, make, open_with }
 
@@ -33,6 +33,7 @@ test "no change erases a save that was missed, or lands on the wrong person" {
     :length => Plan { ..theirs, length: 8 }
     :week => Plan { ..theirs, monday: date("2027-03-08") }
     :add => Plan { people: theirs.people + [someone("Flo")] }
+    :pin => Plan { ..theirs, pin: at("Mon 09:00") }
     else => theirs
   }
 
@@ -96,14 +97,19 @@ test "every change is kept, however the page is left straight after it" {
     :required => Plan { people: [someone("Ada", is_required: true)] }
     :brush => Plan { people: [someone("Ada", free: [("Mon 09:00", 1)])] }
     :remove => Plan {}
+    :pin => Plan { people: [ada], pin: at("Mon 09:00") }
   }
 }
 
 test "every change is one step to undo" {
   tab = open_with([someone("Ada")])
-  make(tab, each(Edit.all))
+  change = each(Edit.all)
+  make(tab, change)
   tab.press("tab")
   tab.click("Undo")
   expect saved(tab) == Plan { people: [someone("Ada")] } and tab.is_disabled("Undo")
+
+  // A time is pinned from everyone's week, so that's the one that Undo leaves open.
+  if change == :pin { tab.click(css("li .entry")) }
   expect [tab.value("Meeting name"), tab.value("Name"), tab.value("City")] == ["", "Ada", ""]
 }
