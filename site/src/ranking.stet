@@ -90,6 +90,8 @@ fn ranked(people: [Invitee], length: Length, timeline: Timeline) -> List<Start> 
 
   var starts = List<Start>()
   for start in timeline.begins()..timeline.ends() {
+    invariant every found in starts { timeline.has(found) and is_candidate(people, found, length) }
+
     if is_candidate(people, start, length) { starts.push(start) }
   }
 
@@ -136,7 +138,18 @@ pub fn suggestions(
   }
 
   var kept = List<Start>()
-  for start in ranked(people, length, timeline) {
+  candidates = ranked(people, length, timeline)
+  for rank, start in candidates {
+    invariant every better in kept {
+      every later in candidates[rank..] { is_as_good(people, better, later, length) }
+    }
+
+    invariant every seen in candidates[..rank] {
+      overlaps_pin(seen, pin, length, timeline) or any better in kept {
+        timeline.overlap(better, seen, length) and is_as_good(people, better, seen, length)
+      }
+    }
+
     if overlaps_pin(start, pin, length, timeline) { continue }
     if not kept.any(better => timeline.overlap(better, start, length)) { kept.push(start) }
   }
