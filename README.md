@@ -27,8 +27,9 @@ Press `?` for the keys.
 ## Its rules
 
 These are proved for any people and length of meeting, with or without a week, and for any clocks that
-change at most once around it. Those in advice.stet are claimed of `advise`, which is what the page
-calls. A pair has a *catch* if its sessions share a minute, or a required person can come to neither.
+change at most once around it. Those in advice.stet are claimed of `advise`, which the page calls, and
+which isn't told of a pin. So they speak of the suggestions as they are without one. A pair has a
+*catch* if its sessions share a minute, or a required person can come to neither.
 
 | Rule | In site/src |
 |-|-|
@@ -42,6 +43,9 @@ calls. A pair has a *catch* if its sessions share a minute, or a required person
 | A pair is proposed exactly when two sessions can reach more people than any one. No pair reaches more, and it only has a catch if every pair that reaches as many does. | advice.stet, pairs.stet |
 | A second pair is offered exactly when the first has a catch, and a pair without one beats the best single suggestion, or reaches anyone if there's no single suggestion. It reaches the most of those pairs. | advice.stet, pairs.stet |
 | No pair without a catch reaches more people than the best offer without one, and each session of an offered pair adds someone. | advice.stet |
+| A pinned time is first if every required person can come to it. The others keep the rules above for single times, among the starts that don't overlap it. With no pin, or one that a required person would miss, the list is just what `advise` gave. | pinning.stet |
+| Whatever is pinned, no listed time leaves out a required person, and no two overlap. | pinning.stet |
+| Pinning and unpinning change nothing in a plan but its pin. A change of week removes the pin, and changes nobody. | plan.stet |
 | The lists of who's free, only possible or busy at a time, who'd miss both sessions, and who has no time at all, hold just those people. | ranking.stet, pairs.stet, advice.stet |
 | The verdict says "Everyone can meet" exactly when they can, and "No times yet" exactly when nobody has time. Otherwise it names who has no time, says if the required people each have time but share none, and says what two sessions could do. | words.stet |
 | Under each session, an invitation lists just those who can stay throughout, with the day or date, start, end and starting offset on their own clocks, and "if needed" unless they're wholly free. It counts who can come, and names just those who can come to no session. A pair's says that one session is enough. | words.stet, wall_clock.stet, dates.stet, clock.stet |
@@ -52,13 +56,15 @@ calls. A pair has a *catch* if its sessions share a minute, or a required person
 | A person who's added is busy all week. Adding or renaming someone gives them a name that isn't judged the same as another's, which is the one that was asked for if that's free. | plan.stet |
 
 **The proofs stop at the views.** That the page gives these functions the right people, length, week,
-clocks and picked time, that the verdict gets the advice for the same plan, and that the answers are
-drawn, copied and downloaded as they are, is only tested. The proofs cover calls that return, and don't
-rule out a panic: an index or a range that the compiler can't prove safe is checked at run time.
+clocks, pin and picked time, that the verdict and the list get the advice for the same plan, and that
+the answers are drawn, copied and downloaded as they are, is only tested. The proofs cover calls that
+return, and don't rule out a panic: an index or a range that the compiler can't prove safe is checked
+at run time.
 
 **These are only tested too:**
 
 - The further tie-breaks, which model.tests compares with a plain version on generated teams.
+- That a pin is shown at the same moment on every clock, and outlasts edits to people and the length.
 - The sentences that a view puts together itself, such as a pair's warnings, and how a length is
   worded, as in "90 minutes".
 - Finding a city's clock, which is as right as the browser's time zones are. It looks for one change,
@@ -114,6 +120,7 @@ rule out a panic: an index or a range that the compiler can't prove safe is chec
   Setting, changing or clearing the week removes it, in the same step to undo. Picking the week that
   the plan already has changes nothing.
 - **It's saved, and goes in links.** Older plans and links have none.
+- **Pin this time is disabled** while the picked time is the one that's pinned.
 
 ## Where the brief was silent
 
@@ -121,8 +128,8 @@ rule out a panic: an index or a range that the compiler can't prove safe is chec
 - **Marks are on the person's own clock.** Changing their offset keeps their nine o'clock at nine.
 - **Picking a city saves the offset that it has today,** which is the one that's used without a week.
 - **A pick or an outline adds no day to a grid.** So only the part of a session that's on the grid's
-  days is outlined. A suggestion always fits on everyone's week. A pick that's before Monday or after
-  Sunday in UTC is let go while there's no week.
+  days is outlined. A suggestion always fits on everyone's week, unless it's a pin that nobody can
+  come to. A pick that's before Monday or after Sunday in UTC is let go while there's no week.
 - **Clicking the picked suggestion unpicks it,** except from a person's week, where it opens
   everyone's and stays picked.
 - **Each download has new identifiers,** so a calendar that's given two has the meeting twice. A picked
@@ -135,7 +142,8 @@ rule out a panic: an index or a range that the compiler can't prove safe is chec
 - **Typing is saved** when its field or the page is left, as one step to undo.
 - **A link or New plan asks first,** unless the plan is empty, the untouched example, or the same.
 - **Tabs share one plan.** Another tab's change closes the open week and clears Undo. A tab that was
-  frozen finds that out at its next change, which isn't made if it was to a person.
+  frozen finds that out at its next change, which isn't made if it was to a person, or was a pin in a
+  week that has since changed.
 
 ## Working on it
 
@@ -145,8 +153,8 @@ rule out a panic: an index or a range that the compiler can't prove safe is chec
     stet release        # writes the site to site/dist
 
 In site/src, the rules are clock, dates, wall_clock, person, brush, blocks, plan, ranking, pairs,
-advice, words, events and ics, which have no vars or views. zones asks the browser for a city's clock,
-state and spotlight hold what the page knows, and app.stet puts the views together.
+advice, pinning, words, events and ics, which have no vars or views. zones asks the browser for a
+city's clock, state and spotlight hold what the page knows, and app.stet puts the views together.
 
 It uses Stet's look, icons, avatar, combobox, dialog, shortcuts, toasts, tooltips and undo. It leaves
 out these parts:
