@@ -48,7 +48,7 @@ spec fn first_turnout(people: [Invitee], singles: [Start], length: Length) -> In
   if singles.is_empty() { 0 } else { head_count(people, singles[0], length) }
 }
 
-// The page shows just what this returns, so each rule about suggestions is claimed here.
+// Without a pin, the page shows just what this returns, so each rule is claimed here.
 pub fn advise(people: [Invitee], length: Length, timeline: Timeline) -> Advice {
   claim every start in result.singles { timeline.has(start) }
   claim if result.pair is some(proposed) { proposed.is_in(timeline) }
