@@ -27,44 +27,60 @@ Press `?` for the keys.
 ## Its rules
 
 These are proved for any people and length of meeting, with or without a week, and for any clocks that
-change at most once around it. Those in advice.stet are claimed of `advise`, which the page calls, and
-which isn't told of a pin. So they speak of the suggestions as they are without one. A pair has a
-*catch* if its sessions share a minute, or a required person can come to neither.
+change at most once around it. Someone *can come* if they're available for the whole session. A pair
+has a *catch* if its sessions overlap, or a required person can come to neither.
 
-| Rule | In site/src |
+| People and their weeks | In site/src |
 |-|-|
-| A person counts as available exactly when they're free or possible for every minute of the meeting, by what their clock shows at that minute. With a week, they're busy outside their seven dates. | person.stet |
-| A person's total is their count of free half hours, whatever the week or their clock, and the viewing clock has no part in it. Seeing a week on another clock only moves its marks. | person.stet |
+| A person is available exactly when they're free or possible for every minute of the meeting, by what their own clock shows at that minute. With a week, they're busy outside their seven dates. | person.stet |
+| A person's total is their count of free half hours. No week, clock or viewing clock changes it. | person.stet |
+| On any viewing clock, each quarter hour has the mark that the person gave that moment, and the overlay counts who's free or possible then. | person.stet, blocks.stet |
+| A stroke marks each of the person's half hours that it touches, even in part, and no others. | brush.stet |
 | A date gives a week exactly when it's from 2020 to 2099, and that's the Monday to Sunday that holds it. | dates.stet |
+| With a week, a grid has every day on which its people have free or possible time, and adds a day only to reach one. Without a week, it has seven. | blocks.stet |
+| A person who's added is busy all week. Adding or renaming someone gives them the name that was asked for, unless it's taken, and never gives them one that is. | plan.stet |
+
+The next table is for a plan with no pin. A pin changes only the list of single times, but there it
+can push out a better time that it overlaps, even the only one that suits everyone.
+
+| Suggestions | In site/src |
+|-|-|
 | Every start at which anyone could come is tried. With a week, sessions overlap only if they share a real minute. | person.stet, dates.stet |
 | No suggested single session leaves out a required person. | advice.stet |
-| Single times don't overlap, and are in order of how many can come, and then of how few are only possible. A time that suits someone, and everyone required, is only left off for one that overlaps it and is as good. | advice.stet |
+| Single times don't overlap. They're in order of how many can come, and then of how few are only possible. | advice.stet |
+| A time that suits someone, and everyone required, is only left off for one that overlaps it and is as good. | advice.stet |
 | If a time suits everyone, the first suggestion does, and no pair is proposed. | advice.stet |
 | A pair is proposed exactly when two sessions can reach more people than any one. No pair reaches more, and it only has a catch if every pair that reaches as many does. | advice.stet, pairs.stet |
-| A second pair is offered exactly when the first has a catch, and a pair without one beats the best single suggestion, or reaches anyone if there's no single suggestion. It reaches the most of those pairs. | advice.stet, pairs.stet |
-| No pair without a catch reaches more people than the best offer without one, and each session of an offered pair adds someone. | advice.stet |
-| A pinned time is first if every required person can come to it. The others keep the rules above for single times, among the starts that don't overlap it. With no pin, or one that a required person would miss, the list is just what `advise` gave. | pinning.stet |
-| Whatever is pinned, no listed time leaves out a required person, and no two overlap. | pinning.stet |
-| Pinning and unpinning change nothing in a plan but its pin. A change of week removes the pin, and changes nobody. | plan.stet |
-| The lists of who's free, only possible or busy at a time, who'd miss both sessions, and who has no time at all, hold just those people. | ranking.stet, pairs.stet, advice.stet |
-| The verdict says "Everyone can meet" exactly when they can, and "No times yet" exactly when nobody has time. Otherwise it names who has no time, says if the required people each have time but share none, and says what two sessions could do. | words.stet |
-| Under each session, an invitation lists just those who can stay throughout, with the day or date, start, end and starting offset on their own clocks, and "if needed" unless they're wholly free. It counts who can come, and names just those who can come to no session. A pair's says that one session is enough. | words.stet, wall_clock.stet, dates.stet, clock.stet |
-| Each session has one calendar event, which starts and ends at the moments that the session does. | events.stet |
-| With a week, a grid has every day on which its people have free or possible time, and adds a day only to reach one. Without a week, it has seven. | blocks.stet |
-| The overlay counts who's free or possible in each quarter hour, and the blocks for a grid hold each quarter hour once, with its own value. | blocks.stet |
-| A stroke marks just the half hours that lie under it, on whichever clock the grid has. | brush.stet |
-| A person who's added is busy all week. Adding or renaming someone gives them a name that isn't judged the same as another's, which is the one that was asked for if that's free. | plan.stet |
+| If that pair has a catch, the pair that reaches the most without one is offered too, as long as it reaches someone, and more people than any single suggestion. There's no second pair otherwise. | advice.stet, pairs.stet |
+| No pair without a catch reaches more people than the best time or pair that's offered without one. | advice.stet |
+| Each session of an offered pair adds someone. | advice.stet |
 
-**The proofs stop at the views.** That the page gives these functions the right people, length, week,
-clocks, pin and picked time, that the verdict and the list get the advice for the same plan, and that
-the answers are drawn, copied and downloaded as they are, is only tested. The proofs cover calls that
-return, and don't rule out a panic: an index or a range that the compiler can't prove safe is checked
-at run time.
+| Pins | In site/src |
+|-|-|
+| A pinned time is first if every required person can come to it. The others keep the rules for single times, among the starts that don't overlap it. | pinning.stet |
+| If a required person would miss the pinned time, the list is what it would be with no pin. | pinning.stet |
+| Whatever is pinned, no listed time leaves out a required person, and no two overlap. | pinning.stet |
+| Pinning and unpinning change nothing in a plan but its pin. A change of week removes the pin, and changes nobody's marks or saved details. | plan.stet |
+
+| What's said and sent | In site/src |
+|-|-|
+| The lists of who's free, only possible or busy at a time, who'd miss both sessions, and who has no time at all, hold just those people. | ranking.stet, pairs.stet, advice.stet |
+| The verdict says "Everyone can meet" exactly when they can, and "No times yet" exactly when nobody has time. Otherwise it names who has no time, says if the required people each have time but share none, and says what two sessions could do, even if they'd have a catch. | words.stet |
+| Under each session, an invitation lists just those who can come, with the day or date, start, end and starting offset on their own clocks. It adds "if needed" unless they're wholly free. | words.stet, wall_clock.stet, dates.stet, clock.stet |
+| An invitation counts who can come and, if only some can, names just those who can come to no session. A pair's says that one session is enough. | words.stet |
+| Each session has one calendar event, which starts and ends at the moments that the session does. | events.stet |
+
+**The proofs cover how the answers are worked out, and not the page around them.** It's only tested
+that the page passes on the right people, length, week, clocks, pin and picked time, that a click or a
+key changes only what it should, and that the answers are drawn, copied and downloaded as they are.
+Nor do the proofs rule out an internal error that stops an edit, or blanks part of the page.
 
 **These are only tested too:**
 
-- The further tie-breaks, which model.tests compares with a plain version on generated teams.
-- That a pin is shown at the same moment on every clock, and outlasts edits to people and the length.
+- The other tie-breaks for single times and pairs, such as office hours. model.tests compares them
+  with a plain version on generated teams.
+- That a pin is shown at the same moment on every clock, outlasts edits to people and the length, and
+  leaves the verdict and the pairs on the page as they were.
 - The sentences that a view puts together itself, such as a pair's warnings, and how a length is
   worded, as in "90 minutes".
 - Finding a city's clock, which is as right as the browser's time zones are. It looks for one change,
@@ -72,7 +88,8 @@ at run time.
 - Writing the events as an iCalendar file, with their titles, descriptions and identifiers.
 - Where a session is outlined on a grid, and when a week is over.
 - Which names are judged the same or blank, and how their spaces are tidied.
-- Where the pointer or the keys put a stroke's corners, cities, undo, saving and links.
+- Where the pointer or the keys put a stroke's corners, and what **Free weekdays 9–17** and **Clear** mark.
+- Looking up a city, undo, saving and links.
 
 ## Settled by the owner
 
