@@ -59,3 +59,75 @@ Each of these was seen. They follow README.md or the ticket, but could hurt a us
 7. **Some work can't be got back from the page.** A replaced plan is only in Undo, which a reload
    empties. An unreadable save gives way to the example at the next edit, and its warning goes. Its
    text stays in the browser's storage, as "plan.unread".
+
+## 8 January 2027, a second review, of 40d485e
+
+Two small bugs, both from a field that's left while it's being typed in. None in the ranking, the
+pairs, the clocks, undo, saving or links. The code is as the review above saw it.
+
+### What was tried
+
+All of it was on the built page, in Chromium, and it went where the review above didn't.
+
+- 300 plans built to have catches, 170 of them with a second pair, against a model written apart from
+  the code. It compared both pairs and the first five times, down to their ties, and the second pair's
+  invitation and calendar file. All agreed.
+- 25 random sessions of 60 steps, mixing edits, weeks, picks and pins. Undo and Redo always gave back
+  the right save, and a link copied along the way gave another browser the same plan and suggestions.
+- The offsets shown for all 106 cities in 53 weeks from 4 January 2027. They match the system's time
+  zones, except for Casablanca and Vancouver, where they match the browser's.
+- Going from a field straight to the grid or another tab, typing through an input method, pasted lists
+  of names, twelve browser locales, Back and Forward, blocked storage, a pin with no people, two
+  fingers, a phone on its side, and high contrast.
+
+### Bugs
+
+**1. A stroke that's begun straight after typing a name or city marks more than was dragged over.**
+
+- **Input:** in a 1024 × 768 window, open the example, click Amara and choose the Busy brush. Add a
+  letter to her name. Without pressing Enter, drag the mouse over Wed 07:00–08:00.
+- **Right answer:** just that hour is busy, and Wed 08:00–09:00 is still the first single time, as it
+  is if Enter is pressed first. README.md says that a stroke marks the half hours that it touches, "and
+  no others".
+- **What it did:** the grid jumped up 40 px as the button went down, and 07:00–09:30 was saved as busy.
+  She's required, so Wed 08:00–09:00 left the list. With the Free brush, a click that slips by one pixel
+  frees two hours. The grid shows the extra marks, and Undo takes them back.
+- **It isn't only the example, or a narrow window.** At 1440 × 900, in the week of 18 January 2027, shown
+  in UTC, give Kim UTC+1 and free weekdays 9–17. Press **See it in UTC**, choose Busy, and type "Sydney"
+  in City. Click the middle of Wed 04:00, slipping by one pixel. She loses 15:00–15:30 on Tuesday as
+  well as on Wednesday.
+- A finger's tap wasn't affected.
+
+**2. Looking at another tab in the middle of typing changes what was typed.**
+
+- **Input:** with Ann and Bo at UTC, open Ann and type "New " in City, with its space. Go to another
+  tab, come back, type "York" and press Enter.
+- **Right answer:** she's in New York, at UTC−5, as she is without the visit. README.md says that typing
+  is saved when the page is left, but the field still has the focus, and she typed the space.
+- **What it did:** she's in "NewYork", and still at UTC.
+- In the same way, the title "Launch plan" became "Launchplan", and renaming Ann "Bo Li" gave "Bo 2Li".
+  Emptying her name, visiting another tab and then typing "Cy" gave "AnnCy".
+
+### For the owner to decide
+
+Each of these was seen. None breaks a stated rule, but each could hurt a user. The worst is first.
+
+1. **Clicking a suggestion's number on the grid picks another time.** The number is drawn halfway down
+   the outline, and a click just below its centre picks the next half hour. In the example, "3" is
+   Tue 09:00, for 8 of 12, but that click picks 09:30, for 6 of 12. The line under the grid does say so.
+2. **Times that have passed are suggested, with no warning until the whole week is over.** At 12:45 UTC
+   on Friday 8 January 2027, with the example in that week, the pair and all five times were past.
+3. **A picked pair can come to overlap, with no warning.** Ann is free Mon 09:00–10:30, and Bo
+   10:00–13:00. Pick the pair, and make the length 90 minutes. The page now offers 09:00 and 10:30, but
+   the invitation is for 09:00–10:30 and 10:00–11:30, and nothing says that those need two hosts.
+4. **Enter in City takes any city that holds the letters.** "LA" gives Lagos, "EST" Bucharest, "IST"
+   Istanbul and "York" New York, each with its clock. The list shows the city first.
+5. **Pinching a person's grid on a phone brushes it, and doesn't zoom.** One pinch freed 13:00–17:00 on
+   two days.
+6. **In high contrast, a person's grid has no colours or lines,** so free and "if needed" look the same.
+   The open person's name can hardly be read in the list.
+7. **Only a plain comma separates names.** A pasted column of Ann, Bo and Cy adds one person, "Ann Bo
+   Cy". So does a list with semicolons or Chinese commas, while "Smith, Jo" adds two.
+8. **When a clock goes back, an invitation can give an hour as no time at all.** Ann, in New York, is
+   free Sun 01:00–02:00 in the week of 1 November 2027. Her line for the first suggestion is
+   "Sun 7 Nov 2027 01:30–01:30 (UTC−4)".
