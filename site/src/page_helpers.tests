@@ -8,6 +8,13 @@ import ./plan { Plan }
 // Opens the page with these people already saved.
 pub fn open_with(people: List<Person>) -> BrowserTab { open_plan(Plan { people }) }
 
+pub fn open_example(width: Int = 1440, height: Int = 900) -> BrowserTab {
+  tab = open_blank_tab()
+  tab.resize(width, height)
+  tab.visit("/")
+  tab
+}
+
 pub fn open_in_week(monday: Str, people: List<Person>) -> BrowserTab {
   open_plan(Plan { people, monday: date(monday) })
 }
@@ -30,6 +37,11 @@ pub fn point_at(tab: BrowserTab, when: Str) {
   x = (F64(column) + 0.5) * grid.width / F64(days.size)
   y = (F64(at("Mon {time}")) + 0.5) * grid.height / 96.0
   tab.point_at(css(".cells"), x, y)
+}
+
+pub fn click_here(tab: BrowserTab) {
+  tab.pointer_down()
+  tab.pointer_up()
 }
 
 // Reads back, from their pixels, the spans of time that some elements cover on the grid.
