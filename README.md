@@ -103,6 +103,12 @@ Nor do the proofs rule out an internal error that stops an edit, or blanks part 
 - **A picked time outlasts a change of week,** at the same time in UTC, and the page says who would
   miss it then. After a change of the clocks, that may no longer be a suggestion.
 
+## Pointing and typing
+
+- **On everyone's week, a number or letter stands for its suggestion.** A click or tap on any part of
+  it does what a click in the list does, so a letter picks its whole pair. Pointing at it shows its own
+  session. On a person's week, it's brushed like the rest of the grid.
+
 ## With a week
 
 - **Any date from 2020 to 2099** gives the plan the Monday to Sunday that holds it. Anything else is

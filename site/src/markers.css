@@ -19,6 +19,14 @@
   box-shadow: 0 0 0 1.5px var(--background);
 }
 
+/* The ring is a shadow, which the pointer would miss. */
+.tag::before {
+  content: "";
+  position: absolute;
+  inset: -1.5px;
+  border-radius: inherit;
+}
+
 /* One time can have a number and two letters, so each has its own place. */
 .lettered {
   inset-inline: auto 0.45rem;

@@ -2,23 +2,58 @@
 import ./blocks
 import ./dates { Days, Start }
 import ./grid { Placed }
+import ./pairs { Pair }
 import ./spotlight
 import ./state
 import ./wall_clock { WallClock }
 
 type Kind = single | pair | picked | hovered
 
-pub view Markers(shown: WallClock, days: Days) {
-  for index, start in state.listed key start {
-    <Outline start={start} shown={shown} days={days} kind={:single} tag="{index + 1}"/>
-  }
-  if state.found.pair is some(pair) {
-    <Outline start={pair.first} shown={shown} days={days} kind={:pair} tag="A"/>
-    <Outline start={pair.second} shown={shown} days={days} kind={:pair} tag="B"/>
-  }
-  if state.found.fallback is some(pair) {
-    <Outline start={pair.first} shown={shown} days={days} kind={:pair} tag="C"/>
-    <Outline start={pair.second} shown={shown} days={days} kind={:pair} tag="D"/>
+// A number or letter is drawn on one session, and stands for all of its suggestion's.
+pub data Tag { text: Text, session: Start, suggestion: List<Start> }
+
+live offered_tags = numbers(state.listed)
+  + letters(state.found.pair, "A", "B")
+  + letters(state.found.fallback, "C", "D")
+
+fn numbers(starts: [Start]) -> List<Tag> {
+  List.filled_by(starts.size, i => Tag {
+    text: "{i + 1}",
+    session: starts[i],
+    suggestion: [starts[i]],
+  })
+}
+
+fn letters(offered: Pair?, first: Str, second: Str) -> List<Tag> {
+  pair = offered else return []
+  suggestion: List<Start> = [pair.first, pair.second]
+  [
+    Tag { text: first, session: pair.first, suggestion },
+    Tag { text: second, session: pair.second, suggestion },
+  ]
+}
+
+pub view Markers(shown: WallClock, days: Days, on.point: Tag, on.choose: Tag) {
+  for tag in @offered_tags key tag.text {
+    kind: Kind = if tag.suggestion.size == 1 { :single } else { :pair }
+    <Outline start={tag.session} shown={shown} days={days} kind={kind} tag={tag.text}>
+      // Choosing may scroll the page, so a tap mustn't go on to click what's then under it.
+      <span
+        class="tag"
+        class.lettered={kind == :pair}
+        on.pointermove={
+          event.stop_propagation()
+          if not event.touch { on.point(tag) }
+        }
+        on.pointerup={
+          event.stop_propagation()
+          if event.button == 0 { on.choose(tag) }
+        }
+        on.touchend={event.prevent_default()}
+      >
+        {tag.text}
+      </span>
+    </Outline>
   }
   for start in spotlight.picked {
     <Outline start={start} shown={shown} days={days} kind={:picked}/>
@@ -28,7 +63,14 @@ pub view Markers(shown: WallClock, days: Days) {
   }
 }
 
-view Outline(start: Start, shown: WallClock, days: Days, kind: Kind, tag: Str = "") {
+view Outline(
+  start: Start,
+  shown: WallClock,
+  days: Days,
+  kind: Kind,
+  tag: Str = "",
+  children: view(),
+) {
   for i, block in blocks.of_session(start, state.length, shown, days) key i {
     <Placed
       start={block.start}
@@ -36,9 +78,7 @@ view Outline(start: Start, shown: WallClock, days: Days, kind: Kind, tag: Str = 
       class="outline outline-{kind.name}"
       data-tag={tag}
     >
-      if block.value and not tag.is_empty() {
-        <span class="tag" class.lettered={kind == :pair}>{tag}</span>
-      }
+      if block.value { children() }
     </Placed>
   }
 }

@@ -29,6 +29,9 @@ header {
 
 .overlay { cursor: pointer }
 
+/* On a person's week, the pointer goes through a number or letter to the grid. */
+.overlay :global(.tag) { pointer-events: auto }
+
 .empty { margin: auto }
 
 /* The height is fixed, so that the grid doesn't move under the pointer as the words change. */

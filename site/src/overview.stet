@@ -5,7 +5,7 @@ import ./clock
 import ./controls { IconButton }
 import ./dates { Cell, Start }
 import ./grid { Placed, WeekGrid, time_under }
-import ./markers { Markers }
+import ./markers { Markers, Tag }
 import ./sharing
 import ./spotlight
 import ./state
@@ -64,6 +64,12 @@ view Overlay() {
     spotlight.pick([start_for(time)])
   }
 
+  fn click_tag(tag: Tag) {
+    @left_at =
+      @days.nearest(clock.half_hour_start(state.timeline.place(tag.session + state.offset)))
+    spotlight.choose_suggestion(tag.suggestion)
+  }
+
   <header>
     <hgroup>
       <h2>"Everyone’s week"</h2>
@@ -85,7 +91,12 @@ view Overlay() {
     on.blur={spotlight.hover(none)}
   >
     <Heat counts={@counts} peak={@peak}/>
-    <Markers shown={state.viewer} days={@days}/>
+    <Markers
+      shown={state.viewer}
+      days={@days}
+      on.point={spotlight.hover(value.session)}
+      on.choose={click_tag(value)}
+    />
   </WeekGrid>
 }
 

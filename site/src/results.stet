@@ -50,15 +50,12 @@ view PairCard(title: Str, pair: Pair, letters: (Str, Str)) {
 }
 
 view Choice(starts: List<Start>, children: view(), ...button) {
-  // The invitation is under everyone's week, which on a phone may be off the screen.
-  fn pick() {
-    is_coming_back_to_it = state.selected_person is not none and spotlight.picked == starts
-    if not is_coming_back_to_it { spotlight.pick(starts) }
-    state.select(none)
-    Window.scroll_into_view("readout")
-  }
-
-  <button class="plain choice" aria-pressed={spotlight.picked == starts} on.click={pick()} ...>
+  <button
+    class="plain choice"
+    aria-pressed={spotlight.picked == starts}
+    on.click={spotlight.choose_suggestion(starts)}
+    ...
+  >
     children()
   </button>
 }

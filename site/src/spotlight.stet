@@ -23,6 +23,14 @@ pub fn pick(chosen: List<Start>) {
   @hovered = none
 }
 
+// The invitation is under everyone's week, which on a phone may be off the screen.
+pub fn choose_suggestion(chosen: List<Start>) {
+  is_coming_back_to_it = state.selected_person is not none and @picked == chosen
+  if not is_coming_back_to_it { pick(chosen) }
+  state.select(none)
+  Window.scroll_into_view("readout")
+}
+
 pub fn hover(start: Start?) { @hovered = start }
 
 // A grid that's replaced while the pointer is on it never hears the pointer leave. Another week
