@@ -26,6 +26,8 @@ fn open_plan(meeting: Plan) -> BrowserTab {
   tab
 }
 
+pub fn saved(tab: BrowserTab) -> Plan? { json.try_decode<Plan>(try tab.stored(:local, "plan")) }
+
 pub fn columns(tab: BrowserTab) -> List<Text> { tab.texts(css(".days span")) }
 
 // Moves the pointer to the middle of a quarter hour on the grid, given its column's heading.

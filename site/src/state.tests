@@ -2,7 +2,7 @@ import json
 import test_tabs { BrowserTab, css, open_tab, role }
 import ./helpers { at, date, someone }
 import ./link
-import ./page_helpers { Edit, make, open_with }
+import ./page_helpers { Edit, make, open_with, saved }
 
 with test_tabs
 
@@ -18,8 +18,6 @@ test "a tab that missed a save doesn't write over it" {
   tab.type("Length", "2 hours")
   expect tab.texts(css(".roster li b")) == ["Ada", "Bo"] and tab.value("Length") == "8"
 }
-
-fn saved(tab: BrowserTab) -> Plan? { json.try_decode<Plan>(try tab.stored(:local, "plan")) }
 
 test "no change erases a save that was missed, or lands on the wrong person" {
   tab = open_with([someone("Ada")])
