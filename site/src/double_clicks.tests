@@ -1,10 +1,11 @@
 // A double click on something that goes away at the first click.
-import test_tabs { BrowserTab, css, role }
+import test_tabs { BrowserTab, css, open_blank_tab, role, wait }
 import ./brush { Area }
 import ./example
 import ./helpers { at, someone }
-import ./page_helpers { drawn, open_example, open_with, saved }
+import ./page_helpers { click_here, drawn, open_example, open_with, pick_week, point_at, saved }
 import ./person { Person }
+import ./plan { Plan }
 
 with test_tabs
 
@@ -55,4 +56,129 @@ test "it doesn't take away the only time that suits everyone" {
   tab.click("New plan")
   tab.double_click("Cancel")
   expect saved(tab)?.people == people
+}
+
+// Each of these is over something else that can be pressed, or gives its place to something.
+type Fleeting =
+  | use_week
+  | clear_week
+  | backdrop
+  | close_help
+  | keep_plan
+  | city
+  | more_times
+  | unpin
+
+// Brings it up, and returns the element that's to be pressed, and where.
+fn bring_up(tab: BrowserTab, fleeting: Fleeting) -> (Text, F64, F64) {
+  if fleeting is :use_week | :backdrop | :keep_plan | :city {
+    tab.click(css(".entry", showing: "Amara"))
+  }
+
+  target = match fleeting {
+    :use_week | :backdrop => {
+      tab.click("Pick a week")
+      tab.type("Any date in the week", "2027-03-15")
+      if fleeting == :backdrop { return (css("dialog"), -30.0, 30.0) }
+      role(:button, "Use this week")
+    }
+    :clear_week => {
+      pick_week(tab, "2027-03-15")
+      tab.click(css("#week"))
+      role(:button, "Clear the week")
+    }
+    :close_help => {
+      tab.click("Help")
+      role(:button, "Close")
+    }
+    :keep_plan => {
+      tab.click(css("[role=switch]"))
+      tab.click("New plan")
+      role(:button, "Cancel")
+    }
+    :city => {
+      tab.resize(1248, 900)
+      tab.type("City", "an")
+      role(:option, "Anchorage")
+    }
+    :more_times => role(:button, "Show more times")
+    :unpin => {
+      tab.click(css("ol li:last-child .choice"))
+      tab.click("Pin this time")
+      role(:button, "Unpin")
+    }
+  }
+
+  tab.hover(target)
+  box = tab.bounding_box(target)
+  (target, box.width - 20.0, box.height / 2.0)
+}
+
+type Pointer = mouse | finger
+
+// All that the page has saved, pressed, picked and given the focus to, after one press or two.
+fn outcome(fleeting: Fleeting, pointer: Pointer, is_double: Bool) -> (Plan?, List<Text>, Int, Int) {
+  tab = open_blank_tab(browser: "{is_double}")
+  tab.resize(1440, 900)
+  tab.visit("/")
+  (target, x, y) = bring_up(tab, fleeting)
+  if pointer == :mouse {
+    tab.point_at(target, x, y)
+    if is_double { tab.double_click(target) } else { click_here(tab) }
+  } else {
+    box = tab.bounding_box(target)
+    for tap in 0..if is_double { 2 } else { 1 } {
+      tab.finger_down(css("html"), box.x + x + F64(tap) * 3.0, box.y + y)
+      tab.finger_up()
+    }
+  }
+
+  (
+    saved(tab),
+    tab.texts(css("[aria-pressed=true], [aria-current=true] b")),
+    tab.count(css(".outline-picked")),
+    tab.count(css(".cells:focus")),
+  )
+}
+
+test "whatever goes away at a click, a double click or tap on it does just what one does" {
+  set_time_limit(120s)
+  (fleeting, pointer) = (each(Fleeting.all), each(Pointer.all))
+  expect outcome(fleeting, pointer, true) == outcome(fleeting, pointer, false)
+}
+
+test "a separate click or tap in the same place brushes" {
+  tab = open_example()
+  (target, x, y) = bring_up(tab, :use_week)
+  (box, grid) = (tab.bounding_box(target), tab.bounding_box(css(".cells")))
+  (grid_x, grid_y) = (box.x + x - grid.x, box.y + y - grid.y)
+  if each(Pointer.all) == :mouse {
+    tab.point_at(target, x, y)
+    tab.double_click(target)
+    click_here(tab)
+  } else {
+    tab.finger_down(target, x, y)
+    tab.finger_up()
+    wait(1s)
+    tab.finger_down(css(".cells"), grid_x, grid_y)
+    tab.finger_up()
+  }
+
+  expect tab.texts(css("li .detail"))[0] == "UTC · 69 free half hours"
+}
+
+test "a double click that begins on a grid, or on a button that stays, is two clicks" {
+  tab = open_with([someone("Ada")])
+  point_at(tab, "Tue 09:00")
+  tab.double_click(css(".cells"))
+  expect drawn(tab, ".outline-picked").is_empty()
+
+  tab.click(css("li .entry"))
+  for time in ["Tue 09:00", "Wed 09:00", "Thu 09:00"] {
+    point_at(tab, time)
+    tab.double_click(css(".cells"))
+  }
+
+  tab.double_click("Undo")
+  expect drawn(tab, ".marked") == ["Tue 09:00–09:30"]
 }
