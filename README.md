@@ -108,6 +108,9 @@ Nor do the proofs rule out an internal error that stops an edit, or blanks part 
 - **On everyone's week, a number or letter stands for its suggestion.** A click or tap on any part of
   it does what a click in the list does, so a letter picks its whole pair. Pointing at it shows its own
   session. On a person's week, it's brushed like the rest of the grid.
+- **A double click on something that goes away counts once.** If the first click closes a dialog or a
+  list, or moves what it was on, the second does nothing. A finger's two taps are a double click if
+  they're within half a second and 30 pixels.
 
 ## With a week
 

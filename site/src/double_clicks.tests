@@ -1,4 +1,3 @@
-// A double click on something that goes away at the first click.
 import test_tabs { BrowserTab, css, open_blank_tab, role, wait }
 import ./brush { Area }
 import ./example
@@ -65,13 +64,15 @@ type Fleeting =
   | backdrop
   | close_help
   | keep_plan
-  | city
+  | city_over_brushes
+  | city_over_grid
+  | number
   | more_times
   | unpin
 
 // Brings it up, and returns the element that's to be pressed, and where.
 fn bring_up(tab: BrowserTab, fleeting: Fleeting) -> (Text, F64, F64) {
-  if fleeting is :use_week | :backdrop | :keep_plan | :city {
+  if fleeting is :use_week | :backdrop | :keep_plan | :city_over_brushes | :city_over_grid {
     tab.click(css(".entry", showing: "Amara"))
   }
 
@@ -96,10 +97,14 @@ fn bring_up(tab: BrowserTab, fleeting: Fleeting) -> (Text, F64, F64) {
       tab.click("New plan")
       role(:button, "Cancel")
     }
-    :city => {
+    :city_over_brushes | :city_over_grid => {
       tab.resize(1248, 900)
       tab.type("City", "an")
-      role(:option, "Anchorage")
+      role(:option, if fleeting == :city_over_grid { "Casablanca" } else { "Anchorage" })
+    }
+    :number => {
+      tab.resize(1024, 768)
+      css(".cells .tag", text: "5")
     }
     :more_times => role(:button, "Show more times")
     :unpin => {
@@ -110,14 +115,17 @@ fn bring_up(tab: BrowserTab, fleeting: Fleeting) -> (Text, F64, F64) {
   }
 
   tab.hover(target)
-  box = tab.bounding_box(target)
-  (target, box.width - 20.0, box.height / 2.0)
+  (target, 10.0, tab.bounding_box(target).height / 2.0)
 }
 
 type Pointer = mouse | finger
 
 // All that the page has saved, pressed, picked and given the focus to, after one press or two.
-fn outcome(fleeting: Fleeting, pointer: Pointer, is_double: Bool) -> (Plan?, List<Text>, Int, Int) {
+fn outcome(
+  fleeting: Fleeting,
+  pointer: Pointer,
+  is_double: Bool,
+) -> (Plan?, List<Text>, Int, Text) {
   tab = open_blank_tab(browser: "{is_double}")
   tab.resize(1440, 900)
   tab.visit("/")
@@ -127,8 +135,11 @@ fn outcome(fleeting: Fleeting, pointer: Pointer, is_double: Bool) -> (Plan?, Lis
     if is_double { tab.double_click(target) } else { click_here(tab) }
   } else {
     box = tab.bounding_box(target)
-    for tap in 0..if is_double { 2 } else { 1 } {
-      tab.finger_down(css("html"), box.x + x + F64(tap) * 3.0, box.y + y)
+    tab.finger_down(target, x, y)
+    tab.finger_up()
+    if is_double {
+      page = tab.bounding_box(css("html"))
+      tab.finger_down(css("html"), box.x + x + 3.0, box.y + y - page.y)
       tab.finger_up()
     }
   }
@@ -137,7 +148,7 @@ fn outcome(fleeting: Fleeting, pointer: Pointer, is_double: Bool) -> (Plan?, Lis
     saved(tab),
     tab.texts(css("[aria-pressed=true], [aria-current=true] b")),
     tab.count(css(".outline-picked")),
-    tab.count(css(".cells:focus")),
+    if tab.count(css(":focus")) == 0 { "" } else { tab.name_of(css(":focus")) },
   )
 }
 
@@ -149,8 +160,11 @@ test "whatever goes away at a click, a double click or tap on it does just what 
 
 test "a separate click or tap in the same place brushes" {
   tab = open_example()
-  (target, x, y) = bring_up(tab, :use_week)
+  (target, _, y) = bring_up(tab, :use_week)
   (box, grid) = (tab.bounding_box(target), tab.bounding_box(css(".cells")))
+
+  // This end of the button is over Saturday, when she's busy.
+  x = box.width - 20.0
   (grid_x, grid_y) = (box.x + x - grid.x, box.y + y - grid.y)
   if each(Pointer.all) == :mouse {
     tab.point_at(target, x, y)

@@ -3,6 +3,7 @@ import ./blocks
 import ./brush { Area }
 import ./clock { Offset }
 import ./dates { Cell }
+import ./double_clicks
 import ./grid { Placed, WeekGrid, time_under }
 import ./markers { Markers }
 import ./person { Mark, Person }
@@ -82,8 +83,15 @@ view Canvas(guest: Person, own: WallClock, shown: WallClock) {
   fn begin(event: PointerEvent) {
     if event.button != 0 { return }
     time = time_under(event, @days)
-    @left_at = clock.half_hour_start(time)
     @stroke = Stroke { area: Area { from: time, to: time }, pointer: event.id }
+    if event.touch or event.pen { take_hold() }
+  }
+
+  // A mouse's press isn't known to be meant for the grid until its mousedown.
+  fn take_hold() {
+    if double_clicks.is_stray { @stroke = none }
+    held = @stroke else return
+    @left_at = clock.half_hour_start(held.area.from)
   }
 
   fn extend(event: PointerEvent) {
@@ -122,6 +130,7 @@ view Canvas(guest: Person, own: WallClock, shown: WallClock) {
     role="application"
     aria-label="{guest.name}’s half hours"
     on.pointerdown={begin(event)}
+    on.mousedown={if event.button == 0 { take_hold() }}
     on.pointermove={extend(event)}
     on.pointerup={finish(event)}
     on.pointercancel={@stroke = none}
