@@ -32,13 +32,19 @@ pub fn columns(tab: BrowserTab) -> List<Text> { tab.texts(css(".days span")) }
 
 // Moves the pointer to the middle of a quarter hour on the grid, given its column's heading.
 pub fn point_at(tab: BrowserTab, when: Str) {
+  (x, y) = place_of(tab, when)
+  tab.point_at(css(".cells"), x, y)
+}
+
+// Where that is, in pixels from the grid's corner.
+pub fn place_of(tab: BrowserTab, when: Str) -> (F64, F64) {
   (day, some(time)) = when.cut_last(' ') else panic("no time")
   days = columns(tab)
   column = days.find_where(it => it == day) else panic("no such column")
   grid = tab.bounding_box(css(".cells"))
   x = (F64(column) + 0.5) * grid.width / F64(days.size)
   y = (F64(at("Mon {time}")) + 0.5) * grid.height / 96.0
-  tab.point_at(css(".cells"), x, y)
+  (x, y)
 }
 
 pub fn click_here(tab: BrowserTab) {

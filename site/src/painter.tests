@@ -1,6 +1,7 @@
 import test_tabs { BrowserTab, css }
-import ./helpers { someone }
-import ./page_helpers { drawn, open_with, point_at }
+import ./example
+import ./helpers { at, someone }
+import ./page_helpers { drawn, open_example, open_in_week, open_with, place_of, point_at, saved }
 
 with test_tabs
 
@@ -83,4 +84,54 @@ test "a finger brushes, unless it's interrupted" {
   tab.finger_move(css(".cells"), 10.0, 200.0)
   tab.finger_up()
   expect tab.count(css(".marked")) == 1 and tab.is_enabled("Undo")
+}
+
+// Drags between two places in the window, which stay where they are even if the grid moves.
+fn drag_as_seen(tab: BrowserTab, from: (F64, F64), to: (F64, F64)) {
+  seen = tab.bounding_box(css(".cells"))
+  tab.point_at(css(".cells"), from.0, from.1)
+  tab.pointer_down()
+  moved = tab.bounding_box(css(".cells"))
+  tab.point_at(css(".cells"), to.0 + seen.x - moved.x, to.1 + seen.y - moved.y)
+  tab.pointer_up()
+}
+
+fn first_person(tab: BrowserTab) -> Person { saved(tab)?.people[0] else panic("nothing was saved") }
+
+test "a stroke straight after typing a name marks just what was dragged over" {
+  tab = open_example(width: 1024, height: 768)
+  tab.click(css(".entry", showing: "Amara"))
+  tab.click("Busy")
+  tab.type("Name", "Amaraa")
+  drag_as_seen(tab, place_of(tab, "Wed 07:00"), place_of(tab, "Wed 07:45"))
+
+  renamed = Person { ..example.team.people[0], name: "Amaraa" }
+  var brushed = copy renamed
+  for time in ["Wed 07:00", "Wed 07:30"] { brushed.week[at(time) / 2] = :busy }
+  expect first_person(tab) == brushed and tab.texts(css("ol .when"))[0] == "Wed 08:00–09:00"
+  tab.click("Undo")
+  expect first_person(tab) == renamed
+  tab.click("Undo")
+  expect saved(tab) == example.team
+}
+
+fn open_kim_in_utc() -> BrowserTab {
+  kim = brush.painted_on_own_clock(someone("Kim", offset: 4), brush.weekdays(9, 17), :free)
+  tab = open_in_week("2027-01-18", [kim])
+  tab.resize(1440, 900)
+  tab.click(css("li .entry"))
+  tab.click("See it in UTC")
+  tab.click("Busy")
+  tab
+}
+
+test "a click straight after typing a city marks one half hour, on that city's clock" {
+  tab = open_kim_in_utc()
+  var week = copy first_person(tab).week
+  tab.type("City", "Sydney")
+  (x, y) = place_of(tab, "Wed 20 Jan 04:15")
+  drag_as_seen(tab, (x, y), (x - 1.0, y))
+  week[at("Wed 15:00") / 2] = :busy
+  expect first_person(tab).city == "Sydney" and first_person(tab).week == week
+  expect tab.texts(css("li .detail")) == ["UTC+11 · 79 free half hours"]
 }
