@@ -2,7 +2,7 @@ import test_tabs { BrowserTab, css, open_blank_tab, role, wait }
 import ./brush { Area }
 import ./example
 import ./helpers { at, someone }
-import ./page_helpers { click_here, drawn, open_example, open_with, pick_week, point_at, saved }
+import ./page_helpers { Pointer, click_here, drawn, open_example, open_with, pick_week, point_at, saved }
 import ./person { Person }
 import ./plan { Plan }
 
@@ -117,8 +117,6 @@ fn bring_up(tab: BrowserTab, fleeting: Fleeting) -> (Text, F64, F64) {
   tab.hover(target)
   (target, 10.0, tab.bounding_box(target).height / 2.0)
 }
-
-type Pointer = mouse | finger
 
 // All that the page has saved, pressed, picked and given the focus to, after one press or two.
 fn outcome(

@@ -47,6 +47,8 @@ pub fn place_of(tab: BrowserTab, when: Str) -> (F64, F64) {
   (x, y)
 }
 
+pub type Pointer = mouse | finger
+
 pub fn click_here(tab: BrowserTab) {
   tab.pointer_down()
   tab.pointer_up()

@@ -1,7 +1,9 @@
 import test_tabs { BrowserTab, css }
 import ./example
 import ./helpers { at, someone }
-import ./page_helpers { drawn, open_example, open_in_week, open_with, place_of, point_at, saved }
+import ./page_helpers {
+  Pointer, drawn, open_example, open_in_week, open_with, place_of, point_at, saved,
+}
 
 with test_tabs
 
@@ -87,13 +89,25 @@ test "a finger brushes, unless it's interrupted" {
 }
 
 // Drags between two places in the window, which stay where they are even if the grid moves.
-fn drag_as_seen(tab: BrowserTab, from: (F64, F64), to: (F64, F64)) {
-  seen = tab.bounding_box(css(".cells"))
-  tab.point_at(css(".cells"), from.0, from.1)
-  tab.pointer_down()
-  moved = tab.bounding_box(css(".cells"))
-  tab.point_at(css(".cells"), to.0 + seen.x - moved.x, to.1 + seen.y - moved.y)
-  tab.pointer_up()
+fn drag_as_seen(tab: BrowserTab, from: (F64, F64), to: (F64, F64), pointer: Pointer = :mouse) {
+  cells = css(".cells")
+  seen = tab.bounding_box(cells)
+  if pointer == :mouse {
+    tab.point_at(cells, from.0, from.1)
+    tab.pointer_down()
+  } else {
+    tab.finger_down(cells, from.0, from.1)
+  }
+
+  moved = tab.bounding_box(cells)
+  (x, y) = (to.0 + seen.x - moved.x, to.1 + seen.y - moved.y)
+  if pointer == :mouse {
+    tab.point_at(cells, x, y)
+    tab.pointer_up()
+  } else {
+    tab.finger_move(cells, x, y)
+    tab.finger_up()
+  }
 }
 
 fn first_person(tab: BrowserTab) -> Person { saved(tab)?.people[0] else panic("nothing was saved") }
@@ -134,4 +148,58 @@ test "a click straight after typing a city marks one half hour, on that city's c
   week[at("Wed 15:00") / 2] = :busy
   expect first_person(tab).city == "Sydney" and first_person(tab).week == week
   expect tab.texts(css("li .detail")) == ["UTC+11 · 79 free half hours"]
+}
+
+table Typing       | field: Str     | text: Str  | from: Str          | to: Str {
+  moves_the_grid   | "Name"         | "Amaraa"   | "Tue 09:45"        | "Wed 11:00"
+  adds_a_sunday    | "City"         | "Sydney"   | "Tue 19 Jan 01:00" | "Thu 21 Jan 03:15"
+  removes_a_sunday | "City"         | "Honolulu" | "Wed 20 Jan 21:00" | "Tue 19 Jan 19:15"
+  moves_nothing    | "Meeting name" | "Board"    | "Mon 18 Jan 09:00" | "Mon 18 Jan 10:00"
+}
+
+fn open_before(typing: Typing) -> BrowserTab {
+  if typing == :moves_the_grid {
+    tab = open_example(width: 1024, height: 768)
+    tab.click(css(".entry", showing: "Amara"))
+    tab.click("Busy")
+    return tab
+  }
+
+  tab = open_kim_in_utc()
+  if typing == :removes_a_sunday { tab.type("Clock offset", "UTC+12") }
+  tab
+}
+
+test "whatever was being typed, a stroke does what it would have done after Enter" {
+  (typing, pointer) = (each(Typing.all), each(Pointer.all))
+  tab = open_before(typing)
+  before = saved(tab) else example.team
+  tab.type(typing.field, typing.text)
+  tab.press("enter")
+  typed = saved(tab)
+  drag(tab, typing.from, typing.to)
+  brushed = saved(tab)
+  expect before != typed and typed != brushed
+  for _ in 0..2 { tab.click("Undo") }
+
+  tab.type(typing.field, typing.text)
+  drag_as_seen(tab, place_of(tab, typing.from), place_of(tab, typing.to), pointer: pointer)
+  expect saved(tab) == brushed
+  for step in [typed, some(before)] {
+    tab.click("Undo")
+    expect saved(tab) == step
+  }
+}
+
+test "a stroke follows the grid if the page is scrolled in the middle of it" {
+  tab = open_week()
+  tab.resize(1024, 600)
+  point_at(tab, "Tue 03:00")
+  tab.pointer_down()
+  before = tab.bounding_box(css(".cells"))
+  tab.scroll_by(css(".cells"), 0.0, 200.0)
+  expect tab.bounding_box(css(".cells")).y < before.y
+  point_at(tab, "Tue 12:00")
+  tab.pointer_up()
+  expect drawn(tab, ".marked") == ["Tue 03:00–12:30"]
 }
