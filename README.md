@@ -111,6 +111,8 @@ Nor do the proofs rule out an internal error that stops an edit, or blanks part 
 - **A double click on something that goes away counts once.** If the first click closes a dialog or a
   list, or moves what it was on, the second does nothing. A finger's two taps are a double click if
   they're within half a second and 30 pixels.
+- **A stroke goes by the grid as it was when the button or finger went down,** and follows it if the
+  page is scrolled. Anything that was being typed takes effect first, as its own step to undo.
 
 ## With a week
 

@@ -1,8 +1,10 @@
 // The brushes, and the grid that they mark one person's week on.
+import browser
+import page { Rect }
 import ./blocks
 import ./brush { Area }
 import ./clock { Offset }
-import ./dates { Cell }
+import ./dates { Cell, Days }
 import ./double_clicks
 import ./grid { Placed, WeekGrid, time_under }
 import ./markers { Markers }
@@ -56,8 +58,22 @@ view Brushes() {
   </div>
 }
 
-// A stroke that's made with the keys has no pointer.
-data Stroke { area: Area, pointer: Int? }
+// A pointer, and the grid as it was when that went down. The press finishes any typing, which may
+// make the grid jump or give it other days, and the stroke takes no notice of either.
+data Grip { pointer: Int, days: Days, box: Rect, jump_x: F64 = 0.0, jump_y: F64 = 0.0 }
+
+fn Grip.new(event: PointerEvent, days: Days) -> Grip {
+  (x, y) = (event.client_x - event.x, event.client_y - event.y)
+  Grip { pointer: event.id, days, box: Rect { x, y, width: event.width, height: event.height } }
+}
+
+fn Grip.time_at(self, event: PointerEvent) -> Cell {
+  (x, y) = (event.x + @jump_x, event.y + @jump_y)
+  time_under(PointerEvent { x, y, width: @box.width, height: @box.height }, @days)
+}
+
+// A stroke that's made with the keys has no grip.
+data Stroke { area: Area, grip: Grip? }
 
 // A stroke is only drawn until it's let go, so one that's interrupted changes nothing.
 view Canvas(guest: Person, own: WallClock, shown: WallClock) {
@@ -65,7 +81,7 @@ view Canvas(guest: Person, own: WallClock, shown: WallClock) {
   // repeated.
   live theirs = if @is_on_own_clock { wall_clock.fixed(state.timeline, 0) } else { own }
   live offset: Offset = if @is_on_own_clock { 0 } else { state.offset }
-  live days = blocks.days_for([guest.on(@theirs)], @offset, state.timeline)
+  live days = @stroke?.grip?.days else blocks.days_for([guest.on(@theirs)], @offset, state.timeline)
 
   var left_at: Cell = grid.first_cursor
   live cursor = @days.nearest(@left_at)
@@ -83,32 +99,46 @@ view Canvas(guest: Person, own: WallClock, shown: WallClock) {
   fn begin(event: PointerEvent) {
     if event.button != 0 { return }
     time = time_under(event, @days)
-    @stroke = Stroke { area: Area { from: time, to: time }, pointer: event.id }
-    if event.touch or event.pen { take_hold() }
+    @stroke = Stroke { area: Area { from: time, to: time }, grip: Grip(event, @days) }
+    if not (event.touch or event.pen) { return }
+    take_hold()
+
+    // Any typing has to be finished first, and a finger would only take the focus after its stroke.
+    if page.exists("input:focus") { document.element("div.canvas").focus(prevent_scroll: true) }
   }
 
   // A mouse's press isn't known to be meant for the grid until its mousedown.
   fn take_hold() {
     if double_clicks.is_stray { @stroke = none }
-    held = @stroke else return
-    @left_at = clock.half_hour_start(held.area.from)
+    @left_at = clock.half_hour_start(@stroke?.area.from else return)
+  }
+
+  // By the time that the grid has the focus, the field that had it has been finished.
+  fn measure_jump() {
+    await next_draw()
+    if edit @stroke is some(held)
+        and edit held.grip is some(grip)
+        and page.rect(".canvas") is some(now) {
+      grip.jump_x = now.x - grip.box.x
+      grip.jump_y = now.y - grip.box.y
+    }
   }
 
   fn extend(event: PointerEvent) {
-    if edit @stroke is some(held) and held.pointer == event.id {
-      held.area.to = time_under(event, @days)
+    if edit @stroke is some(held) and held.grip is some(grip) and grip.pointer == event.id {
+      held.area.to = grip.time_at(event)
     }
   }
 
   fn finish(event: PointerEvent) {
-    if @stroke?.pointer != event.id { return }
+    if @stroke?.grip?.pointer != event.id { return }
     if @stroke.take() is some(held) { paint(held.area) }
   }
 
   fn press(event: KeyEvent) {
     if grid.moved(@cursor, event.key, @days) is some(to) {
       from = @stroke?.area.from else @cursor
-      @stroke = if event.shift { Stroke { area: Area { from, to }, pointer: none } } else { none }
+      @stroke = if event.shift { Stroke { area: Area { from, to }, grip: none } } else { none }
       @left_at = to
     } else if event.key is " " | "Enter" {
       paint(@stroke?.area else Area { from: @cursor, to: @cursor })
@@ -135,6 +165,7 @@ view Canvas(guest: Person, own: WallClock, shown: WallClock) {
     on.pointerup={finish(event)}
     on.pointercancel={@stroke = none}
     on.keydown={press(event)}
+    on.focus={await measure_jump()}
     on.blur={@stroke = none}
   >
     <Marks marks={@preview.on(@theirs).seen_from(@offset, @days)}/>

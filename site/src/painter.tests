@@ -91,13 +91,11 @@ test "a finger brushes, unless it's interrupted" {
 // Drags between two places in the window, which stay where they are even if the grid moves.
 fn drag_as_seen(tab: BrowserTab, from: (F64, F64), to: (F64, F64), pointer: Pointer = :mouse) {
   cells = css(".cells")
+
+  // Pointing may scroll the grid into view, so that comes before it's measured.
+  tab.point_at(cells, from.0, from.1)
   seen = tab.bounding_box(cells)
-  if pointer == :mouse {
-    tab.point_at(cells, from.0, from.1)
-    tab.pointer_down()
-  } else {
-    tab.finger_down(cells, from.0, from.1)
-  }
+  if pointer == :mouse { tab.pointer_down() } else { tab.finger_down(cells, from.0, from.1) }
 
   moved = tab.bounding_box(cells)
   (x, y) = (to.0 + seen.x - moved.x, to.1 + seen.y - moved.y)
