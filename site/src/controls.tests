@@ -1,6 +1,8 @@
+import json
 import test_tabs { BrowserTab, css, open_tab }
 import ./helpers { someone }
 import ./page_helpers { open_with, saved }
+import ./plan { Plan }
 
 with test_tabs
 
@@ -18,7 +20,11 @@ fn look_away(tab: BrowserTab, field: Str) {
 
 fn type_on(tab: BrowserTab, text: Str) {
   for key in text.chars {
-    tab.press(if key == ' ' { "space" } else { "{key}" })
+    tab.press(match key {
+      ' ' => "space"
+      '⌫' => "backspace"
+      else => "{key}"
+    })
   }
 }
 
@@ -47,4 +53,59 @@ test "a title is saved if its tab is closed, with or without a look at another" 
   if each(false, true) { look_away(tab, "Meeting name") }
   tab.close()
   expect open_tab("/").value("Meeting name") == "Launch"
+}
+
+// On their way, these are blank, untidy, someone else's name or a listed city.
+const keystrokes: List<Text> = [" bo  li ", "Bo⌫⌫", "lima office", "sao paulo "]
+
+test "with a look away after every key, any typing reads, saves and undoes as it does with none" {
+  set_time_limit(120s)
+  (field, keys) = (each("Meeting name", "Name", "City"), each(keystrokes))
+  tab = open_ann()
+  before = saved(tab)
+  tab.type(field, "")
+  var shown = List<Text>()
+  for key in keys.chars {
+    type_on(tab, "{key}")
+    shown.push(tab.value(field))
+  }
+
+  tab.press("tab")
+  (after, tidied) = (saved(tab), tab.value(field))
+  if after != before { tab.click("Undo") }
+
+  tab.type(field, "")
+  for index, key in keys.chars.list() {
+    type_on(tab, "{key}")
+    look_away(tab, field)
+    tab.show()
+    expect tab.value(field) == shown[index]
+  }
+
+  expect saved(tab) == after
+  tab.press("tab")
+  expect saved(tab) == after and tab.value(field) == tidied
+  if after != before { tab.click("Undo") }
+  expect saved(tab) == before and tab.is_disabled("Undo")
+}
+
+type Ending = close | leave_field | type_more
+
+test "typing that was left behind doesn't write over what the other tab did" {
+  tab = open_ann()
+  tab.type("Meeting name", "Launch ")
+  look_away(tab, "Meeting name")
+  theirs = Plan { title: "Retro", length: 8, people: [someone("Cy")] }
+  tab.store(:local, "plan", json.encode(theirs))
+  ending = each(Ending.all)
+  if ending != :close {
+    tab.show()
+    expect tab.value("Meeting name") == "Launch "
+    if ending == :type_more { type_on(tab, "plan") }
+    tab.press("tab")
+  }
+
+  tab.close()
+  expect saved(open_tab("/"))
+    == if ending == :type_more { Plan { ..theirs, title: "Launch plan" } } else { theirs }
 }
