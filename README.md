@@ -113,6 +113,9 @@ Nor do the proofs rule out an internal error that stops an edit, or blanks part 
   they're within half a second and 30 pixels.
 - **A stroke goes by the grid as it was when the button or finger went down,** and follows it if the
   page is scrolled. Anything that was being typed takes effect first, as its own step to undo.
+- **Typing is saved** when its field or the page is left, as one step to undo. After a look at another
+  tab or window, the field holds just what was left in it. The look may add a step to Undo. If
+  another tab changes the title meanwhile, its title is kept, unless more is typed or Enter is pressed.
 
 ## With a week
 
@@ -167,7 +170,6 @@ Nor do the proofs rule out an internal error that stops an edit, or blanks part 
 - **Ties go to the times nearest office hours,** and then to the earliest in the UTC week.
 - **A new person is busy all week,** and a name that's taken gets a number, in a link too. Case,
   spacing and invisible characters don't make a name different. A link's blank name becomes "Someone".
-- **Typing is saved** when its field or the page is left, as one step to undo.
 - **A link or New plan asks first,** unless the plan is empty, the untouched example, or the same.
 - **Tabs share one plan.** Another tab's change closes the open week and clears Undo. A tab that was
   frozen finds that out at its next change, which isn't made if it was to a person, or was a pin in a

@@ -7,11 +7,10 @@ import ./zones { Zones }
 
 // Picking a city saves the offset that it has today. Any other words are kept as a label.
 pub view CityField(city: Str) {
-  live typed = controls.typing(on.finish: keep(value.trim()))
+  live typed = controls.typing(on.save: keep(value.trim()))
   live matches = cities.matching(@typed.text else "")
 
   fn pick(chosen: City) {
-    @typed.set(none)
     offset = Zones.offset_at(Clock.now(), chosen.zone) else {
       toasts.show("This browser doesn’t know that city’s clock. Choose its offset.", kind: :warning)
       return
@@ -37,8 +36,11 @@ pub view CityField(city: Str) {
     mode={if @typed.text?.is_blank() == false { :auto_highlight } else { :suggest }}
     no_options="Not listed. Choose its clock offset."
     on.input={@typed.set(value)}
-    on.pick={pick(value)}
-    on.blur={@typed.finish()}
+    on.pick={
+      @typed.clear()
+      pick(value)
+    }
+    on.blur={@typed.leave()}
   >
     view row(option) { {option.name} }
   </Combobox>

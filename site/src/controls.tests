@@ -109,3 +109,12 @@ test "typing that was left behind doesn't write over what the other tab did" {
   expect saved(open_tab("/"))
     == if ending == :type_more { Plan { ..theirs, title: "Launch plan" } } else { theirs }
 }
+
+test "the list of cities is still open after a look at another tab" {
+  tab = open_ann()
+  tab.type("City", "kathm")
+  look_away(tab, "City")
+  tab.show()
+  tab.press("enter")
+  expect tab.value("City") == "Kathmandu" and tab.value("Clock offset") == "23"
+}

@@ -20,7 +20,7 @@ view Details(guest: Person) {
 
   <div class="details">
     <label class="grows">
-      "Name" <TextField text={guest.name} autocomplete="off" on.finish={state.rename(value)}/>
+      "Name" <TextField text={guest.name} autocomplete="off" on.save={state.rename(value)}/>
     </label>
     <div class="grows city"><label for="city">"City"</label> <CityField city={guest.city}/></div>
     <label>

@@ -16,7 +16,7 @@ pub view TopBar() {
       aria-label="Meeting name"
       placeholder="Name this meeting"
       text={state.meeting.title}
-      on.finish={state.set_title(value)}
+      on.save={state.set_title(value)}
     />
     <WeekPicker/>
     <label>"Length" <LengthSelect/></label>
