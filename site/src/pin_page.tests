@@ -203,3 +203,56 @@ test "the buttons under the grid fit, at every width" {
     expect not tab.overflows_horizontally(css("html, #readout"))
   }
 }
+
+fn notes(tab: BrowserTab) -> List<Text> { tab.texts(css(".results p", showing: "Without the pin")) }
+
+fn open_with_a_short_morning(bo_half_hours: Int = 2) -> BrowserTab {
+  open_with([
+    someone("Ann", free: [("Mon 09:00", 3)]),
+    someone("Bo", free: [("Mon 09:00", bo_half_hours)]),
+  ])
+}
+
+fn pin_from_grid(tab: BrowserTab, time: Str) {
+  click_grid(tab, time)
+  tab.click("Pin this time")
+}
+
+test "a pin that hides a better time has a note that names it, as the list would" {
+  tab = open_with_a_short_morning()
+  pin_from_grid(tab, "Mon 09:30")
+  expect times(tab) == ["Mon 09:30–10:30"] and tab.texts(css("ol .count")) == ["1 of 2"]
+  expect verdict_and_pairs(tab) == ["Everyone can meet", "One session is enough."]
+  expect notes(tab) == ["Without the pin, Mon 09:00–10:00 would suit 2 of 2."]
+  expect tab.texts(css("li:has(.badge) p")) == notes(tab)
+  tab.type("Show times in", "UTC+1")
+  expect notes(tab) == ["Without the pin, Mon 10:00–11:00 would suit 2 of 2."]
+
+  tab.type("Show times in", "UTC")
+  pick_week(tab, "2027-03-15")
+  expect notes(tab).is_empty()
+  tab.click("Pin this time")
+  expect notes(tab) == ["Without the pin, Mon 15 Mar 09:00–10:00 would suit 2 of 2."]
+}
+
+test "there's no note if the pin suits as many" {
+  tab = open_with_a_short_morning(bo_half_hours: 3)
+  pin_from_grid(tab, "Mon 09:30")
+  expect times(tab) == ["Mon 09:30–10:30"] and notes(tab).is_empty()
+}
+
+test "nor if the pin is set aside" {
+  tab = open_with_a_short_morning()
+  pin_from_grid(tab, "Mon 09:30")
+  tab.click(css(".entry", showing: "Bo"))
+  tab.click(css("[role=switch]"))
+  expect times(tab) == ["Mon 09:00–10:00"] and tab.is_visible("Pinned") and notes(tab).is_empty()
+}
+
+test "nor if another listed time suits as many" {
+  tab = open_tab("/")
+  pick_week(tab, "2027-03-15")
+  pin_from_grid(tab, "Thu 18 Mar 13:30")
+  expect times(tab)[..2] == ["Thu 18 Mar 13:30–14:30", "Thu 18 Mar 14:30–15:30"]
+  expect tab.texts(css("ol .count"))[..2] == ["6 of 12", "9 of 12"] and notes(tab).is_empty()
+}
