@@ -2,7 +2,9 @@ import test_tabs { BrowserTab, css, open_blank_tab, role, wait }
 import ./brush { Area }
 import ./example
 import ./helpers { at, someone }
-import ./page_helpers { Pointer, click_here, drawn, open_example, open_with, pick_week, point_at, saved }
+import ./page_helpers {
+  Pointer, click_here, drawn, open_example, open_with, pick_week, point_at, saved,
+}
 import ./person { Person }
 import ./plan { Plan }
 

@@ -84,3 +84,21 @@ pub proof fn no_pin_spoils_the_list(
     }
   }
 }
+
+// Whatever is pinned, she's never left to search for a time that suits everyone. The page opens
+// with more than the first two of the list.
+pub proof fn no_pin_hides_a_time_for_everyone(
+  people: [Invitee],
+  length: Length,
+  timeline: Timeline,
+  found: Advice,
+  pin: Start?,
+  listed: List<Start>,
+  ideal: Start,
+) {
+  require found == advice.advise(people, length, timeline)
+  require listed == single_times(people, length, timeline, found, pin)
+  require timeline.has(ideal) and advice.suits_everyone(people, ideal, length)
+
+  claim any start in listed[..min(2, listed.size)] { advice.suits_everyone(people, start, length) }
+}
