@@ -4,13 +4,6 @@ A page that ranks meeting times for people in several time zones, and proposes t
 single time suits everyone. It has no server, and keeps the plan in your browser. It's written in
 Stet, whose pages are experimental. This one has only been tried in Chromium.
 
-## A question for the owner
-
-**What should happen to a pinned time that a required person would miss?** The ticket puts a pin first
-among the suggestions, but the brief says that no suggested single session leaves out a required
-person. Here the brief wins. The pin is kept, but is set aside above the list, with no number and with
-the reason. The list is as it would be without it, until everyone who's required can come.
-
 ## Using it
 
 1. Look around the example, or press **Start your own** and add some names. Press **Pick a week** to
@@ -41,7 +34,7 @@ has a *catch* if its sessions overlap, or a required person can come to neither.
 | A person who's added is busy all week. Adding or renaming someone gives them the name that was asked for, unless it's taken, and never gives them one that is. | plan.stet |
 
 The next table is for a plan with no pin. A pin changes only the list of single times, but there it
-can push out a better time that it overlaps, even the only one that suits everyone.
+can push out a better time that it overlaps. The table after it says when a note names that time.
 
 | Suggestions | In site/src |
 |-|-|
@@ -60,6 +53,8 @@ can push out a better time that it overlaps, even the only one that suits everyo
 | A pinned time is first if every required person can come to it. The others keep the rules for single times, among the starts that don't overlap it. | pinning.stet |
 | If a required person would miss the pinned time, the list is what it would be with no pin. | pinning.stet |
 | Whatever is pinned, no listed time leaves out a required person, and no two overlap. | pinning.stet |
+| The time that would be first with no pin is noted exactly when more people can come to it than to any listed time. The note has that time on the viewing clock, and its count. It only comes with a listed pin, and leaves out nobody who's required. | pinning.stet, words.stet |
+| If a time suits everyone, the first two in the list or the note name one, whatever is pinned. | pinning.stet |
 | Pinning and unpinning change nothing in a plan but its pin. A change of week removes the pin, and changes nobody's marks or saved details. | plan.stet |
 
 | What's said and sent | In site/src |
@@ -146,7 +141,12 @@ Nor do the proofs rule out an internal error that stops an edit, or blanks part 
 - **The pinned time is number 1,** however few can come, unless a required person would miss it. The
   others follow, ranked as ever, from the starts that don't overlap it. It's one of the five that the
   list opens with.
-- **The verdict and the pairs take no notice of it.**
+- **A pin that a required person would miss is kept, but set aside** above the list, with no number and
+  with the reason. The list is as it would be without it, until everyone who's required can come.
+- **A note beside the pin names the time that would be first without it,** exactly when more people can
+  come to that than to any listed single time, including the pin: "Without the pin, Mon 09:00–10:00
+  would suit 2 of 2."
+- **The verdict and the pairs take no notice of a pin.**
 - **It's the same moment on every viewing clock,** and keeps its start as people or the length change.
   Setting, changing or clearing the week removes it, in the same step to undo. Picking the week that
   the plan already has changes nothing.

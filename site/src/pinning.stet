@@ -25,6 +25,21 @@ pub fn single_times(
   [pinned] + ranking.suggestions(people, length, timeline, pin: pinned)
 }
 
+// The time that would be first with no pin, if more people can come to it than to any that's
+// listed.
+pub fn hidden_best(people: [Invitee], length: Length, found: Advice, listed: [Start]) -> Start? {
+  claim if result is some(hidden) { found.singles.first() == hidden }
+  claim if found.singles.first() is some(best) {
+    (result is none) == any start in listed {
+      head_count(people, start, length) >= head_count(people, best, length)
+    }
+  }
+
+  best = try found.singles.first()
+  turnout = head_count(people, best, length)
+  if listed.all(start => head_count(people, start, length) < turnout) { best } else { none }
+}
+
 // These are the rules that `advise` has for single times, among the starts that are clear of the
 // pin.
 spec fn follow_the_pin(
@@ -100,5 +115,37 @@ pub proof fn no_pin_hides_a_time_for_everyone(
   require listed == single_times(people, length, timeline, found, pin)
   require timeline.has(ideal) and advice.suits_everyone(people, ideal, length)
 
-  claim any start in listed[..min(2, listed.size)] { advice.suits_everyone(people, start, length) }
+  spec hidden = hidden_best(people, length, found, listed)
+  claim (hidden is some(noted) and advice.suits_everyone(people, noted, length))
+    or any start in listed[..min(2, listed.size)] { advice.suits_everyone(people, start, length) }
+
+  // Only the first can be out of order, so if any listed time suits everyone, one of those two
+  // does.
+  prove advice.suits_everyone(people, found.singles[0], length)
+  prove every later in 1..listed.size {
+    head_count(people, listed[later], length) <= head_count(people, listed[1], length)
+  }
+
+  prove hidden is not none
+    or advice.suits_everyone(people, listed[0], length)
+    or (listed.size > 1 and advice.suits_everyone(people, listed[1], length))
+}
+
+// The note is drawn beside a listed pin, so there has to be one. Like the list, it never leaves out
+// a required person.
+pub proof fn only_a_listed_pin_has_a_note(
+  people: [Invitee],
+  length: Length,
+  timeline: Timeline,
+  found: Advice,
+  pin: Start?,
+  listed: List<Start>,
+  noted: Start,
+) {
+  require found == advice.advise(people, length, timeline)
+  require listed == single_times(people, length, timeline, found, pin)
+  require hidden_best(people, length, found, listed) == noted
+
+  claim pin is some(pinned) and listed.first() == pinned
+  claim has_all_required(people, noted, length)
 }

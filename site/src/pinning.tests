@@ -25,3 +25,15 @@ test "a pin that a required person would miss isn't listed, and hides nothing" {
   people = [invitee("Ann", is_required: true, free: [("Mon 09:00", 2)])]
   expect listed(people, "Mon 09:30") == ["Mon 09:00"]
 }
+
+test "the hidden time needn't suit everyone, and is judged by head count alone" {
+  (bo_could, hidden) = each(("Wed 09:00", "Mon 09:00"), ("Tue 09:00", "none"))
+  people = [
+    invitee("Ann", free: [("Mon 09:00", 3)], if_needed: [("Tue 09:00", 2)]),
+    invitee("Bo", free: [("Mon 09:00", 2)], if_needed: [(bo_could, 2)]),
+    invitee("Cy"),
+  ]
+  found = advice.advise(people, 4, :repeating)
+  pinned = single_times(people, 4, :repeating, found, at("Mon 09:30"))
+  expect (hidden_best(people, 4, found, pinned).map(day_and_time) else "none") == hidden
+}

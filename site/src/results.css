@@ -56,6 +56,12 @@ ol {
   margin-bottom: 0.2rem;
 }
 
+.pin-note {
+  margin: 0.35rem 0.8rem 0.2rem;
+  font-size: 0.82rem;
+  font-weight: 600;
+}
+
 .set-aside .tag { background: var(--destructive) }
 
 .session {

@@ -99,6 +99,9 @@ view Singles() {
       <li>
         if start == state.pin { <PinBar/> }
         <Choice starts={[start]}><Session tag="{index + 1}" start={start}/></Choice>
+        if start == state.pin and state.hidden_best is some(hidden) {
+          <p class="pin-note">{words.pin_note(state.people, hidden, state.length, state.viewer)}</p>
+        }
       </li>
     }
   </ol>

@@ -51,6 +51,7 @@ pub live viewer = wall_clock.fixed(@timeline, @offset)
 
 pub live found = advice.advise(@people, @length, @timeline)
 pub live singles = pinning.single_times(@people, @length, @timeline, @found, @pin)
+pub live hidden_best = pinning.hidden_best(@people, @length, @found, @singles)
 
 var list_limit = times_per_page
 pub live listed = @singles[..min(@list_limit, @singles.size)].list()

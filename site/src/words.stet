@@ -32,6 +32,17 @@ pub fn sessions(starts: [Start], length: Length, viewer: WallClock) -> Text {
   listed(starts.map(start => viewer.span_text(start, length)))
 }
 
+pub fn pin_note(people: [Invitee], hidden: Start, length: Length, viewer: WallClock) -> Text {
+  spec coming = people.count(guest => is_available(guest, hidden, length))
+  claim result
+    == "Without the pin, "
+      + viewer.written_span(hidden * 15, length * 15, false)
+      + " would suit {coming} of {people.size}."
+
+  count = ranking.head_count(people, hidden, length)
+  "Without the pin, {viewer.span_text(hidden, length)} would suit {count} of {people.size}."
+}
+
 // Those who can come to none of the sessions.
 spec fn absentees(people: [Invitee], starts: [Start], length: Length) -> [Text] {
   people
