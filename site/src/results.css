@@ -60,6 +60,7 @@ ol {
   margin: 0.35rem 0.8rem 0.2rem;
   font-size: 0.82rem;
   font-weight: 600;
+  text-wrap: balance;
 }
 
 .set-aside .tag { background: var(--destructive) }
