@@ -84,6 +84,7 @@ Nor do the proofs rule out an internal error that stops an edit, or blanks part 
 - Where a session is outlined on a grid, and when a week is over.
 - Which names are judged the same or blank, and how their spaces are tidied.
 - Where the pointer or the keys put a stroke's corners, and what **Free weekdays 9–17** and **Clear** mark.
+- All of [Pointing and typing](#pointing-and-typing), and that the pin's note is drawn beside it.
 - Looking up a city, undo, saving and links.
 
 ## Settled by the owner
@@ -184,7 +185,8 @@ Nor do the proofs rule out an internal error that stops an edit, or blanks part 
 
 In site/src, the rules are clock, dates, wall_clock, person, brush, blocks, plan, ranking, pairs,
 advice, pinning, words, events and ics, which have no vars or views. zones asks the browser for a
-city's clock, state and spotlight hold what the page knows, and app.stet puts the views together.
+city's clock, state and spotlight hold what the page knows, double_clicks stops a stray second click,
+and app.stet puts the views together.
 
 It uses Stet's look, icons, avatar, combobox, dialog, shortcuts, toasts, tooltips and undo. It leaves
 out these parts:
