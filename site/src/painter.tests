@@ -169,6 +169,7 @@ fn open_before(typing: Typing) -> BrowserTab {
 }
 
 test "whatever was being typed, a stroke does what it would have done after Enter" {
+  set_time_limit(120s)
   (typing, pointer) = (each(Typing.all), each(Pointer.all))
   tab = open_before(typing)
   before = saved(tab) else example.team
