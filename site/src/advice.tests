@@ -1,9 +1,9 @@
-import ./helpers { dated, day_and_time, invitee, on, times }
+import ./helpers { dated, day_and_time, invitee, on, pair_text }
 import ./wall_clock
 
 test "a pair is proposed even if it can't reach everyone" {
   found = advise([on(["Mon"]), on(["Tue"]), on(["Tue"]), on(["Wed"]), on(["Wed"])], 4, :repeating)
-  expect times(found.pair) == "Tue 09:00 + Wed 09:00" and found.fallback is none
+  expect pair_text(found.pair) == "Tue 09:00 + Wed 09:00" and found.fallback is none
   expect found.singles.map(day_and_time) == ["Tue 09:00", "Wed 09:00", "Mon 09:00"]
 }
 
@@ -27,15 +27,15 @@ test "a second pair is offered when there's no single suggestion" {
     :repeating,
   )
   expect found.singles.is_empty()
-  expect times(found.pair) == "Mon 09:00 + Tue 09:00"
-  expect times(found.fallback) == "Wed 09:00 + Thu 09:00"
+  expect pair_text(found.pair) == "Mon 09:00 + Tue 09:00"
+  expect pair_text(found.fallback) == "Wed 09:00 + Thu 09:00"
 }
 
 test "there's no second pair when the required people would need three sessions" {
   found =
     advise(crowd_and(["Wed", "Thu", "Fri"].map(day => on([day], is_required: true))), 4, :repeating)
   expect found.singles.is_empty() and found.fallback is none
-  expect times(found.pair) == "Mon 09:00 + Tue 09:00"
+  expect pair_text(found.pair) == "Mon 09:00 + Tue 09:00"
 }
 
 test "a second pair has to beat the best single suggestion, and not just the worst" {
@@ -45,7 +45,7 @@ test "a second pair has to beat the best single suggestion, and not just the wor
     invitee("Cy", free: [("Mon 09:30", 2)]),
   ]
   found = advise(people, 4, :repeating)
-  expect times(found.pair) == "Mon 09:00 + Mon 09:30" and found.fallback is none
+  expect pair_text(found.pair) == "Mon 09:00 + Mon 09:30" and found.fallback is none
 }
 
 test "only those who have no whole stretch are unreachable" {

@@ -1,6 +1,6 @@
 import test_tabs { css, open_blank_tab, open_tab, wait }
 import ./helpers { someone }
-import ./page_helpers { drawn, open_with }
+import ./page_helpers { details, drawn, open_with }
 
 with test_tabs
 
@@ -20,16 +20,16 @@ test "another clock moves the picture, and leaves the totals alone" {
   totals: List<Text> = ["UTC · 3 free half hours", "UTC+1 · 1 free half hour"]
   expect drawn(tab, ".heat") == ["Mon 00:00–01:30", "Mon 01:30–02:00"]
   expect tab.texts(css(".heat")) == ["1", "2"]
-  expect tab.texts(css("li .detail")) == totals
+  expect details(tab) == totals
 
   tab.type("Show times in", "UTC−1")
   expect drawn(tab, ".heat") == ["Mon 00:00–00:30", "Mon 00:30–01:00", "Sun 23:00–00:00"]
   expect tab.texts(css(".heat")) == ["1", "2", "1"]
-  expect tab.texts(css("li .detail")) == totals
+  expect details(tab) == totals
 
   tab.type("Show times in", "UTC+5:45")
   expect drawn(tab, ".heat") == ["Mon 05:45–07:15", "Mon 07:15–07:45"]
-  expect tab.texts(css("li .detail")) == totals
+  expect details(tab) == totals
 }
 
 test "the title, the length and the clock are kept" {

@@ -3,7 +3,7 @@ import ./brush { Area }
 import ./example
 import ./helpers { at, someone }
 import ./page_helpers {
-  Pointer, click_here, drawn, open_example, open_with, pick_week, point_at, saved,
+  Pointer, click_here, details, drawn, open_example, open_with, pick_week, point_at, saved,
 }
 import ./person { Person }
 import ./plan { Plan }
@@ -21,7 +21,7 @@ test "a double click on a dialog's button brushes nothing" {
   tab = open_example()
   tab.click(css(".entry", showing: "Amara"))
   double_click_a_week(tab)
-  expect tab.texts(css("li .detail"))[0] == "UTC · 68 free half hours"
+  expect details(tab)[0] == "UTC · 68 free half hours"
   tab.click("Undo")
   expect tab.is_visible("Pick a week") and tab.is_disabled("Undo")
 }
@@ -52,7 +52,7 @@ test "it doesn't take away the only time that suits everyone" {
   tab.click(css(".entry", showing: "Ann"))
   tab.click("Busy")
   double_click_a_week(tab)
-  expect tab.texts(css("li .detail"))[0] == "UTC · 112 free half hours"
+  expect details(tab)[0] == "UTC · 112 free half hours"
   expect tab.is_visible("Everyone can meet")
   tab.click("New plan")
   tab.double_click("Cancel")
@@ -178,7 +178,7 @@ test "a separate click or tap in the same place brushes" {
     tab.finger_up()
   }
 
-  expect tab.texts(css("li .detail"))[0] == "UTC · 69 free half hours"
+  expect details(tab)[0] == "UTC · 69 free half hours"
 }
 
 test "a double click that begins on a grid, or on a button that stays, is two clicks" {

@@ -1,6 +1,6 @@
 import test_tabs { css, open_tab, role }
 import ./helpers { someone }
-import ./page_helpers { open_with }
+import ./page_helpers { details, open_with, single_times }
 
 with test_tabs
 
@@ -13,7 +13,7 @@ test "people are added on the clock that's showing, one or several at a time" {
   tab.press("enter")
   tab.press("enter")
   expect tab.texts(css(".roster li b")) == ["Ada", "Bo"]
-  expect tab.texts(css("li .detail")) == ["UTC+2 · 0 free half hours", "UTC+2 · 0 free half hours"]
+  expect details(tab) == ["UTC+2 · 0 free half hours", "UTC+2 · 0 free half hours"]
   expect tab.value("Name") == "Ada" and tab.value("Add people") == ""
 }
 
@@ -63,9 +63,9 @@ test "a new offset keeps the person's local hours, and being required narrows th
   ])
   tab.click(css(".entry", showing: "Bo"))
   tab.type("Clock offset", "UTC−5")
-  expect tab.texts(css("ol .when")) == ["Mon 09:00–10:00", "Mon 14:00–15:00"]
+  expect single_times(tab) == ["Mon 09:00–10:00", "Mon 14:00–15:00"]
   tab.click(css("[role=switch]"))
-  expect tab.texts(css("ol .when")) == ["Mon 14:00–15:00"]
+  expect single_times(tab) == ["Mon 14:00–15:00"]
   expect tab.texts(css(".who:has(.star) b")) == ["Bo"]
   tab.click(css("[role=switch]"))
   expect tab.count(css("ol .when")) == 2 and tab.count(css(".star")) == 0

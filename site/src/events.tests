@@ -1,19 +1,15 @@
 import test_tabs { BrowserTab, css, open_tab, role }
 import zone
 import ./clock { Offset }
-import ./helpers { calendar_values, someone }
-import ./page_helpers { open_in_week, open_with, pick_week, point_at }
-import ./wall_clock { WallClock }
-
-fn downloaded(tab: BrowserTab, name: Str) -> List<Text> {
-  file = tab.downloads().last() else panic("nothing was downloaded")
-  expect file.name == "meeting.ics"
-  calendar_values(file.body, name)
+import ./helpers { someone }
+import ./page_helpers {
+  all_sessions, clipboard, downloaded, open_in_week, open_with, pick_week, point_at,
 }
+import ./wall_clock { WallClock }
 
 fn invitation(tab: BrowserTab) -> Text {
   tab.click("Copy invitation")
-  tab.copied() else panic("nothing was copied")
+  clipboard(tab)
 }
 
 test "a pair is two events, once there's a week" with test_tabs {
@@ -44,7 +40,7 @@ test "a meeting over New Year, with an awkward title" with test_tabs {
     someone("Sagar", city: "Kathmandu", free: [("Sat 05:00", 3)]),
   ])
   pick_week(tab, "2028-01-01")
-  expect tab.texts(css(".when")) == ["Fri 31 Dec 23:30–00:30"]
+  expect all_sessions(tab) == ["Fri 31 Dec 23:30–00:30"]
   tab.click(css(".choice"))
   expect invitation(tab).lines()[3..5] == [
     "- Pat: Fri 31 Dec 2027 13:30–14:30 (UTC−10)",

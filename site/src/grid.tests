@@ -1,12 +1,14 @@
 import test_tabs { css }
 import ./helpers { someone }
-import ./page_helpers { columns, drawn, kim_and_lee, open_in_week, open_with, point_at }
+import ./page_helpers {
+  all_sessions, columns, details, drag, drawn, kim_and_lee, open_in_week, open_with, point_at,
+}
 
 with test_tabs
 
 test "without a week, Sunday runs into Monday" {
   tab = open_with(kim_and_lee())
-  expect tab.is_visible("Everyone can meet") and tab.texts(css(".when")) == ["Sun 22:00–23:00"]
+  expect tab.is_visible("Everyone can meet") and all_sessions(tab) == ["Sun 22:00–23:00"]
   expect columns(tab) == ["Mon", "Tue", "Wed", "Thu", "Fri", "Sat", "Sun"]
 }
 
@@ -29,7 +31,7 @@ test "an added day can be pointed at and reached by the keys, and the cursor out
   point_at(tab, "Sun 17 Jan 21:45")
   expect tab.texts(css(".readout b")) == ["Sun 17 Jan 21:30–22:30"]
   point_at(tab, "Sun 17 Jan 22:15")
-  expect tab.texts(css("li .detail")) == ["Mon 18 Jan 09:00 · Free", "Sun 17 Jan 14:00 · Busy"]
+  expect details(tab) == ["Mon 18 Jan 09:00 · Free", "Sun 17 Jan 14:00 · Busy"]
   tab.hover("Length")
   for key in ["left", "left", "down"] { tab.press_in(css(".cells"), key) }
   expect tab.texts(css(".readout b")) == ["Sun 17 Jan 09:30–10:30"]
@@ -45,10 +47,7 @@ test "a person's grid has their seven dates, and more on another clock" {
   expect columns(tab).size == 7 and drawn(tab, ".outline-pair") == ["Mon 18 Jan 09:00–10:00"]
   tab.click("See it in UTC")
   expect columns(tab).size == 8 and drawn(tab, ".marked") == ["Sun 17 Jan 22:00–23:00"]
-  point_at(tab, "Sun 17 Jan 12:00")
-  tab.pointer_down()
-  point_at(tab, "Sun 17 Jan 13:30")
-  tab.pointer_up()
+  drag(tab, "Sun 17 Jan 12:00", "Sun 17 Jan 13:30")
   tab.click("See it on their clock")
   expect drawn(tab, ".marked") == ["Mon 18 Jan 00:00–01:00", "Mon 18 Jan 09:00–10:00"]
 }
@@ -69,7 +68,7 @@ test "both offsets, a total and a picked pair's words can be read at any width" 
     someone("Bo", free: [("Fri 09:00", 2)]),
   ])
   tab.resize(each(320, 800, 1280), 800)
-  expect tab.texts(css("li .detail"))[0] == "UTC+10:30 → UTC+9:30 · 100 free half hours"
+  expect details(tab)[0] == "UTC+10:30 → UTC+9:30 · 100 free half hours"
   expect not tab.overflows_horizontally(css("html, li .detail"))
   tab.click(css(".choice.pair"))
   footer = tab.bounding_box(css("#readout"))

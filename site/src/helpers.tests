@@ -62,7 +62,7 @@ pub fn on(days: [Str], is_required: Bool = false) -> Invitee {
 
 pub fn day_and_time(start: Int) -> Text { Timeline.repeating.day_and_time_text(start) }
 
-pub fn times(found: Pair?) -> Text {
+pub fn pair_text(found: Pair?) -> Text {
   pair = found else return "none"
   "{day_and_time(pair.first)} + {day_and_time(pair.second)}"
 }

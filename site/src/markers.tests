@@ -1,7 +1,7 @@
 import test_tabs { BrowserTab, css, wait }
 import ./helpers { someone }
 import ./page_helpers {
-  click_here, drawn, kim_and_lee, open_example, open_in_week, open_with, point_at,
+  click_grid, click_here, drawn, kim_and_lee, open_example, open_in_week, open_with,
 }
 
 with test_tabs
@@ -45,8 +45,7 @@ test "a click on any part of a number picks its time, and another unpicks it" {
     expect drawn(tab, ".outline-picked").is_empty()
   }
 
-  point_at(tab, "Tue 09:45")
-  click_here(tab)
+  click_grid(tab, "Tue 09:45")
   expect_readout(tab, "Tue 09:30–10:30", "6 of 12")
 }
 

@@ -1,7 +1,9 @@
 import test_tabs { BrowserTab, css }
 import ./helpers { someone }
 import ./link
-import ./page_helpers { drawn, make, open_long_meeting, open_with, point_at }
+import ./page_helpers {
+  click_grid, clipboard, details, drawn, make, open_long_meeting, open_with, point_at,
+}
 import ./plan { Plan }
 
 with test_tabs
@@ -30,14 +32,11 @@ test "pointing at a time shows it on everyone's clock, and a click keeps it" {
   point_at(tab, "Mon 15:45")
   expect tab.texts(css(".readout > *"))
     == ["Mon 15:30–16:30", "1 of 3 can come. Ada (required) and Yui would miss it."]
-  expect tab.texts(css("li .detail"))
-    == ["Mon 14:30 · Busy", "Mon 09:30 · If needed", "Mon 23:30 · Busy"]
+  expect details(tab) == ["Mon 14:30 · Busy", "Mon 09:30 · If needed", "Mon 23:30 · Busy"]
   tab.hover("Length")
   expect tab.has_text(css(".readout"), "Point at a time")
 
-  point_at(tab, "Mon 15:30")
-  tab.pointer_down()
-  tab.pointer_up()
+  click_grid(tab, "Mon 15:30")
   tab.hover("Length")
   tab.type("Show times in", "UTC")
   expect drawn(tab, ".outline-picked") == ["Mon 14:30–15:30"]
@@ -48,17 +47,16 @@ test "picking a pair gives each person their own session, until it's picked agai
   tab.click(css(".choice.pair"))
   expect tab.texts(css(".readout > *"))
     == ["Mon 14:00–15:00 and Tue 23:30–00:30", "Everyone can come."]
-  expect tab.texts(css("li .detail"))
-    == ["Mon 14:00 · Free", "Mon 09:00 · If needed", "Wed 08:30 · Free"]
+  expect details(tab) == ["Mon 14:00 · Free", "Mon 09:00 · If needed", "Wed 08:30 · Free"]
   tab.click(css(".choice.pair"))
-  expect tab.texts(css("li .detail"))[0] == "UTC · 2 free half hours"
+  expect details(tab)[0] == "UTC · 2 free half hours"
 }
 
 test "a time isn't still hovered once its grid has gone" {
   tab = open_trio()
   point_at(tab, "Mon 15:00")
   tab.press_in(css(".entry", showing: "Bo"), "enter")
-  expect tab.texts(css("li .detail"))[0] == "UTC · 2 free half hours"
+  expect details(tab)[0] == "UTC · 2 free half hours"
 }
 
 test "nor once the plan has been emptied under the pointer" {
@@ -100,7 +98,7 @@ test "whatever was looked at before, a pick shows the time that its invitation h
 
   shown = tab.texts(css(".readout > *"))
   tab.press_in("Copy invitation", "enter")
-  copied = tab.copied() else panic("nothing was copied")
+  copied = clipboard(tab)
   expect copied.lines()[2] == "{shown[0]} (UTC)" and copied.ends_with(shown[1])
 }
 
@@ -131,7 +129,7 @@ test "the outlines, the readout and each person's answer go by the whole of a lo
     "Mon 09:00–10:30 and Mon 10:00–11:30",
     "3 of 5 can come. Ed (required) and Flo would miss it.",
   ]
-  expect tab.texts(css("li .detail")) == [
+  expect details(tab) == [
     "Mon 09:00 · Free",
     "Mon 09:00 · If needed",
     "Mon 10:00 · Free",

@@ -1,7 +1,7 @@
 import json
-import test_tabs { BrowserTab, css, open_blank_tab }
+import test_tabs { BrowserTab, css, open_blank_tab, open_tab }
 import ./clock { time_text }
-import ./helpers { at, date, someone }
+import ./helpers { at, calendar_values, date, someone }
 import ./person { Person }
 import ./plan { Plan }
 
@@ -28,6 +28,15 @@ fn open_plan(meeting: Plan) -> BrowserTab {
 
 pub fn saved(tab: BrowserTab) -> Plan? { json.try_decode<Plan>(try tab.stored(:local, "plan")) }
 
+// The single times, as the list shows them.
+pub fn single_times(tab: BrowserTab) -> List<Text> { tab.texts(css("ol .when")) }
+
+// Every session among the suggestions, with the pairs' first.
+pub fn all_sessions(tab: BrowserTab) -> List<Text> { tab.texts(css(".when")) }
+
+// The line under each person's name.
+pub fn details(tab: BrowserTab) -> List<Text> { tab.texts(css("li .detail")) }
+
 pub fn columns(tab: BrowserTab) -> List<Text> { tab.texts(css(".days span")) }
 
 // Moves the pointer to the middle of a quarter hour on the grid, given its column's heading.
@@ -51,6 +60,18 @@ pub type Pointer = mouse | finger
 
 pub fn click_here(tab: BrowserTab) {
   tab.pointer_down()
+  tab.pointer_up()
+}
+
+pub fn click_grid(tab: BrowserTab, when: Str) {
+  point_at(tab, when)
+  click_here(tab)
+}
+
+pub fn drag(tab: BrowserTab, from: Str, to: Str) {
+  point_at(tab, from)
+  tab.pointer_down()
+  point_at(tab, to)
   tab.pointer_up()
 }
 
@@ -87,6 +108,23 @@ pub fn pick_week(tab: BrowserTab, day: Str) {
   tab.click(css("#week"))
   tab.type("Any date in the week", day)
   tab.click("Use this week")
+}
+
+pub fn clipboard(tab: BrowserTab) -> Text { tab.copied() else panic("nothing was copied") }
+
+// Copies the plan's link, and opens it in a browser that has nothing saved.
+pub fn open_link_elsewhere(tab: BrowserTab) -> BrowserTab {
+  tab.click("Copy link")
+  copied = clipboard(tab)
+  fragment = copied.cut('#').1 else panic("the link has no plan")
+  open_tab("/#{fragment}", browser: "theirs")
+}
+
+// The values of one property, in the calendar file that was downloaded last.
+pub fn downloaded(tab: BrowserTab, name: Str) -> List<Text> {
+  file = tab.downloads().last() else panic("nothing was downloaded")
+  expect file.name == "meeting.ics"
+  calendar_values(file.body, name)
 }
 
 // Each kind of change that can be made to a plan that has someone in it.

@@ -2,7 +2,8 @@ import test_tabs { BrowserTab, css }
 import ./example
 import ./helpers { at, someone }
 import ./page_helpers {
-  Pointer, drawn, open_example, open_in_week, open_with, place_of, point_at, saved,
+  Pointer, details, drag, drawn, open_example, open_in_week, open_with, place_of, point_at, saved,
+  single_times,
 }
 
 with test_tabs
@@ -11,13 +12,6 @@ fn open_week(offset: Offset = 0) -> BrowserTab {
   tab = open_with([someone("Ada", offset: offset)])
   tab.click(css("li .entry"))
   tab
-}
-
-fn drag(tab: BrowserTab, from: Str, to: Str) {
-  point_at(tab, from)
-  tab.pointer_down()
-  point_at(tab, to)
-  tab.pointer_up()
 }
 
 test "each brush marks what it's dragged over, as one step" {
@@ -30,8 +24,8 @@ test "each brush marks what it's dragged over, as one step" {
   expect drawn(tab, ".cells .mark-free")
     == ["Mon 09:00–11:00", "Tue 09:00–09:30", "Tue 10:30–11:00"]
   expect drawn(tab, ".cells .mark-if_needed") == ["Mon 11:00–11:30"]
-  expect tab.texts(css("li .detail")) == ["UTC · 6 free half hours"]
-  expect tab.texts(css("ol .when")) == ["Mon 09:00–10:00", "Mon 10:00–11:00"]
+  expect details(tab) == ["UTC · 6 free half hours"]
+  expect single_times(tab) == ["Mon 09:00–10:00", "Mon 10:00–11:00"]
   tab.click("Undo")
   expect tab.texts(css(".cells .mark-free")) == ["09:00–11:00", "09:00–11:00"]
 }
@@ -120,7 +114,7 @@ test "a stroke straight after typing a name marks just what was dragged over" {
   renamed = Person { ..example.team.people[0], name: "Amaraa" }
   var brushed = copy renamed
   for time in ["Wed 07:00", "Wed 07:30"] { brushed.week[at(time) / 2] = :busy }
-  expect first_person(tab) == brushed and tab.texts(css("ol .when"))[0] == "Wed 08:00–09:00"
+  expect first_person(tab) == brushed and single_times(tab)[0] == "Wed 08:00–09:00"
   tab.click("Undo")
   expect first_person(tab) == renamed
   tab.click("Undo")
@@ -145,7 +139,7 @@ test "a click straight after typing a city marks one half hour, on that city's c
   drag_as_seen(tab, (x, y), (x - 1.0, y))
   week[at("Wed 15:00") / 2] = :busy
   expect first_person(tab).city == "Sydney" and first_person(tab).week == week
-  expect tab.texts(css("li .detail")) == ["UTC+11 · 79 free half hours"]
+  expect details(tab) == ["UTC+11 · 79 free half hours"]
 }
 
 table Typing       | field: Str     | text: Str  | from: Str          | to: Str {

@@ -1,11 +1,11 @@
-import ./helpers { at, invitee, on, times }
+import ./helpers { at, invitee, on, pair_text }
 
 test "the best pair needn't include the best single session" {
   people = [
     on(["Mon"]), on(["Mon", "Wed"]), on(["Mon", "Wed"]),
     on(["Fri"]), on(["Fri", "Wed"]), on(["Fri", "Wed"]),
   ]
-  expect times(widest(people, 4, :repeating)) == "Mon 09:00 + Fri 09:00"
+  expect pair_text(widest(people, 4, :repeating)) == "Mon 09:00 + Fri 09:00"
 }
 
 test "there's no pair when one session does as well" {
@@ -16,13 +16,13 @@ test "there's no pair when one session does as well" {
 
 test "a tie goes to the pair that reaches the required people" {
   people = [on(["Mon"]), on(["Tue"]), on(["Wed"], is_required: true)]
-  expect times(widest(people, 4, :repeating)) == "Mon 09:00 + Wed 09:00"
+  expect pair_text(widest(people, 4, :repeating)) == "Mon 09:00 + Wed 09:00"
 }
 
 test "the widest pair may miss a required person, but the workable one doesn't" {
   people = [on(["Mon"]), on(["Mon"]), on(["Tue"]), on(["Tue"]), on(["Wed"], is_required: true)]
-  expect times(widest(people, 4, :repeating)) == "Mon 09:00 + Tue 09:00"
-  expect times(widest_workable(people, 4, :repeating, 1)) == "Mon 09:00 + Wed 09:00"
+  expect pair_text(widest(people, 4, :repeating)) == "Mon 09:00 + Tue 09:00"
+  expect pair_text(widest_workable(people, 4, :repeating, 1)) == "Mon 09:00 + Wed 09:00"
   expect widest_workable(people, 4, :repeating, 3) is none
 }
 
@@ -30,14 +30,14 @@ test "sessions overlap only when that reaches more people" {
   ada = invitee("Ada", free: [("Mon 09:00", 2)])
   brief = invitee("Bo", free: [("Mon 09:30", 2)])
   longer = invitee("Bo", free: [("Mon 09:30", 3)])
-  expect times(widest([ada, longer], 4, :repeating)) == "Mon 09:00 + Mon 10:00"
-  expect times(widest([ada, brief], 4, :repeating)) == "Mon 09:00 + Mon 09:30"
+  expect pair_text(widest([ada, longer], 4, :repeating)) == "Mon 09:00 + Mon 10:00"
+  expect pair_text(widest([ada, brief], 4, :repeating)) == "Mon 09:00 + Mon 09:30"
   expect widest_workable([ada, brief], 4, :repeating, 1) is none
 }
 
 test "a tie goes to free time, and then to kind hours" {
   bo = invitee("Bo", free: [("Wed 03:00", 2), ("Thu 08:00", 2)], if_needed: [("Tue 09:00", 2)])
-  expect times(widest([on(["Mon"]), bo], 4, :repeating)) == "Mon 09:00 + Thu 08:00"
+  expect pair_text(widest([on(["Mon"]), bo], 4, :repeating)) == "Mon 09:00 + Thu 08:00"
 }
 
 fn is_workable(people: [Invitee], first: Str, second: Str) -> Bool {

@@ -1,8 +1,11 @@
 // The pin, as the organizer sees it.
 import json
 import test_tabs { BrowserTab, css, open_tab }
-import ./helpers { calendar_values, date, someone }
-import ./page_helpers { drawn, kim_and_lee, open_in_week, open_with, pick_week, point_at }
+import ./helpers { date, someone }
+import ./page_helpers {
+  click_grid, downloaded, drawn, kim_and_lee, open_in_week, open_link_elsewhere, open_with,
+  pick_week, single_times,
+}
 import ./plan { Plan }
 
 with test_tabs
@@ -10,8 +13,6 @@ with test_tabs
 fn open_ann_and_bo() -> BrowserTab {
   open_with(["Ann", "Bo"].map(name => someone(name, free: [("Mon 09:00", 6)])))
 }
-
-fn times(tab: BrowserTab) -> List<Text> { tab.texts(css("ol .when")) }
 
 fn pinned(tab: BrowserTab) -> List<Text> { tab.texts(css("ol li:has(.badge) .when")) }
 
@@ -24,10 +25,9 @@ fn pin_from_list(tab: BrowserTab, time: Str) {
   tab.click("Pin this time")
 }
 
-fn click_grid(tab: BrowserTab, time: Str) {
-  point_at(tab, time)
-  tab.pointer_down()
-  tab.pointer_up()
+fn pin_from_grid(tab: BrowserTab, time: Str) {
+  click_grid(tab, time)
+  tab.click("Pin this time")
 }
 
 fn brush_bo_busy_at_eleven(tab: BrowserTab) {
@@ -39,9 +39,9 @@ fn brush_bo_busy_at_eleven(tab: BrowserTab) {
 test "a pinned time leads the example's five, on any clock, and the pair stays" {
   tab = open_tab("/")
   before = verdict_and_pairs(tab)
-  expect times(tab)[4] == "Thu 15:00–16:00" and not tab.is_visible("Pin this time")
+  expect single_times(tab)[4] == "Thu 15:00–16:00" and not tab.is_visible("Pin this time")
   pin_from_list(tab, "Thu 15:00–16:00")
-  expect times(tab) == [
+  expect single_times(tab) == [
     "Thu 15:00–16:00", "Wed 08:00–09:00", "Fri 08:00–09:00", "Tue 09:00–10:00", "Wed 09:00–10:00",
   ]
   expect pinned(tab) == ["Thu 15:00–16:00"] and tab.is_visible("Pinned")
@@ -58,32 +58,31 @@ test "a pinned time leads the example's five, on any clock, and the pair stays" 
   tab.type("Show times in", "UTC+5:30")
   expect pinned(tab) == ["Thu 20:30–21:30"]
   tab.click("Show more times")
-  expect times(tab).size == 10 and times(tab)[0] == "Thu 20:30–21:30"
+  expect single_times(tab).size == 10 and single_times(tab)[0] == "Thu 20:30–21:30"
 }
 
 test "a time is pinned from the grid, and Unpin and Undo are each a step" {
   tab = open_ann_and_bo()
   three: List<Text> = ["Mon 09:00–10:00", "Mon 10:00–11:00", "Mon 11:00–12:00"]
-  expect times(tab) == three
-  click_grid(tab, "Mon 09:30")
-  tab.click("Pin this time")
-  expect times(tab) == ["Mon 09:30–10:30", "Mon 10:30–11:30"] and pinned(tab) == ["Mon 09:30–10:30"]
+  expect single_times(tab) == three
+  pin_from_grid(tab, "Mon 09:30")
+  expect single_times(tab) == ["Mon 09:30–10:30", "Mon 10:30–11:30"]
+    and pinned(tab) == ["Mon 09:30–10:30"]
   expect drawn(tab, ".outline-single[data-tag='1']") == ["Mon 09:30–10:30"]
   expect not tab.is_visible("Show more times")
 
   tab.click("Unpin")
-  expect times(tab) == three and not tab.is_visible("Pinned")
+  expect single_times(tab) == three and not tab.is_visible("Pinned")
   tab.press("ctrl+z")
   expect pinned(tab) == ["Mon 09:30–10:30"]
   tab.click("Undo")
-  expect times(tab) == three and tab.is_disabled("Undo")
+  expect single_times(tab) == three and tab.is_disabled("Undo")
 }
 
 test "a time that's pinned on another clock is saved as the same moment" {
   tab = open_ann_and_bo()
   tab.type("Show times in", "UTC+5:45")
-  click_grid(tab, "Mon 15:00")
-  tab.click("Pin this time")
+  pin_from_grid(tab, "Mon 15:00")
   tab.type("Show times in", "UTC")
   expect pinned(tab) == ["Mon 09:15–10:15"]
 }
@@ -92,7 +91,7 @@ test "a pin stays first when someone can no longer come" {
   tab = open_ann_and_bo()
   pin_from_list(tab, "Mon 11:00–12:00")
   brush_bo_busy_at_eleven(tab)
-  expect times(tab) == ["Mon 11:00–12:00", "Mon 09:00–10:00", "Mon 10:00–11:00"]
+  expect single_times(tab) == ["Mon 11:00–12:00", "Mon 09:00–10:00", "Mon 10:00–11:00"]
   expect tab.texts(css("ol .count")) == ["1 of 2", "2 of 2", "2 of 2"]
   expect tab.texts(css("ol .names")) == ["Would miss: Bo"]
   expect verdict_and_pairs(tab) == ["Everyone can meet", "One session is enough."]
@@ -104,7 +103,9 @@ test "it's set aside for as long as that person is required" {
   brush_bo_busy_at_eleven(tab)
   tab.click(css("[role=switch]"))
   others: List<Text> = ["Mon 09:00–10:00", "Mon 10:00–11:00"]
-  expect times(tab) == others and pinned(tab).is_empty() and tab.is_visible("Each one includes Bo.")
+  expect single_times(tab) == others
+    and pinned(tab).is_empty()
+    and tab.is_visible("Each one includes Bo.")
   expect drawn(tab, ".outline-single") == others
   expect tab.texts(css(".set-aside :is(.badge, .when, .count, .catch)")) == [
     "Pinned",
@@ -117,19 +118,19 @@ test "it's set aside for as long as that person is required" {
   expect pinned(tab) == ["Mon 11:00–12:00"] and tab.count(css(".set-aside")) == 0
   tab.click("Undo")
   tab.click("Unpin")
-  expect times(tab) == others and not tab.is_visible("Pinned")
+  expect single_times(tab) == others and not tab.is_visible("Pinned")
 }
 
 test "a new pin replaces the old, and keeps its start when the length changes" {
   tab = open_ann_and_bo()
   pin_from_list(tab, "Mon 11:00–12:00")
   pin_from_list(tab, "Mon 10:00–11:00")
-  expect times(tab) == ["Mon 10:00–11:00", "Mon 09:00–10:00", "Mon 11:00–12:00"]
+  expect single_times(tab) == ["Mon 10:00–11:00", "Mon 09:00–10:00", "Mon 11:00–12:00"]
   expect pinned(tab) == ["Mon 10:00–11:00"]
   tab.type("Length", "2 hours")
-  expect times(tab) == ["Mon 10:00–12:00"] and pinned(tab) == times(tab)
+  expect single_times(tab) == ["Mon 10:00–12:00"] and pinned(tab) == single_times(tab)
   tab.click("Unpin")
-  expect times(tab) == ["Mon 09:00–11:00"]
+  expect single_times(tab) == ["Mon 09:00–11:00"]
 }
 
 fn open_pinned_in_march() -> BrowserTab {
@@ -141,7 +142,7 @@ fn open_pinned_in_march() -> BrowserTab {
 
 fn expect_the_march_pin(tab: BrowserTab) {
   expect pinned(tab) == ["Wed 17 Mar 08:00–09:00"]
-  expect times(tab)[..2] == ["Wed 17 Mar 08:00–09:00", "Thu 18 Mar 14:00–15:00"]
+  expect single_times(tab)[..2] == ["Wed 17 Mar 08:00–09:00", "Thu 18 Mar 14:00–15:00"]
   expect tab.texts(css("ol .count"))[..2] == ["8 of 12", "9 of 12"]
 }
 
@@ -150,22 +151,18 @@ test "a pin in a real week is kept by a reload and a link, and goes to a calenda
   expect_the_march_pin(tab)
   tab.reload()
   expect_the_march_pin(tab)
-  tab.click("Copy link")
-  copied = tab.copied() else panic("nothing was copied")
-  fragment = copied.cut('#').1 else panic("the link has no plan")
-  expect_the_march_pin(open_tab("/#{fragment}", browser: "theirs"))
+  expect_the_march_pin(open_link_elsewhere(tab))
 
   tab.click(css("ol li:first-child .choice"))
   tab.click("Add to calendar")
-  file = tab.downloads().last() else panic("nothing was downloaded")
-  expect calendar_values(file.body, "DTSTART") == ["20270317T080000Z"]
-  expect calendar_values(file.body, "DTEND") == ["20270317T090000Z"]
+  expect downloaded(tab, "DTSTART") == ["20270317T080000Z"]
+  expect downloaded(tab, "DTEND") == ["20270317T090000Z"]
 }
 
 test "another week removes the pin, and one Undo brings both back" {
   tab = open_pinned_in_march()
   pick_week(tab, "2027-03-22")
-  expect not tab.is_visible("Pinned") and times(tab)[0] == "Thu 25 Mar 14:00–15:00"
+  expect not tab.is_visible("Pinned") and single_times(tab)[0] == "Thu 25 Mar 14:00–15:00"
   tab.click("Undo")
   expect tab.is_visible("Week of 15 Mar 2027")
   expect_the_march_pin(tab)
@@ -213,15 +210,10 @@ fn open_with_a_short_morning(bo_half_hours: Int = 2) -> BrowserTab {
   ])
 }
 
-fn pin_from_grid(tab: BrowserTab, time: Str) {
-  click_grid(tab, time)
-  tab.click("Pin this time")
-}
-
 test "a pin that hides a better time has a note that names it, as the list would" {
   tab = open_with_a_short_morning()
   pin_from_grid(tab, "Mon 09:30")
-  expect times(tab) == ["Mon 09:30–10:30"] and tab.texts(css("ol .count")) == ["1 of 2"]
+  expect single_times(tab) == ["Mon 09:30–10:30"] and tab.texts(css("ol .count")) == ["1 of 2"]
   expect verdict_and_pairs(tab) == ["Everyone can meet", "One session is enough."]
   expect notes(tab) == ["Without the pin, Mon 09:00–10:00 would suit 2 of 2."]
   expect tab.texts(css("li:has(.badge) p")) == notes(tab)
@@ -238,7 +230,7 @@ test "a pin that hides a better time has a note that names it, as the list would
 test "there's no note if the pin suits as many" {
   tab = open_with_a_short_morning(bo_half_hours: 3)
   pin_from_grid(tab, "Mon 09:30")
-  expect times(tab) == ["Mon 09:30–10:30"] and notes(tab).is_empty()
+  expect single_times(tab) == ["Mon 09:30–10:30"] and notes(tab).is_empty()
 }
 
 test "nor if the pin is set aside" {
@@ -246,13 +238,15 @@ test "nor if the pin is set aside" {
   pin_from_grid(tab, "Mon 09:30")
   tab.click(css(".entry", showing: "Bo"))
   tab.click(css("[role=switch]"))
-  expect times(tab) == ["Mon 09:00–10:00"] and tab.is_visible("Pinned") and notes(tab).is_empty()
+  expect single_times(tab) == ["Mon 09:00–10:00"]
+    and tab.is_visible("Pinned")
+    and notes(tab).is_empty()
 }
 
 test "nor if another listed time suits as many" {
   tab = open_tab("/")
   pick_week(tab, "2027-03-15")
   pin_from_grid(tab, "Thu 18 Mar 13:30")
-  expect times(tab)[..2] == ["Thu 18 Mar 13:30–14:30", "Thu 18 Mar 14:30–15:30"]
+  expect single_times(tab)[..2] == ["Thu 18 Mar 13:30–14:30", "Thu 18 Mar 14:30–15:30"]
   expect tab.texts(css("ol .count"))[..2] == ["6 of 12", "9 of 12"] and notes(tab).is_empty()
 }

@@ -1,6 +1,6 @@
 import test_tabs { BrowserTab, css, open_tab }
 import ./helpers { someone }
-import ./page_helpers { drawn, open_long_meeting, open_with }
+import ./page_helpers { drawn, open_long_meeting, open_with, single_times }
 
 with test_tabs
 
@@ -14,16 +14,16 @@ test "times are ranked on the chosen clock, with who would miss each" {
   ])
   expect verdict(tab) == "Everyone can meet / One session is enough."
   expect tab.count(css(".results .pair")) == 0
-  expect tab.texts(css("ol .when")) == ["Tue 14:00–15:00", "Mon 14:00–15:00"]
+  expect single_times(tab) == ["Tue 14:00–15:00", "Mon 14:00–15:00"]
   expect tab.texts(css("ol .count")) == ["3 of 3", "1 of 3"]
   expect tab.texts(css("ol .names")) == ["If needed: Bo", "Would miss: Bo and Cy"]
   expect Mark.all.map(mark => tab.count(css("ol .mark-{mark.name}"))) == [3, 1, 2]
   expect tab.is_visible("Each one includes Ada.")
 
   tab.type("Show times in", "UTC+10")
-  expect tab.texts(css("ol .when")) == ["Wed 00:00–01:00", "Tue 00:00–01:00"]
+  expect single_times(tab) == ["Wed 00:00–01:00", "Tue 00:00–01:00"]
   tab.type("Length", "90 minutes")
-  expect tab.texts(css("ol .when")) == ["Wed 00:00–01:30"]
+  expect single_times(tab) == ["Wed 00:00–01:30"]
   expect verdict(tab)
     == "No time suits everyone / Cy can’t spare 90 minutes at any time. "
       + "A second session wouldn’t reach anyone more."
@@ -55,7 +55,7 @@ test "a pair that leaves out a required person says so, and comes with one that 
   expect tab.texts(css(".catch")) == ["This leaves out someone who’s required: Ed."]
   expect tab.texts(css(".pair > .names")) == ["Would miss both: Ed", "Would miss both: Cy and Di"]
   expect tab.texts(css(".pair > .line .count")) == ["4 of 5 together", "3 of 5 together"]
-  expect tab.texts(css("ol .when")) == ["Wed 09:00–10:00"]
+  expect single_times(tab) == ["Wed 09:00–10:00"]
 }
 
 test "sessions that overlap say so" {
@@ -69,7 +69,7 @@ test "sessions that overlap say so" {
 test "more times are shown on request" {
   tab = open_with([someone("Ada", free: [("Mon 09:00", 14)])])
   expect tab.count(css("ol li")) == 5
-  expect tab.texts(css("ol .when")).map(it => it.first_bytes(6)).join(", ")
+  expect single_times(tab).map(it => it.first_bytes(6)).join(", ")
     == "Mon 09, Mon 10, Mon 11, Mon 12, Mon 13"
   tab.click("Show more times")
   expect tab.count(css("ol li")) == 7 and not tab.is_visible("Show more times")

@@ -1,18 +1,15 @@
 import test_tabs { BrowserTab, becomes_true, css, open_tab }
 import ./helpers { someone }
-import ./page_helpers { Edit, make, open_with, point_at }
+import ./page_helpers { Edit, make, open_link_elsewhere, open_with, point_at, single_times }
 import ./person { Person }
 
 with test_tabs
 
 test "a copied link opens the same plan in another browser" {
   mine = open_with([someone("Zoë", offset: 22, free: [("Mon 09:00", 2)])])
-  mine.click("Copy link")
-  copied = mine.copied() else panic("nothing was copied")
-  fragment = copied.cut('#').1 else panic("the link has no plan")
-  theirs = open_tab("/#{fragment}", browser: "theirs")
+  theirs = open_link_elsewhere(mine)
   expect theirs.texts(css(".roster li b")) == ["Zoë"] and theirs.address() == "/"
-  expect theirs.texts(css("ol .when")) == ["Mon 03:30–04:30"]
+  expect single_times(theirs) == ["Mon 03:30–04:30"]
 }
 
 test "a link asks before it replaces someone's work" {

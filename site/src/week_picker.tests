@@ -1,10 +1,11 @@
 import test_tabs { BrowserTab, css, open_tab, role, wait }
 import ./helpers { someone }
-import ./page_helpers { kim_and_lee, open_in_week, open_with, pick_week }
+import ./page_helpers {
+  all_sessions, details, kim_and_lee, open_in_week, open_link_elsewhere, open_with, pick_week,
+  single_times,
+}
 
 with test_tabs
-
-fn times(tab: BrowserTab) -> List<Text> { tab.texts(css(".when")) }
 
 fn week(tab: BrowserTab) -> Text { tab.texts(css("#week"))[0] }
 
@@ -15,11 +16,11 @@ test "a week is picked, changed, cleared and brought back, and is kept by a relo
   ])
   saved = tab.stored(:local, "plan")
   pick_week(tab, "2027-03-10")
-  expect times(tab) == ["Wed 10 Mar 14:00–15:00"]
+  expect all_sessions(tab) == ["Wed 10 Mar 14:00–15:00"]
   pick_week(tab, "2027-03-21")
-  expect times(tab) == ["Wed 17 Mar 13:00–14:00"]
+  expect all_sessions(tab) == ["Wed 17 Mar 13:00–14:00"]
   pick_week(tab, "2027-03-29")
-  expect times(tab) == ["Wed 31 Mar 13:00–14:00"]
+  expect all_sessions(tab) == ["Wed 31 Mar 13:00–14:00"]
   expect week(tab) == "Week of 29 Mar 2027"
   tab.click(css(".choice"))
   tab.click("Copy invitation")
@@ -35,25 +36,22 @@ test "a week is picked, changed, cleared and brought back, and is kept by a relo
 
   tab.click(css("#week"))
   tab.click("Clear the week")
-  expect times(tab) == ["Wed 14:00–15:00"] and tab.stored(:local, "plan") == saved
+  expect all_sessions(tab) == ["Wed 14:00–15:00"] and tab.stored(:local, "plan") == saved
   tab.click("Undo")
-  expect times(tab) == ["Wed 31 Mar 13:00–14:00"]
+  expect all_sessions(tab) == ["Wed 31 Mar 13:00–14:00"]
   tab.reload()
-  expect times(tab) == ["Wed 31 Mar 13:00–14:00"]
-  tab.click("Copy link")
-  copied = tab.copied() else panic("nothing was copied")
-  fragment = copied.cut('#').1 else panic("the link has no plan")
-  expect times(open_tab("/#{fragment}", browser: "theirs")) == ["Wed 31 Mar 13:00–14:00"]
+  expect all_sessions(tab) == ["Wed 31 Mar 13:00–14:00"]
+  expect all_sessions(open_link_elsewhere(tab)) == ["Wed 31 Mar 13:00–14:00"]
 }
 
 test "the example in a week when only America's clocks have changed" {
   tab = open_tab("/")
   pick_week(tab, "2027-03-15")
-  expect tab.texts(css("ol .when"))[0] == "Thu 18 Mar 14:00–15:00"
+  expect single_times(tab)[0] == "Thu 18 Mar 14:00–15:00"
   expect tab.texts(css("ol .count"))[0] == "9 of 12"
   expect tab.texts(css("ol .names"))[0] == "Would miss: Sagar, Wei and Yui"
   expect tab.texts(css(".pair > .line .count")) == ["12 of 12 together"]
-  expect tab.texts(css("li .detail"))[2] == "UTC−7 · 76 free half hours"
+  expect details(tab)[2] == "UTC−7 · 76 free half hours"
 }
 
 test "any other entry is refused with a reason, and the week stays" {
@@ -76,7 +74,7 @@ test "the first and last weeks can be picked, and sent again as they are" {
   tab.click(css("#week"))
   tab.click("Use this week")
   expect week(tab) == "Week of {shown}" and tab.count(role(:dialog)) == 0
-  expect tab.texts(css("li .detail")) == ["UTC+11 · 0 free half hours"]
+  expect details(tab) == ["UTC+11 · 0 free half hours"]
   tab.click("Undo")
   expect week(tab) == "Pick a week"
 }
@@ -95,9 +93,10 @@ test "a pick moves with the week, but isn't wrapped round when that's cleared" {
 test "a week is over once everyone's Sunday is, and that changes no suggestion" {
   tab = open_in_week("2027-02-22", [someone("Pat", offset: -40, free: [("Mon 09:00", 2)])])
   wait(58m)
-  expect not tab.is_visible("This week is over.") and times(tab) == ["Mon 22 Feb 19:00–20:00"]
+  expect not tab.is_visible("This week is over.")
+    and all_sessions(tab) == ["Mon 22 Feb 19:00–20:00"]
   wait(3m)
-  expect tab.is_visible("This week is over.") and times(tab) == ["Mon 22 Feb 19:00–20:00"]
+  expect tab.is_visible("This week is over.") and all_sessions(tab) == ["Mon 22 Feb 19:00–20:00"]
   pick_week(tab, "2027-03-01")
   expect not tab.is_visible("This week is over.")
 }

@@ -2,30 +2,26 @@ import json
 import test_tabs { BrowserTab, css, open_blank_tab }
 import ./example
 import ./helpers { date, someone }
-import ./page_helpers { drawn, open_in_week, point_at }
+import ./page_helpers { details, drawn, open_in_week, point_at, single_times }
 import ./plan { Plan }
 
 with test_tabs
-
-fn suggestions(tab: BrowserTab) -> List<Text> { tab.texts(css("ol .when")) }
-
-fn details(tab: BrowserTab) -> List<Text> { tab.texts(css("li .detail")) }
 
 test "a clock that changes midweek is followed, until an offset is chosen by hand" {
   noa = someone("Noa", city: "Jerusalem", offset: 8, free: [("Thu 09:00", 2), ("Fri 09:00", 2)])
   tab = open_in_week("2027-03-22", [noa])
   expect details(tab) == ["UTC+2 → UTC+3 · 4 free half hours"]
-  expect suggestions(tab) == ["Thu 25 Mar 07:00–08:00", "Fri 26 Mar 06:00–07:00"]
+  expect single_times(tab) == ["Thu 25 Mar 07:00–08:00", "Fri 26 Mar 06:00–07:00"]
   tab.click(css("li .entry"))
   tab.type("Clock offset", "UTC+1")
   expect tab.value("City") == "" and details(tab) == ["UTC+1 · 4 free half hours"]
-  expect suggestions(tab) == ["Thu 25 Mar 08:00–09:00", "Fri 26 Mar 08:00–09:00"]
+  expect single_times(tab) == ["Thu 25 Mar 08:00–09:00", "Fri 26 Mar 08:00–09:00"]
 
   // Her saved offset can be chosen too.
   tab.click("Undo")
   expect tab.value("City") == "Jerusalem" and tab.value("Clock offset") == ""
   tab.type("Clock offset", "UTC+2")
-  expect suggestions(tab) == ["Thu 25 Mar 07:00–08:00", "Fri 26 Mar 07:00–08:00"]
+  expect single_times(tab) == ["Thu 25 Mar 07:00–08:00", "Fri 26 Mar 07:00–08:00"]
 }
 
 fn expect_on_every_clock(tab: BrowserTab, detail: Str) {
@@ -41,7 +37,7 @@ test "an hour that the clock skips never happens" {
   tab.type("Length", "3 hours")
   expect tab.count(css(".when")) == 0
   tab.type("Length", "2 hours")
-  expect suggestions(tab) == ["Sun 14 Mar 06:00–08:00"]
+  expect single_times(tab) == ["Sun 14 Mar 06:00–08:00"]
   tab.click(css("li .entry"))
   expect drawn(tab, ".marked") == ["Sun 14 Mar 01:00–04:00"]
   expect drawn(tab, ".outline-single") == ["Sun 14 Mar 01:00–02:00", "Sun 14 Mar 03:00–04:00"]
@@ -53,7 +49,7 @@ test "an hour that the clock repeats has its mark both times" {
   tab = open_in_week("2027-11-01", [someone("Ann", city: "New York", free: [("Sun 01:00", 2)])])
   expect_on_every_clock(tab, "UTC−4 → UTC−5 · 2 free half hours")
   tab.type("Length", "2 hours")
-  expect suggestions(tab) == ["Sun 7 Nov 05:00–07:00"]
+  expect single_times(tab) == ["Sun 7 Nov 05:00–07:00"]
 }
 
 test "a change just before someone's week isn't listed, but their time is still right then" {
