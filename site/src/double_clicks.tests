@@ -26,7 +26,7 @@ test "a double click on a dialog's button brushes nothing" {
   expect tab.is_visible("Pick a week") and tab.is_disabled("Undo")
 }
 
-test "nor does one on a city" {
+test "a double click on a city in the list brushes nothing" {
   tab = open_example()
   tab.click(css(".entry", showing: "Amara"))
   tab.type("City", "an")
@@ -35,13 +35,13 @@ test "nor does one on a city" {
   expect saved(tab)?.people.map(it => it.week) == example.team.people.map(it => it.week)
 }
 
-test "on everyone's week, it picks nothing" {
+test "a double click on a dialog's button picks nothing on everyone's week" {
   tab = open_example()
   double_click_a_week(tab)
   expect drawn(tab, ".outline-picked").is_empty()
 }
 
-test "it doesn't take away the only time that suits everyone" {
+test "a double click on a dialog's button doesn't take away the only time that suits everyone" {
   daytime = Area { from: at("Mon 09:00"), to: at("Sun 16:45") }
   people: List<Person> = [
     brush.painted_on_own_clock(someone("Ann"), daytime, :free),
@@ -158,7 +158,7 @@ test "whatever goes away at a click, a double click or tap on it does just what 
   expect outcome(fleeting, pointer, true) == outcome(fleeting, pointer, false)
 }
 
-test "a separate click or tap in the same place brushes" {
+test "a separate click or tap brushes where a dialog's button has just been" {
   tab = open_example()
   (target, _, y) = bring_up(tab, :use_week)
   (box, grid) = (tab.bounding_box(target), tab.bounding_box(css(".cells")))

@@ -26,7 +26,7 @@ test "a file has all that the format requires" {
   ]
 }
 
-test "text reads back, wherever a line is cut" {
+test "a calendar file's text reads back, wherever a line is cut" {
   text = "x".repeat(each(50..80)) + "é会😀 \t\\n;,\n:\"".repeat(12)
   written = file_with(text, text)
   expect calendar_values(written, "SUMMARY") == [text]

@@ -156,13 +156,16 @@ fn as_invitee(guest: Guest, own: WallClock) -> Invitee {
   Invitee { name: "Ada", city: "", is_required: guest.rank == 3, week, clock: own }
 }
 
-test "the advice is the plain version's, down to its ties" (guests: Guests, extra: Few) {
+test "the advice for a repeating week is the plain version's, down to its ties" (
+  guests: Guests,
+  extra: Few,
+) {
   people = guests.map(it => as_invitee(it, wall_clock.fixed(:repeating, it.zone.offset)))
   expect advice.advise(people, 1 + extra, :repeating) == plain_advice(people, 1 + extra, true)
 }
 
 // Three of the clocks change, close to where the spans are.
-test "so is the advice for a real week" (
+test "the advice for a real week is the plain version's, down to its ties" (
   guests: Guests,
   extra: Few,
   change: Anchor,
@@ -179,7 +182,7 @@ test "so is the advice for a real week" (
   expect advice.advise(people, 1 + extra, timeline) == plain_advice(people, 1 + extra, false)
 }
 
-test "so is the list with a pin, with or without a week" (
+test "the list with a pin is the plain version's, with or without a week" (
   guests: Guests,
   extra: Few,
   anchor: Anchor,

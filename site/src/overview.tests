@@ -59,7 +59,7 @@ test "a time isn't still hovered once its grid has gone" {
   expect details(tab)[0] == "UTC · 2 free half hours"
 }
 
-test "nor once the plan has been emptied under the pointer" {
+test "a time isn't still hovered once the plan has been emptied under the pointer" {
   tab = open_with([someone("Ada")])
   make(tab, :remove)
   tab.click("Undo")

@@ -97,7 +97,7 @@ test "a pin stays first when someone can no longer come" {
   expect verdict_and_pairs(tab) == ["Everyone can meet", "One session is enough."]
 }
 
-test "it's set aside for as long as that person is required" {
+test "a pin is set aside for as long as someone who'd miss it is required" {
   tab = open_ann_and_bo()
   pin_from_list(tab, "Mon 11:00–12:00")
   brush_bo_busy_at_eleven(tab)
@@ -227,13 +227,13 @@ test "a pin that hides a better time has a note that names it, as the list would
   expect notes(tab) == ["Without the pin, Mon 15 Mar 09:00–10:00 would suit 2 of 2."]
 }
 
-test "there's no note if the pin suits as many" {
+test "a pin has no note if it suits as many as the best time" {
   tab = open_with_a_short_morning(bo_half_hours: 3)
   pin_from_grid(tab, "Mon 09:30")
   expect single_times(tab) == ["Mon 09:30–10:30"] and notes(tab).is_empty()
 }
 
-test "nor if the pin is set aside" {
+test "a pin that's set aside has no note" {
   tab = open_with_a_short_morning()
   pin_from_grid(tab, "Mon 09:30")
   tab.click(css(".entry", showing: "Bo"))
@@ -243,7 +243,7 @@ test "nor if the pin is set aside" {
     and notes(tab).is_empty()
 }
 
-test "nor if another listed time suits as many" {
+test "a pin has no note if another listed time suits as many as the one that it hides" {
   tab = open_tab("/")
   pick_week(tab, "2027-03-15")
   pin_from_grid(tab, "Thu 18 Mar 13:30")

@@ -5,7 +5,7 @@ fn listed(people: [Invitee], pin: Str) -> List<Text> {
   single_times(people, 4, :repeating, found, at(pin)).map(day_and_time)
 }
 
-test "the others are ranked afresh, so a start that a better one hid can appear" {
+test "the times after a pin are ranked afresh, so a start that a better one hid can appear" {
   people = [invitee("Ann", free: [("Mon 09:00", 6)])]
   expect listed(people, "Mon 09:30") == ["Mon 09:30", "Mon 10:30"]
 }
@@ -26,7 +26,7 @@ test "a pin that a required person would miss isn't listed, and hides nothing" {
   expect listed(people, "Mon 09:30") == ["Mon 09:00"]
 }
 
-test "the hidden time needn't suit everyone, and is judged by head count alone" {
+test "the time that a pin hides needn't suit everyone, and is judged by head count alone" {
   (bo_could, hidden) = each(("Wed 09:00", "Mon 09:00"), ("Tue 09:00", "none"))
   people = [
     invitee("Ann", free: [("Mon 09:00", 3)], if_needed: [("Tue 09:00", 2)]),

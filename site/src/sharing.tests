@@ -66,7 +66,7 @@ test "whatever has been done to the example, it's only replaced after a yes" {
   expect_a_question(tab)
 }
 
-test "so is an empty plan with a length, and a saved one that can't be read" {
+test "an empty plan with a length, or a saved one that can't be read, is only replaced after a yes" {
   tab = open_tab("/")
   tab.store(:local, "plan", each(`{"length":8}`, `{"people":7}`))
   expect_a_question(tab)
@@ -81,7 +81,7 @@ fn expect_a_question(tab: BrowserTab) {
   expect tab.stored(:local, "plan") == before
 }
 
-test "there's no question if nothing would be lost" {
+test "a link opens without a question if nothing would be lost" {
   linked: List<Person> = [someone("Bo")]
   tab = open_with(if each(true, false) { linked } else { [] })
   tab.visit("/#{link.encode(Plan { people: linked })}")

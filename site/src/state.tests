@@ -40,7 +40,7 @@ test "no change erases a save that was missed, or lands on the wrong person" {
     == [if change == :add { "Flo" } else { "Everyone" }]
 }
 
-test "nor does Undo or Redo" {
+test "neither Undo nor Redo erases a save that was missed" {
   tab = open_with([someone("Ada")])
   for change in [Edit.length, Edit.required] { make(tab, change) }
   tab.click("Undo")

@@ -23,7 +23,7 @@ test "only the offsets of a clock's own seven dates are shown" {
   expect changing("2020-09-21", 18, -18, 14).offsets_text() == "UTC+3:30"
 }
 
-test "a change is found to the quarter hour" (
+test "a clock's change is found to the quarter hour" (
   before: Offset,
   start: Start,
   delay: Length,

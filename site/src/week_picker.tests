@@ -54,7 +54,7 @@ test "the example in a week when only America's clocks have changed" {
   expect details(tab)[2] == "UTC−7 · 76 free half hours"
 }
 
-test "any other entry is refused with a reason, and the week stays" {
+test "a date that's blank or outside 2020 to 2099 is refused with a reason, and the week stays" {
   tab = open_in_week("2027-12-27", [])
   (day, reason) = each(
     ("2019-12-31", "has to be from 2020"),
@@ -101,7 +101,7 @@ test "a week is over once everyone's Sunday is, and that changes no suggestion" 
   expect not tab.is_visible("This week is over.")
 }
 
-test "with nobody in the plan, that goes by the viewing clock" {
+test "with nobody in the plan, a week is over once Sunday is on the viewing clock" {
   tab = open_in_week("2027-02-22", [])
   expect tab.is_visible("This week is over.")
   tab.type("Show times in", "UTC−10")

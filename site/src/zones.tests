@@ -81,7 +81,8 @@ NoZones is Zones {
   fn offset_at(self, _moment: Moment, _zone: Str) -> Offset? { none }
 }
 
-test "so does someone whose city the browser doesn't know, with a warning" with Zones = NoZones {} {
+test "someone whose city the browser doesn't know keeps their offset, with a warning"
+    with Zones = NoZones {} {
   tab = open_in_week("2027-04-05", [someone("Ola", city: "Kyiv", offset: 8)])
   expect details(tab) == ["UTC+2 · 0 free half hours"]
   expect tab.texts(css(".alert"))
