@@ -1,16 +1,10 @@
 import json
 import test_tabs { BrowserTab, css, open_tab }
 import ./helpers { someone }
-import ./page_helpers { open_with, saved }
+import ./page_helpers { drag, open_ann, saved }
 import ./plan { Plan }
 
 with test_tabs
-
-fn open_ann() -> BrowserTab {
-  tab = open_with([someone("Ann"), someone("Bo")])
-  tab.click(css(".entry", showing: "Ann"))
-  tab
-}
 
 // A browser sends a blur first, though the field keeps the page's focus.
 fn look_away(tab: BrowserTab, field: Str) {
@@ -87,6 +81,36 @@ test "with a look away after every key, any typing reads, saves and undoes as it
   expect saved(tab) == after and tab.value(field) == tidied
   if after != before { tab.click("Undo") }
   expect saved(tab) == before and tab.is_disabled("Undo")
+}
+
+test "a city that's typed across a look at another tab is one step to undo, before a stroke's" {
+  tab = open_ann()
+  tab.type("City", "Lima")
+  look_away(tab, "City")
+  tab.show()
+  type_on(tab, " office")
+  drag(tab, "Wed 07:00", "Wed 07:45")
+  expect saved(tab)?.people
+    == [someone("Ann", city: "Lima office", free: [("Wed 07:00", 2)]), someone("Bo")]
+  tab.click("Undo")
+  expect saved(tab)?.people == [someone("Ann", city: "Lima office"), someone("Bo")]
+  tab.click("Undo")
+  expect saved(tab)?.people == [someone("Ann"), someone("Bo")]
+  expect tab.value("City") == "" and tab.is_disabled("Undo")
+}
+
+test "a name that's typed across a look at another tab is one step to undo, on its own week" {
+  tab = open_ann()
+  tab.type("Name", "")
+  type_on(tab, "An")
+  look_away(tab, "Name")
+  tab.show()
+  type_on(tab, "nie")
+  tab.click(css(".entry", showing: "Bo"))
+  expect tab.texts(css(".roster li b")) == ["Annie", "Bo"] and tab.value("Name") == "Bo"
+  tab.click("Undo")
+  expect tab.texts(css(".roster li b")) == ["Ann", "Bo"] and tab.value("Name") == "Ann"
+  expect tab.is_disabled("Undo")
 }
 
 type Ending = close | leave_field | type_more

@@ -3,7 +3,8 @@ import ./brush { Area }
 import ./example
 import ./helpers { at, someone }
 import ./page_helpers {
-  Pointer, click_here, details, drawn, open_example, open_with, pick_week, point_at, saved,
+  Pointer, click_here, details, drawn, open_ann, open_example, open_with, pick_week, place_of,
+  point_at, saved,
 }
 import ./person { Person }
 import ./plan { Plan }
@@ -195,4 +196,21 @@ test "a double click that begins on a grid, or on a button that stays, is two cl
 
   tab.double_click("Undo")
   expect drawn(tab, ".marked") == ["Tue 09:00–09:30"]
+}
+
+test "quick taps on neighbouring half hours each brush" {
+  tab = open_ann()
+  for (x, y) in ["Thu 14:00", "Thu 14:30", "Thu 15:00"].map(time => place_of(tab, time)) {
+    tab.finger_down(css(".cells"), x, y)
+    tab.finger_up()
+    wait(100ms)
+  }
+
+  expect drawn(tab, ".cells .mark-free") == ["Thu 14:00–15:30"]
+}
+
+test "a double click on Remove removes one person, and picks nothing" {
+  tab = open_ann()
+  tab.double_click("Remove Ann")
+  expect saved(tab)?.people == [someone("Bo")] and drawn(tab, ".outline-picked").is_empty()
 }

@@ -3,7 +3,7 @@ import zone
 import ./clock { Offset }
 import ./helpers { someone }
 import ./page_helpers {
-  all_sessions, clipboard, downloaded, open_in_week, open_with, pick_week, point_at,
+  all_sessions, click_tag, clipboard, downloaded, open_in_week, open_with, pick_week, point_at,
 }
 import ./wall_clock { WallClock }
 
@@ -70,6 +70,31 @@ test "the second pair keeps its letters, and its times wherever the pointer is" 
   tab.press_in("Add to calendar", "enter")
   expect downloaded(tab, "SUMMARY") == ["Meeting (session C)", "Meeting (session D)"]
   expect downloaded(tab, "DTEND") == ["20270301T103000Z", "20270303T103000Z"]
+}
+
+test "a picked pair's events are C and D while it's the second pair, and then A and B"
+    with test_tabs {
+  tab = open_in_week("2027-03-01", [
+    someone("Ann", free: [("Mon 09:00", 2)]),
+    someone("Bo", free: [("Mon 09:00", 2)]),
+    someone("Cy", free: [("Tue 09:00", 2)]),
+    someone("Di", free: [("Tue 09:00", 2)]),
+    someone("Ed", is_required: true, free: [("Wed 09:00", 2)]),
+  ])
+  tab.resize(1440, 900)
+  starts: List<Text> = ["20270301T090000Z", "20270303T090000Z"]
+  click_tag(tab, "D")
+  tab.click("Add to calendar")
+  expect downloaded(tab, "SUMMARY") == ["Meeting (session C)", "Meeting (session D)"]
+  expect downloaded(tab, "DTSTART") == starts
+
+  tab.click(css(".entry", showing: "Ed"))
+  tab.click(css("[role=switch]"))
+  expect tab.count(css(".choice.pair")) == 1
+  tab.click(css(".entry", showing: "Everyone"))
+  tab.click("Add to calendar")
+  expect downloaded(tab, "SUMMARY") == ["Meeting (session A)", "Meeting (session B)"]
+  expect downloaded(tab, "DTSTART") == starts
 }
 
 type DayCount = Int where 0 <= it < 29_220

@@ -1,36 +1,11 @@
 import test_tabs { BrowserTab, css, wait }
 import ./helpers { someone }
 import ./page_helpers {
-  click_grid, click_here, drawn, kim_and_lee, open_example, open_in_week, open_with,
+  Spot, click_grid, click_here, click_tag, drawn, kim_and_lee, open_example, open_in_week,
+  open_with, place_of_tag, point_at, point_at_tag,
 }
 
 with test_tabs
-
-// How far a point is from the left and the top of a number or letter, as parts of its size.
-table Spot | across: F64 | down: F64 {
-  middle   | 0.5         | 0.5
-  top      | 0.5         | 0.08
-  bottom   | 0.5         | 0.92
-  left     | 0.08        | 0.5
-  right    | 0.92        | 0.5
-}
-
-// Where that is, in pixels from the grid's corner.
-fn on_grid(tab: BrowserTab, tag: Str, spot: Spot) -> (F64, F64) {
-  grid = tab.bounding_box(css(".cells"))
-  box = tab.bounding_box(css(".cells .tag", text: tag))
-  (box.x + spot.across * box.width - grid.x, box.y + spot.down * box.height - grid.y)
-}
-
-fn point_at_tag(tab: BrowserTab, tag: Str, spot: Spot = :middle) {
-  (x, y) = on_grid(tab, tag, spot)
-  tab.point_at(css(".cells"), x, y)
-}
-
-fn click_tag(tab: BrowserTab, tag: Str, spot: Spot = :middle) {
-  point_at_tag(tab, tag, spot: spot)
-  click_here(tab)
-}
 
 fn expect_readout(tab: BrowserTab, times: Str, turnout: Str) {
   expect tab.texts(css(".readout b")) == [times] and tab.has_text(css(".readout"), turnout)
@@ -62,6 +37,34 @@ test "a long meeting's number picks its start" {
   expect_readout(tab, "Wed 08:00–10:00", "8 of 12")
   click_tag(tab, "2")
   expect_readout(tab, "Tue 14:00–16:00", "7 of 12")
+}
+
+test "the grid's numbers follow the list as it grows, and when a time is pinned" {
+  tab = open_with([someone("Ann", free: [("Mon 09:00", 14)])])
+  tab.resize(1440, 900)
+  expect tab.texts(css(".cells .tag")) == ["1", "2", "3", "4", "5"]
+  tab.click("Show more times")
+  click_tag(tab, "7")
+  expect drawn(tab, ".outline-picked") == ["Mon 15:00–16:00"]
+  tab.click("Pin this time")
+  for (tag, time) in [("1", "Mon 15:00–16:00"), ("7", "Mon 14:00–15:00")] {
+    point_at_tag(tab, tag)
+    expect drawn(tab, ".outline-hovered") == [time] and tab.texts(css(".readout b")) == [time]
+  }
+}
+
+test "the keys go on from a number that was clicked" {
+  tab = open_example()
+  click_tag(tab, "3")
+  for key in ["down", "enter"] { tab.press(key) }
+  expect drawn(tab, ".outline-picked") == ["Tue 09:30–10:30"]
+}
+
+test "a right click on everyone's week picks nothing, even on a number" {
+  tab = open_example()
+  if each(true, false) { point_at_tag(tab, "3") } else { point_at(tab, "Sat 12:00") }
+  tab.right_click(css(".cells"))
+  expect drawn(tab, ".outline-picked").is_empty()
 }
 
 type Scene = odd_clock | two_pairs | added_day
@@ -107,7 +110,7 @@ test "every part of every number and letter shows its session, and picks as the 
       expect tab.texts(css(".readout b")) == [pressed(tab, ".when").join(" and ")]
 
       // A finger on the same spot lets go of it.
-      (x, y) = on_grid(tab, tag, spot)
+      (x, y) = place_of_tag(tab, tag, spot)
       tab.finger_down(css(".cells"), x, y)
       tab.finger_up()
       expect drawn(tab, ".outline-picked").is_empty()

@@ -19,6 +19,14 @@ pub fn open_in_week(monday: Str, people: List<Person>) -> BrowserTab {
   open_plan(Plan { people, monday: date(monday) })
 }
 
+// Ann and Bo have no time, and Ann's week is open.
+pub fn open_ann() -> BrowserTab {
+  tab = open_with([someone("Ann"), someone("Bo")])
+  tab.resize(1440, 900)
+  tab.click(css(".entry", showing: "Ann"))
+  tab
+}
+
 fn open_plan(meeting: Plan) -> BrowserTab {
   tab = open_blank_tab()
   tab.store(:local, "plan", json.encode(meeting))
@@ -73,6 +81,32 @@ pub fn drag(tab: BrowserTab, from: Str, to: Str) {
   tab.pointer_down()
   point_at(tab, to)
   tab.pointer_up()
+}
+
+// How far a point is from the left and the top of a number or letter, as parts of its size.
+pub table Spot | across: F64 | down: F64 {
+  middle   | 0.5         | 0.5
+  top      | 0.5         | 0.08
+  bottom   | 0.5         | 0.92
+  left     | 0.08        | 0.5
+  right    | 0.92        | 0.5
+}
+
+// Where that is, in pixels from the grid's corner.
+pub fn place_of_tag(tab: BrowserTab, tag: Str, spot: Spot) -> (F64, F64) {
+  grid = tab.bounding_box(css(".cells"))
+  box = tab.bounding_box(css(".cells .tag", text: tag))
+  (box.x + spot.across * box.width - grid.x, box.y + spot.down * box.height - grid.y)
+}
+
+pub fn point_at_tag(tab: BrowserTab, tag: Str, spot: Spot = :middle) {
+  (x, y) = place_of_tag(tab, tag, spot)
+  tab.point_at(css(".cells"), x, y)
+}
+
+pub fn click_tag(tab: BrowserTab, tag: Str, spot: Spot = :middle) {
+  point_at_tag(tab, tag, spot: spot)
+  click_here(tab)
 }
 
 // Reads back, from their pixels, the spans of time that some elements cover on the grid.

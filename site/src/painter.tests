@@ -82,6 +82,14 @@ test "a finger brushes, unless it's interrupted" {
   expect tab.count(css(".marked")) == 1 and tab.is_enabled("Undo")
 }
 
+test "a right click brushes nothing" {
+  tab = open_example()
+  tab.click(css(".entry", showing: "Amara"))
+  point_at(tab, "Sat 12:00")
+  tab.right_click(css(".cells"))
+  expect details(tab)[0] == "UTC · 68 free half hours" and tab.is_disabled("Undo")
+}
+
 // Drags between two places in the window, which stay where they are even if the grid moves.
 fn drag_as_seen(tab: BrowserTab, from: (F64, F64), to: (F64, F64), pointer: Pointer = :mouse) {
   cells = css(".cells")

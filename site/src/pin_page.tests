@@ -250,3 +250,36 @@ test "a pin has no note if another listed time suits as many as the one that it 
   expect single_times(tab)[..2] == ["Thu 18 Mar 13:30–14:30", "Thu 18 Mar 14:30–15:30"]
   expect tab.texts(css("ol .count"))[..2] == ["6 of 12", "9 of 12"] and notes(tab).is_empty()
 }
+
+fn open_three_with_a_pin() -> BrowserTab {
+  tab = open_with([
+    someone("Ann", free: [("Mon 09:00", 3)]),
+    someone("Bo", free: [("Mon 09:00", 2)]),
+    someone("Cy"),
+  ])
+  tab.resize(1440, 900)
+  pin_from_grid(tab, "Mon 09:30")
+  tab
+}
+
+test "a pin's note counts someone who has no time, and follows the length and Undo" {
+  tab = open_three_with_a_pin()
+  note: List<Text> = ["Without the pin, Mon 09:00–10:00 would suit 2 of 3."]
+  expect notes(tab) == note
+  tab.type("Length", "30 minutes")
+  expect notes(tab).is_empty()
+  tab.click("Undo")
+  expect notes(tab) == note
+}
+
+test "a pin that's set aside can be picked, and can't be pinned again" {
+  tab = open_three_with_a_pin()
+  tab.type("Length", "30 minutes")
+  tab.click("Undo")
+  tab.click(css(".entry", showing: "Bo"))
+  tab.click(css("[role=switch]"))
+  tab.click(css(".set-aside .choice"))
+  expect tab.is_visible("Everyone’s week") and tab.is_disabled("Pin this time")
+  expect tab.texts(css(".readout > *"))
+    == ["Mon 09:30–10:30", "1 of 3 can come. Bo (required) and Cy would miss it."]
+}
