@@ -6,10 +6,11 @@ import ./person { Invitee, is_available }
 import ./ranking { has_all_required, head_count, is_as_good }
 
 pub data Advice {
+  // The single times as they'd be listed with no pin.
   singles: List<Start>,
   pair: Pair?,
   // This is offered too when `pair` misses a required person, or its sessions overlap.
-  fallback: Pair?,
+  second_pair: Pair?,
 }
 
 pub spec fn suits_everyone(people: [Invitee], start: Start, length: Length) -> Bool {
@@ -52,7 +53,7 @@ spec fn first_turnout(people: [Invitee], singles: [Start], length: Length) -> In
 pub fn advise(people: [Invitee], length: Length, timeline: Timeline) -> Advice {
   claim every start in result.singles { timeline.has(start) }
   claim if result.pair is some(proposed) { proposed.is_in(timeline) }
-  claim if result.fallback is some(offered) { offered.is_in(timeline) }
+  claim if result.second_pair is some(offered) { offered.is_in(timeline) }
 
   // A required person isn't busy for even a minute of a suggested session.
   claim every start in result.singles {
@@ -88,7 +89,7 @@ pub fn advise(people: [Invitee], length: Length, timeline: Timeline) -> Advice {
   claim every start in timeline.begins()..timeline.ends() {
     if suits_everyone(people, start, length) {
       result.pair is none
-        and result.fallback is none
+        and result.second_pair is none
         and result.singles.size > 0
         and suits_everyone(people, result.singles[0], length)
     }
@@ -135,18 +136,18 @@ pub fn advise(people: [Invitee], length: Length, timeline: Timeline) -> Advice {
   // A second pair is offered exactly when the first has a catch, and some pair is worth offering.
   claim every pair: Pair {
     if pair.is_in(timeline) and has_a_catch and is_worth_offering(people, pair, length, timeline) {
-      result.fallback is not none
+      result.second_pair is not none
     }
   }
 
-  claim if result.fallback is some(offered) {
+  claim if result.second_pair is some(offered) {
     has_a_catch and is_worth_offering(people, offered, length, timeline)
   }
 
   // No workable pair reaches more people than the second one.
   claim every pair: Pair {
     if pair.is_in(timeline)
-        and result.fallback is some(offered)
+        and result.second_pair is some(offered)
         and pair.is_workable(people, length, timeline) {
       pair.reach(people, length) <= offered.reach(people, length)
     }
@@ -165,11 +166,11 @@ pub fn advise(people: [Invitee], length: Length, timeline: Timeline) -> Advice {
     return Advice {
       singles,
       pair,
-      fallback: pairs.widest_workable(people, length, timeline, to_beat),
+      second_pair: pairs.widest_workable(people, length, timeline, to_beat),
     }
   }
 
-  Advice { singles, pair, fallback: none }
+  Advice { singles, pair, second_pair: none }
 }
 
 // An organizer who can't accept a catch could never do better by finding a pair herself.
@@ -188,7 +189,7 @@ pub proof fn no_workable_pair_does_better(
     or (found.pair is some(pair)
       and pair.is_workable(people, length, timeline)
       and pair.reach(people, length) >= reach)
-    or (found.fallback is some(second) and second.reach(people, length) >= reach)
+    or (found.second_pair is some(second) and second.reach(people, length) >= reach)
 
   // A time that suits everyone who has any time suits the required people too, since her pair
   // reaches them.
@@ -207,7 +208,7 @@ pub proof fn each_session_adds_someone(
   pair: Pair,
 ) {
   require advise(people, length, timeline).pair == pair
-    or advise(people, length, timeline).fallback == pair
+    or advise(people, length, timeline).second_pair == pair
 
   claim head_count(people, pair.first, length) < pair.reach(people, length)
   claim head_count(people, pair.second, length) < pair.reach(people, length)

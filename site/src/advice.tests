@@ -3,14 +3,14 @@ import ./wall_clock
 
 test "a pair is proposed even if it can't reach everyone" {
   found = advise([on(["Mon"]), on(["Tue"]), on(["Tue"]), on(["Wed"]), on(["Wed"])], 4, :repeating)
-  expect pair_text(found.pair) == "Tue 09:00 + Wed 09:00" and found.fallback is none
+  expect pair_text(found.pair) == "Tue 09:00 + Wed 09:00" and found.second_pair is none
   expect found.singles.map(day_and_time) == ["Tue 09:00", "Wed 09:00", "Mon 09:00"]
 }
 
 test "no pair is proposed for the sake of someone who has no time" {
   found =
     advise([on(["Mon", "Tue"]), on(["Tue"]), on([], is_required: each(false, true))], 4, :repeating)
-  expect found.pair is none and found.fallback is none
+  expect found.pair is none and found.second_pair is none
 }
 
 // Mon + Tue reaches four of these, but any required person who's added is free on another day.
@@ -28,13 +28,13 @@ test "a second pair is offered when there's no single suggestion" {
   )
   expect found.singles.is_empty()
   expect pair_text(found.pair) == "Mon 09:00 + Tue 09:00"
-  expect pair_text(found.fallback) == "Wed 09:00 + Thu 09:00"
+  expect pair_text(found.second_pair) == "Wed 09:00 + Thu 09:00"
 }
 
 test "there's no second pair when the required people would need three sessions" {
   found =
     advise(crowd_and(["Wed", "Thu", "Fri"].map(day => on([day], is_required: true))), 4, :repeating)
-  expect found.singles.is_empty() and found.fallback is none
+  expect found.singles.is_empty() and found.second_pair is none
   expect pair_text(found.pair) == "Mon 09:00 + Tue 09:00"
 }
 
@@ -45,7 +45,7 @@ test "a second pair has to beat the best single suggestion, and not just the wor
     invitee("Cy", free: [("Mon 09:30", 2)]),
   ]
   found = advise(people, 4, :repeating)
-  expect pair_text(found.pair) == "Mon 09:00 + Mon 09:30" and found.fallback is none
+  expect pair_text(found.pair) == "Mon 09:00 + Mon 09:30" and found.second_pair is none
 }
 
 test "only those who have no whole stretch are unreachable" {

@@ -6,20 +6,20 @@ import ./pairs { Pair }
 import ./words
 
 // The page letters its first pair A and B, and its second C and D.
-fn letters(starts: [Start], fallback: Pair?) -> [Str; 2] {
-  if fallback is some(pair) and starts == [pair.first, pair.second] {
+fn letters(starts: [Start], second_pair: Pair?) -> [Str; 2] {
+  if second_pair is some(pair) and starts == [pair.first, pair.second] {
     ["C", "D"]
   } else {
     ["A", "B"]
   }
 }
 
-pub fn titles(title: Str, starts: [Start], fallback: Pair?) -> List<Text> {
+pub fn titles(title: Str, starts: [Start], second_pair: Pair?) -> List<Text> {
   name = words.meeting_name(title)
   if starts.size == 1 {
     [name]
   } else {
-    letters(starts, fallback).map(it => "{name} (session {it})")
+    letters(starts, second_pair).map(it => "{name} (session {it})")
   }
 }
 

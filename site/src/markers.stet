@@ -12,9 +12,9 @@ type Kind = single | pair | picked | hovered
 // A number or letter is drawn on one session, and stands for all of its suggestion's.
 pub data Tag { text: Text, session: Start, suggestion: List<Start> }
 
-live offered_tags = numbers(state.listed)
+live offered_tags = numbers(state.visible_times)
   + letters(state.found.pair, "A", "B")
-  + letters(state.found.fallback, "C", "D")
+  + letters(state.found.second_pair, "C", "D")
 
 fn numbers(starts: [Start]) -> List<Tag> {
   List.filled_by(starts.size, i => Tag {

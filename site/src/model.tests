@@ -120,7 +120,7 @@ fn plain_advice(people: [Invitee], length: Length, repeats: Bool) -> Advice {
       and singles.all(it => it.coming.size < offer.reach)
   })
 
-  Advice { singles: singles.map(it => it.start), pair: widest?.pair, fallback: second?.pair }
+  Advice { singles: singles.map(it => it.start), pair: widest?.pair, second_pair: second?.pair }
 }
 
 // Generated spans begin within two hours of one of a few times, so that they often meet and tie.
@@ -196,5 +196,5 @@ test "the list with a pin is the plain version's, with or without a week" (
   pin = timeline.place(anchor.quarter + 4 * hours + quarters)
   found = advice.advise(people, length, timeline)
   plain = plain_singles(people, all_sessions(people, length, repeats), length, repeats, pin)
-  expect pinning.single_times(people, length, timeline, found, pin) == plain.map(it => it.start)
+  expect pinning.listed_times(people, length, timeline, found, pin) == plain.map(it => it.start)
 }

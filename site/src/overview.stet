@@ -32,7 +32,7 @@ pub view Overview() {
 // A grid's half hour stands for the suggestion that starts in it, or else for its own start.
 fn start_for(time: Cell) -> Start {
   half_hour = clock.half_hour_start(time)
-  suggested = state.listed.first_where(start => {
+  suggested = state.visible_times.first_where(start => {
     clock.half_hour_start(state.timeline.place(start + state.offset)) == half_hour
   })
 

@@ -34,13 +34,13 @@ pub fn Pair.misses(self, people: [Invitee], length: Length) -> List<Invitee> {
 
 // One organizer can run both sessions, and each required person can come to one of them.
 pub fn Pair.is_workable(self, people: [Invitee], length: Length, timeline: Timeline) -> Bool {
-  spec has_all_required = every guest in people {
+  spec reaches_the_required = every guest in people {
     if guest.is_required {
       is_available(guest, @first, length) or is_available(guest, @second, length)
     }
   }
 
-  claim result == (has_all_required and not timeline.share_a_minute(@first, @second, length))
+  claim result == (reaches_the_required and not timeline.share_a_minute(@first, @second, length))
 
   not timeline.overlap(@first, @second, length)
     and people.all(guest => not guest.is_required or @reaches(guest, length))

@@ -7,7 +7,7 @@ import ./person { Invitee, is_available }
 import ./ranking { has_all_required, head_count, is_as_good }
 
 // The single times that the page lists. A pin leads them, unless a required person would miss it.
-pub fn single_times(
+pub fn listed_times(
   people: [Invitee],
   length: Length,
   timeline: Timeline,
@@ -87,7 +87,7 @@ pub proof fn no_pin_spoils_the_list(
   listed: List<Start>,
 ) {
   require found == advice.advise(people, length, timeline)
-  require listed == single_times(people, length, timeline, found, pin)
+  require listed == listed_times(people, length, timeline, found, pin)
 
   claim every start in listed {
     every guest in people { not guest.is_required or is_available(guest, start, length) }
@@ -112,7 +112,7 @@ pub proof fn no_pin_hides_a_time_for_everyone(
   ideal: Start,
 ) {
   require found == advice.advise(people, length, timeline)
-  require listed == single_times(people, length, timeline, found, pin)
+  require listed == listed_times(people, length, timeline, found, pin)
   require timeline.has(ideal) and advice.suits_everyone(people, ideal, length)
 
   spec hidden = hidden_best(people, length, found, listed)
@@ -143,7 +143,7 @@ pub proof fn only_a_listed_pin_has_a_note(
   noted: Start,
 ) {
   require found == advice.advise(people, length, timeline)
-  require listed == single_times(people, length, timeline, found, pin)
+  require listed == listed_times(people, length, timeline, found, pin)
   require hidden_best(people, length, found, listed) == noted
 
   claim pin is some(pinned) and listed.first() == pinned

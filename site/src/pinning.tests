@@ -2,7 +2,7 @@ import ./helpers { at, day_and_time, invitee }
 
 fn listed(people: [Invitee], pin: Str) -> List<Text> {
   found = advice.advise(people, 4, :repeating)
-  single_times(people, 4, :repeating, found, at(pin)).map(day_and_time)
+  listed_times(people, 4, :repeating, found, at(pin)).map(day_and_time)
 }
 
 test "the times after a pin are ranked afresh, so a start that a better one hid can appear" {
@@ -34,6 +34,6 @@ test "the time that a pin hides needn't suit everyone, and is judged by head cou
     invitee("Cy"),
   ]
   found = advice.advise(people, 4, :repeating)
-  pinned = single_times(people, 4, :repeating, found, at("Mon 09:30"))
+  pinned = listed_times(people, 4, :repeating, found, at("Mon 09:30"))
   expect (hidden_best(people, 4, found, pinned).map(day_and_time) else "none") == hidden
 }

@@ -18,10 +18,12 @@ pub view Results() {
     if state.found.pair is some(pair) {
       <PairCard title="Two sessions" pair={pair} letters={("A", "B")}/>
     }
-    if state.found.fallback is some(pair) {
+    if state.found.second_pair is some(pair) {
       <PairCard title="Or, without that catch" pair={pair} letters={("C", "D")}/>
     }
-    if state.pin is some(start) and not state.singles.has(start) { <PinSetAside start={start}/> }
+    if state.pin is some(start) and not state.listed_times.has(start) {
+      <PinSetAside start={start}/>
+    }
     <Singles/>
   </section>
 }
@@ -86,16 +88,16 @@ view PinSetAside(start: Start) {
 view Singles() {
   live required = state.people.filter(guest => guest.is_required)
 
-  if state.listed.is_empty() and @required.is_empty() { return }
+  if state.visible_times.is_empty() and @required.is_empty() { return }
   <hgroup>
     <h3>"Best single times"</h3>
     if not @required.is_empty() {
-      subject = if state.listed.is_empty() { "No time" } else { "Each one" }
+      subject = if state.visible_times.is_empty() { "No time" } else { "Each one" }
       <p>"{subject} includes {words.names(@required)}."</p>
     }
   </hgroup>
   <ol>
-    for index, start in state.listed key start {
+    for index, start in state.visible_times key start {
       <li>
         if start == state.pin { <PinBar/> }
         <Choice starts={[start]}><Session tag="{index + 1}" start={start}/></Choice>
@@ -105,8 +107,8 @@ view Singles() {
       </li>
     }
   </ol>
-  if state.listed.size < state.singles.size {
-    <button class="ghost" on.click={state.list_more()}>"Show more times"</button>
+  if state.visible_times.size < state.listed_times.size {
+    <button class="ghost" on.click={state.show_more_times()}>"Show more times"</button>
   }
 }
 

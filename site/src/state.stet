@@ -50,13 +50,15 @@ pub live offset: Offset = @saved_offset.found else @offset_that_monday else @off
 pub live viewer = wall_clock.fixed(@timeline, @offset)
 
 pub live found = advice.advise(@people, @length, @timeline)
-pub live singles = pinning.single_times(@people, @length, @timeline, @found, @pin)
-pub live hidden_best = pinning.hidden_best(@people, @length, @found, @singles)
 
-var list_limit = times_per_page
-pub live listed = @singles[..min(@list_limit, @singles.size)].list()
+// The whole list of single times, with the pin. Only its first few are visible at first.
+pub live listed_times = pinning.listed_times(@people, @length, @timeline, @found, @pin)
+pub live hidden_best = pinning.hidden_best(@people, @length, @found, @listed_times)
 
-pub fn list_more() { @list_limit += times_per_page }
+var visible_limit = times_per_page
+pub live visible_times = @listed_times[..min(@visible_limit, @listed_times.size)].list()
+
+pub fn show_more_times() { @visible_limit += times_per_page }
 
 pub fn show_times_in(chosen: Offset) { @saved_offset.set(chosen) }
 
@@ -119,7 +121,7 @@ fn follow_other_tab() {
 pub fn replace_plan(next: Plan) {
   change_plan(it => it = next)
   @selected = none
-  @list_limit = times_per_page
+  @visible_limit = times_per_page
 }
 
 pub fn set_title(title: Str) { change_plan(it => it.title = title.trim()) }

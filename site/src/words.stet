@@ -18,10 +18,10 @@ spec fn roll_call(people: [Invitee]) -> [u8] { in_a_row(people.map(guest => gues
 pub fn names(people: [Invitee]) -> Text {
   claim result == roll_call(people)
 
-  listed(people.map(guest => guest.name))
+  joined(people.map(guest => guest.name))
 }
 
-fn listed(all: [Text]) -> Text {
+fn joined(all: [Text]) -> Text {
   claim result == in_a_row(all)
 
   if all.size < 2 { return all.join("") }
@@ -29,7 +29,7 @@ fn listed(all: [Text]) -> Text {
 }
 
 pub fn sessions(starts: [Start], length: Length, viewer: WallClock) -> Text {
-  listed(starts.map(start => viewer.span_text(start, length)))
+  joined(starts.map(start => viewer.span_text(start, length)))
 }
 
 pub fn pin_note(people: [Invitee], hidden: Start, length: Length, viewer: WallClock) -> Text {
@@ -68,7 +68,7 @@ pub fn turnout(people: [Invitee], starts: [Start], length: Length) -> Text {
     == people.count(guest => any start in starts { is_available(guest, start, length) })
   if missing.is_empty() { return "Everyone can come." }
   if missing.size == people.size { return "Nobody can come." }
-  "{people.size - missing.size} of {people.size} can come. {listed(missing)} would miss it."
+  "{people.size - missing.size} of {people.size} can come. {joined(missing)} would miss it."
 }
 
 spec fn written_time(start: Start, length: Length, shown: WallClock) -> [u8] {
