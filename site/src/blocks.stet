@@ -95,22 +95,25 @@ pub fn days_for(people: [Invitee], offset: Offset, timeline: Timeline) -> Days {
   }
 }
 
-// Where a session lies on a grid that has the given clock. It's cut at midnight and where the clock
-// changes. Each block's value says whether it's the first.
-pub fn of_session(start: Start, length: Length, shown: WallClock, days: Days) -> List<Block<Bool>> {
-  var blocks = List<Block<Bool>>()
+// A part of a session that's drawn as one rectangle. Its start is counted as a block's is.
+pub data Piece { start: Size, length: Int }
+
+// Where a session lies on a grid that has the given clock, from its beginning to its end. It's cut
+// at midnight and where the clock changes.
+pub fn of_session(start: Start, length: Length, shown: WallClock, days: Days) -> List<Piece> {
+  var pieces = List<Piece>()
   for utc in start..start + length {
     time = shown.timeline.place(shown.local(utc))
     if not days.has(time) { continue }
     at = time - days.begins()
-    if blocks.last() is some(last)
+    if pieces.last() is some(last)
         and last.start + last.length == at
         and at % quarters_per_day != 0 {
-      blocks[blocks.size - 1].length += 1
+      pieces[pieces.size - 1].length += 1
     } else {
-      blocks.push(Block { start: at, length: 1, value: blocks.is_empty() })
+      pieces.push(Piece { start: at, length: 1 })
     }
   }
 
-  blocks
+  pieces
 }

@@ -71,14 +71,14 @@ view Outline(
   tag: Str = "",
   children: view(),
 ) {
-  for i, block in blocks.of_session(start, state.length, shown, days) key i {
+  for i, piece in blocks.of_session(start, state.length, shown, days) key i {
     <Placed
-      start={block.start}
-      length={block.length}
+      start={piece.start}
+      length={piece.length}
       class="outline outline-{kind.name}"
       data-tag={tag}
     >
-      if block.value { children() }
+      if i == 0 { children() }
     </Placed>
   }
 }
