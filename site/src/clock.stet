@@ -1,4 +1,5 @@
-// Times in a week that repeats, so that Sunday night runs on into Monday morning.
+// Times of day, offsets and lengths, for a plan with or without a real week. `Quarter`, `wrap` and
+// `overlap` are for a week that repeats, where Sunday night runs on into Monday morning.
 //
 // People mark half hours, but some clocks, such as Kathmandu's, are 45 minutes off the hour. So
 // times, offsets and lengths are all counted in quarter hours, and nothing is ever rounded.
@@ -14,8 +15,12 @@ pub const day_names = ["Mon", "Tue", "Wed", "Thu", "Fri", "Sat", "Sun"]
 // A quarter hour of the week, where 0 begins at midnight on Monday morning.
 pub type Quarter = Int where 0 <= it < quarters_per_week
 
-// How far a clock is ahead of UTC. The world's clocks run from 12 hours behind to 14 ahead.
-pub type Offset = Int where -48 <= it <= 56
+// How far a clock is ahead of UTC.
+pub type Offset = Int where min_offset <= it <= max_offset
+
+// The world's clocks run from 12 hours behind to 14 ahead.
+pub const min_offset = -12 * quarters_per_hour
+pub const max_offset = 14 * quarters_per_hour
 
 // How long a meeting lasts, up to a day.
 pub type Length = Int where 1 <= it <= quarters_per_day

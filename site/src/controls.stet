@@ -11,7 +11,7 @@ const uneven_offsets: List<Int> = [-38, -14, -10, 14, 18, 22, 23, 26, 35, 38, 42
 pub view OffsetSelect(offset: Offset?, on.pick: Offset) {
   <select value={offset} on.change={on.pick(value else return)}>
     if offset is none { <option value="">"City’s clock"</option> }
-    for choice in -48..=56 {
+    for choice in clock.min_offset..=clock.max_offset {
       if choice % clock.quarters_per_hour == 0 or uneven_offsets.has(choice) or choice == offset {
         <option value={choice}>{clock.offset_text(choice)}</option>
       }

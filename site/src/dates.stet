@@ -1,4 +1,5 @@
-// The real week that a plan may be for, and the times in and around it.
+// A plan's week, which either repeats or has real dates, and the times in and around it. A
+// `Timeline` says which kind it is.
 import time { Date }
 import ./clock { Length, days_per_week, quarters_per_day, quarters_per_week }
 
@@ -51,13 +52,14 @@ pub type Instant = Int where first_start <= it <= last_end
 
 pub type Timeline = repeating | dated(Monday)
 
-// The starts that are worth trying. A real week begins at UTC+14, and ends at UTC−12.
+// The starts that are worth trying. A real week begins on the clock that's furthest ahead, and ends
+// on the one that's furthest behind.
 pub fn Timeline.begins(self) -> Start {
-  if self is :repeating { 0 } else { -56 }
+  if self is :repeating { 0 } else { -clock.max_offset }
 }
 
 pub fn Timeline.ends(self) -> Start {
-  if self is :repeating { quarters_per_week } else { quarters_per_week + 48 }
+  if self is :repeating { quarters_per_week } else { quarters_per_week - clock.min_offset }
 }
 
 pub fn Timeline.has(self, start: Start) -> Bool {
