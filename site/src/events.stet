@@ -1,25 +1,17 @@
 // The picked sessions, as a calendar has them.
+import ./advice { Advice }
 import ./clock { Length }
 import ./dates { Monday, Start }
 import ./ics { Event }
-import ./pairs { Pair }
+import ./tags
 import ./words
 
-// The page letters its first pair A and B, and its second C and D.
-fn letters(starts: [Start], second_pair: Pair?) -> [Str; 2] {
-  if second_pair is some(pair) and starts == [pair.first, pair.second] {
-    ["C", "D"]
-  } else {
-    ["A", "B"]
-  }
-}
-
-pub fn titles(title: Str, starts: [Start], second_pair: Pair?) -> List<Text> {
+pub fn titles(title: Str, starts: [Start], found: Advice) -> List<Text> {
   name = words.meeting_name(title)
   if starts.size == 1 {
     [name]
   } else {
-    letters(starts, second_pair).map(it => "{name} (session {it})")
+    tags.letters(starts, found).map(tag => "{name} (session {tag.text})")
   }
 }
 

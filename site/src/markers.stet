@@ -2,36 +2,14 @@
 import ./blocks
 import ./dates { Days, Start }
 import ./grid { Placed }
-import ./pairs { Pair }
 import ./spotlight
 import ./state
+import ./tags { Tag }
 import ./wall_clock { WallClock }
 
 type Kind = single | pair | picked | hovered
 
-// A number or letter is drawn on one session, and stands for all of its suggestion's.
-pub data Tag { text: Text, session: Start, suggestion: List<Start> }
-
-live offered_tags = numbers(state.visible_times)
-  + letters(state.found.pair, "A", "B")
-  + letters(state.found.second_pair, "C", "D")
-
-fn numbers(starts: [Start]) -> List<Tag> {
-  List.filled_by(starts.size, i => Tag {
-    text: "{i + 1}",
-    session: starts[i],
-    suggestion: [starts[i]],
-  })
-}
-
-fn letters(offered: Pair?, first: Str, second: Str) -> List<Tag> {
-  pair = offered else return []
-  suggestion: List<Start> = [pair.first, pair.second]
-  [
-    Tag { text: first, session: pair.first, suggestion },
-    Tag { text: second, session: pair.second, suggestion },
-  ]
-}
+live offered_tags = tags.offered(state.visible_times, state.found)
 
 pub view Markers(shown: WallClock, days: Days, on.point: Tag, on.choose: Tag) {
   for tag in @offered_tags key tag.text {

@@ -5,10 +5,11 @@ import ./clock
 import ./controls { IconButton }
 import ./dates { Cell, Start }
 import ./grid { Placed, WeekGrid, time_under }
-import ./markers { Markers, Tag }
+import ./markers { Markers }
 import ./sharing
 import ./spotlight
 import ./state
+import ./tags { Tag }
 import ./words
 
 pub view Overview() {

@@ -7,6 +7,8 @@ import ./ranking { head_count }
 // The two starts, in UTC.
 pub data Pair { first: Start, second: Start } where first <= second
 
+pub fn Pair.starts(self) -> List<Start> { [@first, @second] }
+
 pub spec fn Pair.is_in(self, timeline: Timeline) -> Bool {
   timeline.has(@first) and timeline.has(@second)
 }

@@ -6,6 +6,7 @@ import ./person { Mark, Invitee }
 import ./ranking
 import ./spotlight
 import ./state
+import ./tags
 import ./week_picker { OverNotice }
 import ./words
 
@@ -16,10 +17,10 @@ pub view Results() {
     if state.monday is not none { <OverNotice/> }
     <hgroup role="status"><h2>{@verdict.headline}</h2> <p>{@verdict.detail}</p></hgroup>
     if state.found.pair is some(pair) {
-      <PairCard title="Two sessions" pair={pair} letters={("A", "B")}/>
+      <PairCard title="Two sessions" pair={pair}/>
     }
     if state.found.second_pair is some(pair) {
-      <PairCard title="Or, without that catch" pair={pair} letters={("C", "D")}/>
+      <PairCard title="Or, without that catch" pair={pair}/>
     }
     if state.pin is some(start) and not state.listed_times.has(start) {
       <PinSetAside start={start}/>
@@ -28,19 +29,20 @@ pub view Results() {
   </section>
 }
 
-view PairCard(title: Str, pair: Pair, letters: (Str, Str)) {
+view PairCard(title: Str, pair: Pair) {
   live missed = pair.misses(state.people, state.length)
   live required = @missed.filter(guest => guest.is_required)
 
-  <Choice class="pair" starts={[pair.first, pair.second]}>
+  <Choice class="pair" starts={pair.starts()}>
     <span class="line">
       <b>{title}</b>
       <span class="count">
         "{pair.reach(state.people, state.length)} of {state.people.size} together"
       </span>
     </span>
-    <Session tag={letters.0} start={pair.first}/>
-    <Session tag={letters.1} start={pair.second}/>
+    for tag in tags.letters(pair.starts(), state.found) key tag.text {
+      <Session tag={tag.text} start={tag.session}/>
+    }
     <Names label="Would miss both" people={@missed}/>
     if not @required.is_empty() {
       <span class="catch">"This leaves out someone who’s required: {words.names(@required)}."</span>
@@ -97,11 +99,11 @@ view Singles() {
     }
   </hgroup>
   <ol>
-    for index, start in state.visible_times key start {
+    for tag in tags.numbers(state.visible_times) key tag.session {
       <li>
-        if start == state.pin { <PinBar/> }
-        <Choice starts={[start]}><Session tag="{index + 1}" start={start}/></Choice>
-        if start == state.pin and state.hidden_best is some(hidden) {
+        if tag.session == state.pin { <PinBar/> }
+        <Choice starts={tag.suggestion}><Session tag={tag.text} start={tag.session}/></Choice>
+        if tag.session == state.pin and state.hidden_best is some(hidden) {
           <p class="pin-note">{words.pin_note(state.people, hidden, state.length, state.viewer)}</p>
         }
       </li>

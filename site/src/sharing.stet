@@ -33,7 +33,7 @@ pub fn add_to_calendar() {
     return
   }
 
-  titles = events.titles(state.meeting.title, spotlight.picked, state.found.second_pair)
+  titles = events.titles(state.meeting.title, spotlight.picked, state.found)
   id = "{uuid.v4(Random.bytes(16))}"
   sessions = events.of_sessions(monday, spotlight.picked, state.length, titles, invitation(), id)
   Files.download(File([ics.file(sessions, Clock.now())], "meeting.ics", type: "text/calendar"))
