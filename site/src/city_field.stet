@@ -1,13 +1,13 @@
 import widgets/combobox { Combobox }
 import widgets/toasts
 import ./cities { City }
-import ./controls
 import ./state
+import ./typing
 import ./zones { Zones }
 
 // Picking a city saves the offset that it has today. Any other words are kept as a label.
 pub view CityField(city: Str) {
-  live typed = controls.typing(on.save: keep(value.trim()))
+  live typed = typing.in_field(on.save: keep(value.trim()))
   live matches = cities.matching(@typed.text else "")
 
   fn pick(chosen: City) {
@@ -35,12 +35,12 @@ pub view CityField(city: Str) {
     options={@matches}
     mode={if @typed.text?.is_blank() == false { :auto_highlight } else { :suggest }}
     no_options="Not listed. Choose its clock offset."
-    on.input={@typed.set(value)}
+    on.input={@typed.change_to(value)}
     on.pick={
-      @typed.clear()
+      @typed.end_without_saving()
       pick(value)
     }
-    on.blur={@typed.leave()}
+    on.blur={@typed.end_by_blur()}
   >
     view row(option) { {option.name} }
   </Combobox>

@@ -85,11 +85,11 @@ pub fn drag(tab: BrowserTab, from: Str, to: Str) {
 
 // How far a point is from the left and the top of a number or letter, as parts of its size.
 pub table Spot | across: F64 | down: F64 {
-  middle   | 0.5         | 0.5
-  top      | 0.5         | 0.08
-  bottom   | 0.5         | 0.92
-  left     | 0.08        | 0.5
-  right    | 0.92        | 0.5
+  middle       | 0.5         | 0.5
+  top          | 0.5         | 0.08
+  bottom       | 0.5         | 0.92
+  left         | 0.08        | 0.5
+  right        | 0.92        | 0.5
 }
 
 // Where that is, in pixels from the grid's corner.

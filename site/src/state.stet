@@ -112,6 +112,18 @@ fn restore(step: Step) {
   @selected = step.selected
 }
 
+// A change that a later one may replace, known by the plan that it left.
+pub type Provisional { meeting: Plan }
+
+// Makes a change in place of an earlier one, so that the two are one step to undo. The earlier one
+// stays if the plan has changed since. This returns none if the new change makes no difference.
+pub fn change_provisionally(earlier: Provisional?, change: fn()) -> Provisional? {
+  if earlier?.meeting == @meeting { undo_step() }
+  before = @meeting
+  change()
+  if @meeting == before { none } else { Provisional { meeting: @meeting } }
+}
+
 // Undo would erase the other tab's work, and someone else may now be at the selected position.
 fn follow_other_tab() {
   @history.clear()
