@@ -3,10 +3,11 @@ import browser
 import page { Rect }
 import ./blocks
 import ./brush { Area }
-import ./clock { Offset }
+import ./clock
 import ./dates { Cell, Days }
 import ./double_clicks
 import ./grid { Placed, WeekGrid, time_under }
+import ./grid_clock { GridClock }
 import ./markers { Markers }
 import ./person { Mark, Person }
 import ./state
@@ -23,7 +24,11 @@ fn fill(area: Area, with_mark: Mark) {
 }
 
 pub view Painter(guest: Person, own: WallClock) {
-  live shown = if @is_on_own_clock { own } else { state.viewer }
+  live on_clock = if @is_on_own_clock {
+    grid_clock.their_own(own)
+  } else {
+    grid_clock.viewing(own, state.offset)
+  }
 
   <div class="tools">
     <Brushes/>
@@ -32,9 +37,9 @@ pub view Painter(guest: Person, own: WallClock) {
     </button>
     <button class="ghost" on.click={fill(brush.whole_week, :busy)}>"Clear"</button>
   </div>
-  <Canvas guest={guest} own={own} shown={@shown}/>
+  <Canvas guest={guest} on_clock={@on_clock}/>
   <div class="tools">
-    <small>"Drag to brush half hours. This grid is in {@shown.offsets_text()}."</small>
+    <small>"Drag to brush half hours. This grid is in {@on_clock.shown.offsets_text()}."</small>
     if own.offsets() != [state.offset] {
       <button class="link end" on.click={@is_on_own_clock = not @is_on_own_clock}>
         if @is_on_own_clock {
@@ -76,24 +81,20 @@ fn Grip.time_at(self, event: PointerEvent) -> Cell {
 data Stroke { area: Area, grip: Grip? }
 
 // A stroke is only drawn until it's let go, so one that's interrupted changes nothing.
-view Canvas(guest: Person, own: WallClock, shown: WallClock) {
-  // On their own clock, each half hour is drawn where it's brushed, even if it's skipped or
-  // repeated.
-  live theirs = if @is_on_own_clock { wall_clock.fixed(state.timeline, 0) } else { own }
-  live offset: Offset = if @is_on_own_clock { 0 } else { state.offset }
-  live days = @stroke?.grip?.days else blocks.days_for([guest.on(@theirs)], @offset, state.timeline)
+view Canvas(guest: Person, on_clock: GridClock) {
+  live days = @stroke?.grip?.days else on_clock.days_for(guest)
 
   var left_at: Cell = grid.first_cursor
   live cursor = @days.nearest(@left_at)
   var stroke: Stroke? = none
   live preview = if @stroke is some(held) {
-    brush.painted(guest, @theirs, held.area, @offset, @mark)
+    on_clock.painted(guest, held.area, @mark)
   } else {
     guest
   }
 
   fn paint(area: Area) {
-    state.change_person(it => it = brush.painted(it, @theirs, area, @offset, @mark))
+    state.change_person(it => it = on_clock.painted(it, area, @mark))
   }
 
   fn begin(event: PointerEvent) {
@@ -168,11 +169,11 @@ view Canvas(guest: Person, own: WallClock, shown: WallClock) {
     on.focus={await measure_jump()}
     on.blur={@stroke = none}
   >
-    <Marks marks={@preview.on(@theirs).seen_from(@offset, @days)}/>
-    <Markers shown={shown} days={@days}/>
+    <Marks marks={on_clock.marks(@preview, @days)}/>
+    <Markers shown={on_clock.shown} days={@days}/>
   </WeekGrid>
   <p class="sr-only" role="status">
-    "{state.timeline.day_and_time_text(@cursor)}, {guest.on(@theirs).mark_at(@cursor - @offset).label}"
+    "{state.timeline.day_and_time_text(@cursor)}, {on_clock.mark_at(guest, @cursor).label}"
   </p>
 }
 

@@ -1,4 +1,5 @@
 import test_tabs { BrowserTab, css }
+import ./clock { Offset }
 import ./example
 import ./helpers { at, someone }
 import ./page_helpers {
