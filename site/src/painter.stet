@@ -1,16 +1,13 @@
 // The brushes, and the grid that they mark one person's week on.
-import browser
-import page { Rect }
 import ./blocks
 import ./brush { Area }
 import ./clock
-import ./dates { Cell, Days }
-import ./double_clicks
-import ./grid { Placed, WeekGrid, time_under }
+import ./grid { Placed, WeekGrid }
 import ./grid_clock { GridClock }
 import ./markers { Markers }
 import ./person { Mark, Person }
 import ./state
+import ./strokes
 import ./wall_clock { WallClock }
 
 // These two carry over from one person to the next.
@@ -63,31 +60,12 @@ view Brushes() {
   </div>
 }
 
-// A pointer, and the grid as it was when that went down. The press finishes any typing, which may
-// make the grid jump or give it other days, and the stroke takes no notice of either.
-data Grip { pointer: Int, days: Days, box: Rect, jump_x: F64 = 0.0, jump_y: F64 = 0.0 }
-
-fn Grip.new(event: PointerEvent, days: Days) -> Grip {
-  (x, y) = (event.client_x - event.x, event.client_y - event.y)
-  Grip { pointer: event.id, days, box: Rect { x, y, width: event.width, height: event.height } }
-}
-
-fn Grip.time_at(self, event: PointerEvent) -> Cell {
-  (x, y) = (event.x + @jump_x, event.y + @jump_y)
-  time_under(PointerEvent { x, y, width: @box.width, height: @box.height }, @days)
-}
-
-// A stroke that's made with the keys has no grip.
-data Stroke { area: Area, grip: Grip? }
-
-// A stroke is only drawn until it's let go, so one that's interrupted changes nothing.
 view Canvas(guest: Person, on_clock: GridClock) {
-  live days = @stroke?.grip?.days else on_clock.days_for(guest)
-
-  var left_at: Cell = grid.first_cursor
-  live cursor = @days.nearest(@left_at)
-  var stroke: Stroke? = none
-  live preview = if @stroke is some(held) {
+  live days_needed = on_clock.days_for(guest)
+  live drawing = strokes.sketch(@days_needed, on.finish: paint(value))
+  live pointer = strokes.by_pointer(@drawing)
+  live keys = strokes.by_keys(@drawing)
+  live preview = if @drawing.stroke is some(held) {
     on_clock.painted(guest, held.area, @mark)
   } else {
     guest
@@ -97,83 +75,27 @@ view Canvas(guest: Person, on_clock: GridClock) {
     state.change_person(it => it = on_clock.painted(it, area, @mark))
   }
 
-  fn begin(event: PointerEvent) {
-    if event.button != 0 { return }
-    time = time_under(event, @days)
-    @stroke = Stroke { area: Area { from: time, to: time }, grip: Grip(event, @days) }
-    if not (event.touch or event.pen) { return }
-    take_hold()
-
-    // Any typing has to be finished first, and a finger would only take the focus after its stroke.
-    if page.exists("input:focus") { document.element("div.canvas").focus(prevent_scroll: true) }
-  }
-
-  // A mouse's press isn't known to be meant for the grid until its mousedown.
-  fn take_hold() {
-    if double_clicks.is_stray { @stroke = none }
-    @left_at = clock.half_hour_start(@stroke?.area.from else return)
-  }
-
-  // By the time that the grid has the focus, the field that had it has been finished.
-  fn measure_jump() {
-    await next_draw()
-    if edit @stroke is some(held)
-        and edit held.grip is some(grip)
-        and page.rect(".canvas") is some(now) {
-      grip.jump_x = now.x - grip.box.x
-      grip.jump_y = now.y - grip.box.y
-    }
-  }
-
-  fn extend(event: PointerEvent) {
-    if edit @stroke is some(held) and held.grip is some(grip) and grip.pointer == event.id {
-      held.area.to = grip.time_at(event)
-    }
-  }
-
-  fn finish(event: PointerEvent) {
-    if @stroke?.grip?.pointer != event.id { return }
-    if @stroke.take() is some(held) { paint(held.area) }
-  }
-
-  fn press(event: KeyEvent) {
-    if grid.moved(@cursor, event.key, @days) is some(to) {
-      from = @stroke?.area.from else @cursor
-      @stroke = if event.shift { Stroke { area: Area { from, to }, grip: none } } else { none }
-      @left_at = to
-    } else if event.key is " " | "Enter" {
-      paint(@stroke?.area else Area { from: @cursor, to: @cursor })
-      @stroke = none
-    } else if event.key == "Escape" {
-      @stroke = none
-    } else {
-      return
-    }
-
-    event.prevent_default()
-  }
-
   <WeekGrid
-    days={@days}
-    cursor={@cursor}
+    days={@drawing.days}
+    cursor={@drawing.cursor}
     class="canvas"
     tabindex="0"
     role="application"
     aria-label="{guest.name}’s half hours"
-    on.pointerdown={begin(event)}
-    on.mousedown={if event.button == 0 { take_hold() }}
-    on.pointermove={extend(event)}
-    on.pointerup={finish(event)}
-    on.pointercancel={@stroke = none}
-    on.keydown={press(event)}
-    on.focus={await measure_jump()}
-    on.blur={@stroke = none}
+    on.pointerdown={@pointer.begin(event)}
+    on.mousedown={@pointer.confirm_or_drop(event)}
+    on.focus={await @pointer.allow_for_jump()}
+    on.pointermove={@pointer.extend(event)}
+    on.pointerup={@pointer.let_go(event)}
+    on.keydown={@keys.press(event)}
+    on.pointercancel={@drawing.drop()}
+    on.blur={@drawing.drop()}
   >
-    <Marks marks={on_clock.marks(@preview, @days)}/>
-    <Markers shown={on_clock.shown} days={@days}/>
+    <Marks marks={on_clock.marks(@preview, @drawing.days)}/>
+    <Markers shown={on_clock.shown} days={@drawing.days}/>
   </WeekGrid>
   <p class="sr-only" role="status">
-    "{state.timeline.day_and_time_text(@cursor)}, {on_clock.mark_at(guest, @cursor).label}"
+    "{state.timeline.day_and_time_text(@drawing.cursor)}, {on_clock.mark_at(guest, @drawing.cursor).label}"
   </p>
 }
 
