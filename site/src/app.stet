@@ -2,6 +2,7 @@ import widgets/dialog
 import widgets/toasts
 import widgets/tooltips
 import ./commands
+import ./double_clicks { StrayGuard }
 import ./editor { Editor }
 import ./overview { Overview }
 import ./results { Results }
@@ -15,6 +16,7 @@ with Zones = BrowserZones {}
 
 view Page() {
   <div class="app" on.keydown={commands.press(event)}>
+    <StrayGuard/>
     <TopBar/>
     <main>
       <Roster/>

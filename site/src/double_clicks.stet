@@ -16,28 +16,31 @@ var recent_tap: Point? = none
 // pointerdown has got through by then.
 pub var is_stray = false
 
-task stop_strays {
-  document.on_pointerdown(event => {
-    @is_stray = false
-    if event.pointer_type == "mouse" { @recent_tap = none } else { judge_tap(event) }
-    if @is_stray { event.stop_propagation() }
-  }, capture: true)
+// This draws nothing. For as long as it's there, it stops strays anywhere on the page.
+pub view StrayGuard() {
+  task stop_strays {
+    document.on_pointerdown(event => {
+      @is_stray = false
+      if event.pointer_type == "mouse" { @recent_tap = none } else { judge_tap(event) }
+      if @is_stray { event.stop_propagation() }
+    }, capture: true)
 
-  document.on_mousedown(event => {
-    if @recent_tap is none { judge_click(event) }
+    document.on_mousedown(event => {
+      if @recent_tap is none { judge_click(event) }
 
-    // This leaves the focus where it is.
-    if @is_stray { event.prevent_default() }
-  }, capture: true)
+      // This leaves the focus where it is.
+      if @is_stray { event.prevent_default() }
+    }, capture: true)
 
-  document.on_pointerup(event => if @is_stray { event.stop_propagation() }, capture: true)
+    document.on_pointerup(event => if @is_stray { event.stop_propagation() }, capture: true)
 
-  // A click that's made with the keys has no count.
-  document.on_click(event => {
-    if not @is_stray or event.detail == 0 { return }
-    event.prevent_default()
-    event.stop_propagation()
-  }, capture: true)
+    // A click that's made with the keys has no count.
+    document.on_click(event => {
+      if not @is_stray or event.detail == 0 { return }
+      event.prevent_default()
+      event.stop_propagation()
+    }, capture: true)
+  }
 }
 
 fn control_at(element: browser.Element?) -> browser.Element? {
