@@ -235,8 +235,7 @@ proof fn could_stand_alone(
 
   // It reaches as many as the pair does, so it reaches the same people.
   prove every guest in people {
-    if is_enough
-        and (is_available(guest, pair.first, length) or is_available(guest, pair.second, length)) {
+    if is_enough and pairs.can_come_to_either(guest, pair, length) {
       is_available(guest, start, length)
     }
   }

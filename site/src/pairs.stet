@@ -13,23 +13,25 @@ pub spec fn Pair.is_in(self, timeline: Timeline) -> Bool {
   timeline.has(@first) and timeline.has(@second)
 }
 
+// The claims are stated with this, and the code goes by `Pair.reaches`.
+pub spec fn can_come_to_either(guest: Invitee, pair: Pair, length: Length) -> Bool {
+  is_available(guest, pair.first, length) or is_available(guest, pair.second, length)
+}
+
 fn Pair.reaches(self, guest: Invitee, length: Length) -> Bool {
-  claim result == (is_available(guest, @first, length) or is_available(guest, @second, length))
+  claim result == can_come_to_either(guest, self, length)
 
   guest.answer(@first, length) != :busy or guest.answer(@second, length) != :busy
 }
 
 pub fn Pair.reach(self, people: [Invitee], length: Length) -> Int {
-  claim result
-    == people.count(it => is_available(it, @first, length) or is_available(it, @second, length))
+  claim result == people.count(guest => can_come_to_either(guest, self, length))
 
   people.count(guest => @reaches(guest, length))
 }
 
 pub fn Pair.misses(self, people: [Invitee], length: Length) -> List<Invitee> {
-  claim result == people.filter(
-    it => not is_available(it, @first, length) and not is_available(it, @second, length)
-  )
+  claim result == people.filter(guest => not can_come_to_either(guest, self, length))
 
   people.filter(guest => not @reaches(guest, length))
 }
@@ -37,9 +39,7 @@ pub fn Pair.misses(self, people: [Invitee], length: Length) -> List<Invitee> {
 // One organizer can run both sessions, and each required person can come to one of them.
 pub fn Pair.is_workable(self, people: [Invitee], length: Length, timeline: Timeline) -> Bool {
   spec reaches_the_required = every guest in people {
-    if guest.is_required {
-      is_available(guest, @first, length) or is_available(guest, @second, length)
-    }
+    if guest.is_required { can_come_to_either(guest, self, length) }
   }
 
   claim result == (reaches_the_required and not timeline.share_a_minute(@first, @second, length))
