@@ -1,6 +1,7 @@
 // The sentences that sum up a plan.
 import ./advice { Advice, has_no_time }
 import ./clock { Length }
+import ./consequences
 import ./dates { Start, Timeline }
 import ./pairs { Pair }
 import ./person { Invitee, is_available, is_wholly_free }
@@ -228,7 +229,7 @@ pub proof fn reasons_are_true(
   prove stuck.size < people.size
   prove stuck.any(guest => guest.is_required)
     == any guest in people { guest.is_required and has_no_time(guest, length, timeline) }
-  proof advice.only_the_required_rule_out_every_time(people, length, timeline, found)
+  proof consequences.only_the_required_rule_out_every_time(people, length, timeline, found)
   prove (found.pair is not none) == advice.beats_every_time(people, best, length, timeline)
   prove if found.pair is some(pair) { pair.reach(people, length) == best.reach(people, length) }
 }
