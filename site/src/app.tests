@@ -1,6 +1,6 @@
 import test_tabs { css, open_blank_tab, open_tab, wait }
 import ./helpers { someone }
-import ./page_helpers { details, drawn, open_with }
+import ./page_helpers { details, drawn, open_with, single_times }
 
 with test_tabs
 
@@ -10,6 +10,42 @@ test "a first visit shows the example, on the device's clock" {
   tab.visit("/")
   expect tab.has_text(css(".stage hgroup"), "UTC+5:45")
   expect tab.count(css(".roster li")) == 12
+}
+
+test "README.md's example works as it's written, wherever the device is" {
+  tab = open_blank_tab()
+  tab.set_time_zone(each("UTC", "Australia/Sydney"))
+  tab.visit("/")
+  if each(false, true) {
+    tab.type("Length", "2 hours")
+    tab.click("New plan")
+    tab.click("Replace")
+  } else {
+    tab.click("Start your own")
+  }
+
+  tab.type("Show times in", "UTC")
+  tab.type("Add people", "Ann, Bo")
+  tab.click("Add")
+  for city in ["Lagos", "Lima"] {
+    if city == "Lima" { tab.click(css(".entry", showing: "Bo")) }
+    tab.type("City", city)
+    tab.press("enter")
+    tab.click("Free weekdays 9–17")
+  }
+
+  expect tab.is_visible("Everyone can meet") and single_times(tab)[0] == "Mon 14:00–15:00"
+  tab.click(css("ol li:first-child .choice"))
+  tab.click("Copy invitation")
+  expect tab.copied() == """
+    Meeting
+
+    Mon 14:00–15:00 (UTC)
+    - Ann: Mon 15:00–16:00 (UTC+1)
+    - Bo: Mon 09:00–10:00 (UTC−5)
+
+    Everyone can come.
+    """
 }
 
 test "another clock moves the picture, and leaves the totals alone" {
