@@ -257,6 +257,27 @@ These are only tested:
   finds that out at its next change, which isn't made if it was to a person, or was a pin in a week that
   has since changed.
 
+## Known limits
+
+- With a week, rewording a listed city puts the person back on their saved offset, with no warning. If
+  Sydney was picked in January, "Sydney office" moves someone by an hour in a July week.
+- Enter in **City** takes the first city that holds the letters, so "LA" gives Lagos and "EST" Bucharest.
+- Enter doesn't save a city that isn't listed, though leaving the field does.
+- Only a plain comma separates names. A pasted column of names adds one person, and "Smith, Jo" adds two.
+- On a grid that's a quarter hour off the person's clock, a stroke can mark more or less than was meant.
+  For someone at UTC+5:45, seen in UTC, dragging over 09:00–10:00 marks 08:45–10:15, and the keys mark
+  08:45–09:45.
+- In a narrow window, a double click on a person's grid marks two places if it's the first edit to the
+  example.
+- Pinching a person's grid on a phone brushes it, and doesn't zoom.
+- In high contrast, a person's grid has no colours or lines, so free and "if needed" look the same. The
+  open person's name is hard to read in the list.
+- A picked pair can come to overlap when the meeting is made longer, and nothing warns of that.
+- When a clock goes back, an invitation can give an hour as no time at all, such as "01:30–01:30".
+- A replaced plan is only kept in Undo, which a reload empties. A save that can't be read gives way to
+  the example at the next edit, and its warning goes. Its text stays in the browser's storage, as
+  "plan.unread".
+
 ## Working on it
 
     stet test           # the page tests need Chromium
